@@ -1,0 +1,114 @@
+// Works out from the scans which container each carton is in.
+
+pub type Action = load | unload
+
+// `source` is the file and line that the scan came from, for messages.
+pub data Scan { time: Moment, barcode: Text, container: Text, action: Action, source: Text = "" }
+
+// The container of each loaded carton, by its barcode.
+pub type Positions = Map<Text, Text>
+
+// Where a carton is after these scans, or none if it's in no container.
+pub spec fn position_after(scans: [Scan], barcode: Text) -> Text? {
+  scan = scans.last() else return none
+  before = position_after(scans[..scans.size - 1], barcode)
+  if scan.barcode != barcode { return before }
+  match scan.action {
+    :load => scan.container
+    :unload => if before == scan.container { none } else { before }
+  }
+}
+
+fn apply(edit positions: Positions, scan: Scan) {
+  match scan.action {
+    :load => positions[scan.barcode] = scan.container
+    :unload => if positions.get(scan.barcode) == scan.container {
+      _ = positions.swap_remove(scan.barcode)
+    }
+  }
+}
+
+// The scans have to be in the order in which they happened.
+pub fn replay(scans: [Scan]) -> Positions {
+  claim every barcode: Text { result.get(barcode) == position_after(scans, barcode) }
+
+  var positions = Positions()
+  for at, scan in scans {
+    invariant every barcode: Text {
+      positions.get(barcode) == position_after(scans[..at], barcode)
+    }
+
+    apply(edit positions, scan)
+  }
+
+  positions
+}
+
+// Scanning a carton twice changes nothing, whatever is scanned afterward.
+pub proof fn a_repeat_changes_nothing(
+  before: [Scan],
+  scan: Scan,
+  again: Scan,
+  after: [Scan],
+  barcode: Text,
+) {
+  require again.barcode == scan.barcode,
+    again.container == scan.container,
+    again.action == scan.action
+  claim position_after(before + [scan, again] + after, barcode)
+    == position_after(before + [scan] + after, barcode)
+
+  if after.size > 0 {
+    a_repeat_changes_nothing(before, scan, again, after[..after.size - 1], barcode)
+  }
+}
+
+// A reason to look at a carton, since its scans don't tell a consistent story.
+pub type Doubt =
+  | still_in(Text)  // It was loaded while it was in this other container.
+  | was_in(Text)    // It was taken off one container while it was in this other one.
+  | not_loaded      // It was taken off while it was in no container.
+  | same_time       // Its previous scan has the same time, and the other order would end elsewhere.
+
+pub data DoubtfulScan { scan: Scan, doubt: Doubt }
+
+fn is_repeat(scan: Scan, previous: Scan) -> Bool {
+  scan.action == previous.action and scan.container == previous.container
+}
+
+fn order_matters(first: Scan, second: Scan) -> Bool {
+  if first.container == second.container {
+    first.action != second.action
+  } else {
+    first.action is :load and second.action is :load
+  }
+}
+
+fn doubt_about(scan: Scan, previous: Scan?, position: Str?) -> Doubt? {
+  if previous is some(earlier) {
+    if is_repeat(scan, earlier) { return none }
+    if earlier.time == scan.time and order_matters(earlier, scan) { return :same_time }
+  }
+
+  container = position else return if scan.action is :unload { :not_loaded } else { none }
+  if container == scan.container { return none }
+  match scan.action {
+    :load => :still_in(container)
+    :unload => :was_in(container)
+  }
+}
+
+// The scans have to be in the order in which they happened.
+pub fn doubtful_scans(scans: [Scan]) -> List<DoubtfulScan> {
+  var positions = Positions(), latest = Map<Text, Scan>(), found = List<DoubtfulScan>()
+  for scan in scans {
+    if doubt_about(scan, latest.get(scan.barcode), positions.get(scan.barcode)) is some(doubt) {
+      found.push(DoubtfulScan { scan, doubt })
+    }
+
+    apply(edit positions, scan)
+    latest[scan.barcode] = scan
+  }
+
+  found
+}

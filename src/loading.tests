@@ -1,0 +1,40 @@
+fn scan_at(second: Int, action: Action, container: Str, barcode: Str = "A") -> Scan {
+  Scan { time: Moment.from_seconds(second), barcode, container, action }
+}
+
+// Scans of the carton A, a second apart.
+fn story(steps: [(Action, Str)]) -> List<Scan> {
+  List.filled_by(steps.size, at => scan_at(at, steps[at].0, steps[at].1))
+}
+
+fn doubts(scans: [Scan]) -> List<Doubt> { doubtful_scans(scans).map(found => found.doubt) }
+
+test "a carton that's scanned twice is loaded once, and one scan takes it off" {
+  twice = story([(:load, "C1"), (:load, "C1")])
+  expect replay(twice).size == 1 and doubts(twice).is_empty()
+  expect replay(story([(:load, "C1"), (:load, "C1"), (:unload, "C1")])).is_empty()
+}
+
+test "a carton can be taken off, even twice, and loaded elsewhere" {
+  scans = story([(:load, "C1"), (:unload, "C1"), (:unload, "C1"), (:load, "C2")])
+  expect replay(scans).get("A") == "C2" and doubts(scans).is_empty()
+}
+
+test "a second container takes the carton from the first, and a late unload doesn't undo that" {
+  scans = story([(:load, "C1"), (:load, "C2"), (:unload, "C1")])
+  expect replay(scans).get("A") == "C2"
+  expect doubts(scans) == [:still_in("C1"), :was_in("C2")]
+}
+
+test "taking off a carton that isn't loaded doesn't cancel a later load" {
+  scans = story([(:unload, "C1"), (:load, "C1")])
+  expect replay(scans).get("A") == "C1" and doubts(scans) == [:not_loaded]
+}
+
+test "scans with the same time are doubted only if their order matters" {
+  expect doubts([scan_at(0, :load, "C1"), scan_at(0, :unload, "C1")]) == [:same_time]
+  expect doubts([scan_at(0, :load, "C1"), scan_at(0, :load, "C2")]) == [:same_time]
+  expect doubts([scan_at(0, :load, "C1"), scan_at(0, :load, "C2", "B")]).is_empty()
+  expect doubts([scan_at(0, :load, "C1"), scan_at(1, :unload, "C1"), scan_at(1, :load, "C2")])
+    .is_empty()
+}
