@@ -1,0 +1,26 @@
+fn finishes(text: Str) -> List<Text> {
+  file = File { name: "f.csv", text }
+  var rows = open(file, ["finish"]), spellings = Spellings.new(), found = List<Text>()
+  while rows.next() { found.push(rows.name("finish", edit spellings)) }
+  found
+}
+
+test "reads what a spreadsheet writes" {
+  expect finishes("\u{feff}Note; Finish \r\n\"a;b\"; oak\r\n;\r\n\r\nc;ash\r\n") == ["oak", "ash"]
+}
+
+test "case and the way that an accent was typed don't matter, but the accent does" {
+  expect finishes("finish\nÓc chó\no\u{301}c CHO\u{301}\nOc cho") == ["Óc chó", "Óc chó", "Oc cho"]
+}
+
+test "a mistake says where it is" {
+  expect finishes("") fails Mistake { source: "f.csv", .. }
+  expect finishes("color\noak") fails Mistake { source: "f.csv", .. }
+  expect finishes("finish,Finish\noak,ash") fails Mistake { source: "f.csv:1", .. }
+  expect finishes("note,finish\na,oak\nb, ") fails Mistake {
+    source: "f.csv:3",
+    message: "finish is blank",
+  }
+
+  expect finishes("note,finish\na,oak\nb") fails Mistake { source: "f.csv:3", .. }
+}
