@@ -1,7 +1,139 @@
 // Reads the input files, and refuses what's malformed or contradicts another file.
 import time
+import ./furniture {
+  Catalog, Count, Kind, Listing, Money, OrderLine, PackingList, Part, Price, Product,
+}
 import ./loading { Action, Scan }
-import ./sheet { File, Spellings }
+import ./sheet { File, Sheet, Spellings }
+
+pub data Files { catalog: File, order: File, packing_list: File, scans: List<File> }
+
+pub data Inputs {
+  catalog: Catalog,
+  order: List<OrderLine>,
+  packing_list: PackingList,
+  scans: List<Scan>,
+}
+
+pub fn read(files: Files) -> Inputs {
+  var spellings = Spellings.new()
+  catalog = read_catalog(files.catalog, edit spellings)
+  order = read_order(files.order, catalog, edit spellings)
+  packing_list = read_packing_list(files.packing_list, catalog, edit spellings)
+  Inputs { catalog, order, packing_list, scans: read_scans(files.scans, edit spellings) }
+}
+
+fn read_quantity(rows: Sheet) -> Count {
+  if rows.cell("quantity").to_int() is some(number) and Count.of(number) is some(count) {
+    return count
+  }
+
+  fail rows.wrong_cell("quantity", "a whole number, 1 or more")
+}
+
+fn read_price(rows: Sheet) -> Price {
+  // In Vietnam, 12.500 is twelve and a half thousand, so it mustn't be read as 12.50.
+  (_, fraction) = rows.cell("price").cut('.')
+  has_few_places = fraction is not some(digits) or digits.size <= 2
+  if has_few_places and Money.read(rows.cell("price")) is some(amount) and amount >= 0 {
+    return amount
+  }
+
+  fail rows.wrong_cell("price", "like 1250 or 1250.50, with no thousands separators")
+}
+
+fn read_catalog(file: File, edit spellings: Spellings) -> Catalog {
+  var rows = sheet.open(file, ["model", "carton", "quantity", "has_finish"])
+  var catalog = Catalog(), has_finish_by_code = Map<Text, Bool>()
+  while rows.next() {
+    model = rows.name("model", edit spellings)
+    code = rows.name("carton", edit spellings)
+    has_finish = match rows.cell("has_finish").lower_ascii() {
+      "yes" => true
+      "no" => false
+      else => fail rows.wrong_cell("has_finish", "yes or no")
+    }
+
+    if has_finish_by_code.get_or_insert(code, has_finish) != has_finish {
+      fail rows.mistake("an earlier row disagrees on whether {code} has a finish")
+    }
+
+    edit parts = catalog.get_or_insert(model, [])
+    if parts.any(part => part.code == code) {
+      fail rows.mistake("{model} already has a row for {code}")
+    }
+
+    parts.push(Part { code, count: read_quantity(rows), has_finish })
+  }
+
+  catalog
+}
+
+// Reads the finish of the model or carton called `name`.
+fn read_finish(rows: Sheet, name: Str, has_finish: Bool, edit spellings: Spellings) -> Text {
+  finish = rows.name_or_blank("finish", edit spellings)
+  if has_finish and finish.is_empty() { fail rows.mistake("{name} needs a finish") }
+  if not has_finish and not finish.is_empty() {
+    fail rows.wrong_cell("finish", "blank, since the catalog gives {name} no finish")
+  }
+
+  finish
+}
+
+// Returns `total + each * quantity`, or none if that overflows.
+fn plus_product(total: Int, each: Int, quantity: Int) -> Int? {
+  total.checked_add(try each.checked_mul(quantity))
+}
+
+// The order's whole value and its number of cartons have to fit in an Int, so that no sum over
+// part of it can overflow later.
+fn read_order(file: File, catalog: Catalog, edit spellings: Spellings) -> List<OrderLine> {
+  var rows = sheet.open(file, ["model", "finish", "quantity", "price"])
+  var order = List<OrderLine>(), value = 0, cartons = 0
+  while rows.next() {
+    model = rows.name("model", edit spellings)
+    parts = catalog.get(model) else fail rows.mistake("{model} isn't in the catalog")
+    finish = read_finish(rows, model, parts.any(part => part.has_finish), edit spellings)
+    quantity = read_quantity(rows)
+    price = read_price(rows)
+    value = plus_product(value, price.units, quantity)
+      else fail rows.mistake("the order's value is too large to add up")
+    for part in parts {
+      cartons = plus_product(cartons, part.count, quantity)
+        else fail rows.mistake("the order has too many cartons to add up")
+    }
+
+    order.push(OrderLine { product: Product { model, finish, parts }, quantity, price })
+  }
+
+  order
+}
+
+// A carton that no model uses, such as a box of samples, may have a finish or not.
+fn read_packing_list(file: File, catalog: Catalog, edit spellings: Spellings) -> PackingList {
+  var has_finish_by_code = Map<Text, Bool>()
+  for _, parts in catalog {
+    for part in parts { has_finish_by_code[part.code] = part.has_finish }
+  }
+
+  var rows = sheet.open(file, ["barcode", "carton", "finish", "container"])
+  var packing_list = PackingList()
+  while rows.next() {
+    barcode = rows.name("barcode", edit spellings)
+    if packing_list.has(barcode) { fail rows.mistake("barcode {barcode} is listed twice") }
+    code = rows.name("carton", edit spellings)
+    finish = if has_finish_by_code.get(code) is some(has_finish) {
+      read_finish(rows, code, has_finish, edit spellings)
+    } else {
+      rows.name_or_blank("finish", edit spellings)
+    }
+
+    container = rows.name_or_blank("container", edit spellings)
+    packing_list[barcode] = Listing { kind: Kind { code, finish }, container }
+  }
+
+  packing_list
+}
 
 // Vietnam has one time zone, and doesn't change its clocks.
 const local_offset = "+07:00"
@@ -15,7 +147,7 @@ fn parse_time(text: Str) -> Moment? {
 }
 
 // Returns the scans of all the files in order of time. Ties stay in the order given.
-pub fn read_scans(files: [File], edit spellings: Spellings) -> List<Scan> {
+fn read_scans(files: [File], edit spellings: Spellings) -> List<Scan> {
   var scans = List<Scan>()
   for file in files {
     var rows = sheet.open(file, ["time", "barcode", "container", "action"])

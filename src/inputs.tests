@@ -30,3 +30,62 @@ test "a scan that can't be read is refused" {
   )
   expect scans_of([row]) fails Mistake { source: "s:2", .. }
 }
+
+const bed_catalog = "Bed,HEAD,1,yes\nBed,HW,2,no\nFrame,STEEL,1,no"
+
+fn read_rows(catalog: Str = bed_catalog, order: Str = "", packing_list: Str = "") -> Inputs {
+  read(Files {
+    catalog: File { name: "c", text: "model,carton,quantity,has_finish\n{catalog}" },
+    order: File { name: "o", text: "model,finish,quantity,price\n{order}" },
+    packing_list: File { name: "p", text: "barcode,carton,finish,container\n{packing_list}" },
+    scans: [],
+  })
+}
+
+test "names are matched across files, however they're typed" {
+  found =
+    read_rows(order: "BED,Oak,3,250.5\nframe,,1,0", packing_list: "1,head,OAK,C1\n2,Samples,,")
+  parts: List<Part> = [
+    Part { code: "HEAD", count: 1, has_finish: true },
+    Part { code: "HW", count: 2, has_finish: false },
+  ]
+  expect found.order[0] == OrderLine {
+    product: Product { model: "Bed", finish: "Oak", parts },
+    quantity: 3,
+    price: 250.50,
+  }
+
+  expect found.packing_list.get("1")
+    == Listing { kind: Kind { code: "HEAD", finish: "Oak" }, container: "C1" }
+  expect found.packing_list.get("2")
+    == Listing { kind: Kind { code: "Samples", finish: "" }, container: "" }
+}
+
+test "a wrong row in the catalog is refused" {
+  row = each("Bed,hw,1,no", "Cot,HW,1,yes", "Cot,HW,0,no", "Cot,HW,1.5,no", "Cot,X,1,", ",HW,1,no")
+  expect read_rows(catalog: "Bed,HW,2,no\n{row}") fails Mistake { source: "c:3", .. }
+}
+
+test "a wrong row in the order is refused" {
+  row = each(
+    "Sofa,oak,1,1",
+    "Bed,,1,1",
+    "Frame,oak,1,1",
+    "Bed,oak,-1,1",
+    "Bed,oak,1,-1",
+    "Bed,oak,1,",
+    "Bed,oak,1,12.500",
+    "Bed,oak,1,\"1,250\"",
+  )
+  expect read_rows(order: row) fails Mistake { source: "o:2", .. }
+}
+
+test "an order that's too large to add up is refused" {
+  row = each("Bed,oak,9223372036854775807,0", "Bed,oak,100000000000,100000000000")
+  expect read_rows(order: row) fails Mistake { source: "o:2", .. }
+}
+
+test "a wrong row in the packing list is refused" {
+  row = each("A1,HEAD,oak,C2", "a2,HEAD,,C1", "a2,HW,oak,C1", "a2,,oak,C1", ",HW,,C1")
+  expect read_rows(packing_list: "a1,HEAD,oak,C1\n{row}") fails Mistake { source: "p:3", .. }
+}

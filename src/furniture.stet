@@ -1,0 +1,36 @@
+// What's sold, and the cartons that it's packed in.
+
+pub type Count = Int where it >= 1
+
+// In the order's currency, whichever that is.
+pub type Money = Decimal(2)
+pub type Price = Money where it >= 0
+
+// Cartons of the same kind can stand in for each other. `finish` is blank if the carton has none,
+// as a hardware pack doesn't.
+pub data Kind { code: Text, finish: Text }
+
+// One piece of a model takes `count` cartons with this code.
+pub data Part { code: Text, count: Count, has_finish: Bool }
+
+// Each model's parts, by its name. A model has at least one part, and no code twice.
+pub type Catalog = Map<Text, List<Part>>
+
+// A model in one finish.
+pub data Product { model: Text, finish: Text, parts: List<Part> }
+
+pub fn Product.kind_for(self, part: Part) -> Kind {
+  claim result.code == part.code
+  claim if part.has_finish { result.finish == @finish } else { result.finish == "" }
+
+  Kind { code: part.code, finish: if part.has_finish { @finish } else { "" } }
+}
+
+// `price` is for one piece.
+pub data OrderLine { product: Product, quantity: Count, price: Price }
+
+// What the packing list says about a carton. `container` is blank if none was chosen for it.
+pub data Listing { kind: Kind, container: Text }
+
+// The listings by barcode.
+pub type PackingList = Map<Text, Listing>
