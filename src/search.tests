@@ -1,0 +1,94 @@
+import random
+import ./knapsack { Item, Use }
+
+const plenty = Budget { steps: 1_000_000_000 }
+
+fn fits(problem: Problem, counts: [Int]) -> Bool {
+  var used = List.filled(problem.capacities.size, 0)
+  for at, item in problem.items {
+    if not 0 <= counts[at] <= item.limit { return false }
+    for demand in item.demands { used[demand.resource] += demand.amount * counts[at] }
+  }
+
+  for at, capacity in problem.capacities {
+    if used[at] > capacity { return false }
+  }
+
+  true
+}
+
+fn value_of(problem: Problem, counts: [Int]) -> Int {
+  var value = 0
+  for at, item in problem.items { value += item.value * counts[at] }
+  value
+}
+
+// Tries every choice for the items from `next` on.
+fn best_by_trying_all(problem: Problem, counts: [Int], next: Int) -> Int {
+  if next == counts.size { return value_of(problem, counts) }
+  var best = 0, tried = copy counts
+  while fits(problem, tried) {
+    best = max(best, best_by_trying_all(problem, tried, next + 1))
+    tried[next] += 1
+  }
+
+  best
+}
+
+fn has_room_for_more(problem: Problem, counts: [Int]) -> Bool {
+  for at in 0..counts.size {
+    var more = copy counts
+    more[at] += 1
+    if fits(problem, more) { return true }
+  }
+
+  false
+}
+
+// Values are small, so that ties are common, or so large that a float can't tell them apart.
+fn random_problem(seed: u64) -> Problem {
+  var rng = random.new(seed), items = List<Item>()
+  capacities = List.filled_by(rng.between(1, 4), _ => rng.below(16))
+  base = if rng.below(4) == 0 { 1 << 56 } else { 0 }
+  for _ in 0..rng.below(8) {
+    var demands = List<Use>()
+    for resource in 0..capacities.size {
+      if rng.chance(0.6) { demands.push(Use { resource, amount: rng.between(1, 5) }) }
+    }
+
+    items.push(Item { value: base + rng.below(12), limit: rng.below(4), demands })
+  }
+
+  Problem { capacities, items }
+}
+
+test "finds the same value as trying every choice" {
+  for seed in 0..1500 {
+    problem = random_problem(u64(seed))
+    solution = solve(problem, plenty)
+    expect solution.is_best and fits(problem, solution.counts)
+    expect not has_room_for_more(problem, solution.counts)
+    expect value_of(problem, solution.counts)
+      == best_by_trying_all(problem, List.filled(problem.items.size, 0), 0)
+  }
+}
+
+test "on a small budget the answer still fits, and is called best only if it is" (
+  seed: u64,
+  steps: u16,
+) {
+  problem = random_problem(seed)
+  solution = solve(problem, Budget { steps })
+  expect fits(problem, solution.counts) and not has_room_for_more(problem, solution.counts)
+  if solution.is_best {
+    expect value_of(problem, solution.counts) == value_of(problem, solve(problem, plenty).counts)
+  }
+}
+
+test "two cheap items can beat the dearest one" {
+  dear = Item { value: 5, limit: 1, demands: [Use { resource: 0, amount: 2 }] }
+  cheap = Item { value: 3, limit: 9, demands: [Use { resource: 0, amount: 1 }] }
+  problem = Problem { capacities: [2], items: [dear, cheap] }
+  expect solve(problem, plenty) == Solution { counts: [0, 2], is_best: true }
+  expect solve(problem, Budget { steps: 0 }) == Solution { counts: [1, 0], is_best: false }
+}
