@@ -92,3 +92,25 @@ test "two cheap items can beat the dearest one" {
   expect solve(problem, plenty) == Solution { counts: [0, 2], is_best: true }
   expect solve(problem, Budget { steps: 0 }) == Solution { counts: [1, 0], is_best: false }
 }
+
+test "settles a shortage that's far too large to try every choice" {
+  // Forty models share 301 hardware packs. Those that take two are the better buy.
+  items = List.filled_by(40, at => {
+    packs = 1 + at % 2
+    Item {
+      value: 150 * packs * packs + at,
+      limit: 10,
+      demands: [Use { resource: 0, amount: packs }],
+    }
+  })
+
+  solution = solve(Problem { capacities: [301], items }, Budget { steps: 10_000_000 })
+  expect solution.is_best
+  expect solution.counts == List.filled_by(40, at => if at == 38 {
+    1
+  } else if at % 2 == 1 and at >= 11 {
+    10
+  } else {
+    0
+  })
+}
