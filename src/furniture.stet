@@ -34,3 +34,14 @@ pub data Listing { kind: Kind, container: Text }
 
 // The listings by barcode.
 pub type PackingList = Map<Text, Listing>
+
+// A carton that's in a container. It has no listing if its barcode isn't on the packing list.
+pub data Carton { barcode: Text, container: Text, listing: Listing? }
+
+pub fn Carton.is_of_kind(self, kind: Kind) -> Bool {
+  @listing is some(listing) and listing.kind == kind
+}
+
+pub fn Carton.is_where_listed(self) -> Bool {
+  @listing is some(listing) and listing.container == @container
+}
