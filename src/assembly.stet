@@ -80,3 +80,7 @@ pub fn Assembly.add(edit self, take piece: Piece) {
 pub fn Assembly.piece_with(self, carton: Size) -> read Piece? { @pieces[try @piece_of[carton]] }
 
 pub fn Assembly.shortfall(self, line: Size) -> Int { @order[line].quantity - @shipped[line] }
+
+pub fn Assembly.stranded(self) -> List<Size> {
+  List.filled_by(@cartons.size, at => Size(at)).filter(at => @piece_of[at] is none)
+}

@@ -26,6 +26,13 @@ pub fn Product.kind_for(self, part: Part) -> Kind {
   Kind { code: part.code, finish: if part.has_finish { @finish } else { "" } }
 }
 
+pub data Need { kind: Kind, count: Count }
+
+// The cartons that make one piece.
+pub fn Product.needs(self) -> List<Need> {
+  @parts.map(part => Need { kind: @kind_for(part), count: part.count })
+}
+
 // `price` is for one piece.
 pub data OrderLine { product: Product, quantity: Count, price: Price }
 

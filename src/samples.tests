@@ -1,5 +1,9 @@
 // Furniture for the tests.
+import random
+import ./assembly { Assembly }
 import ./furniture { Carton, Catalog, Count, Kind, Listing, OrderLine, Part, Price, Product }
+import ./pieces
+import ./search { Budget }
 
 // All the models share hardware packs, and the two beds share rails too.
 pub fn catalog() -> Catalog {
@@ -32,4 +36,34 @@ pub fn cartons(words: Str) -> List<Carton> {
   }
 
   found
+}
+
+pub const plenty = Budget { steps: 1_000_000_000 }
+
+pub fn assembled(order: [OrderLine], loaded: [Carton]) -> Assembly {
+  var assembly = Assembly.new(order, loaded)
+  expect pieces.assemble(edit assembly, catalog(), plenty)
+  assembly
+}
+
+// A small, crowded shipment, in which most cartons could go to several pieces.
+pub fn random_order(edit rng: random.Rng) -> List<OrderLine> {
+  var order = List<OrderLine>()
+  for _ in 0..rng.between(1, 4) {
+    model = ["bed", "daybed", "wardrobe"][rng.below(3)]
+    order.push(line(model, ["oak", "ash"][rng.below(2)], rng.between(1, 3), Price(rng.below(6))))
+  }
+
+  order
+}
+
+pub fn random_cartons(edit rng: random.Rng, most: Int) -> List<Carton> {
+  var words = ""
+  for _ in 0..rng.below(most + 1) {
+    code = ["HEAD", "RAILS", "RAILS", "DOORS", "HW", "HW"][rng.below(6)]
+    finish = if code == "HW" { "" } else { ["oak", "ash"][rng.below(2)] }
+    words.add("C{rng.between(1, 2)}/{code}/{finish} ")
+  }
+
+  cartons(words)
 }
