@@ -1,0 +1,72 @@
+// The corrected packing list, which has a row for each loaded carton.
+import csv
+import ./assembly { Assembly }
+import ./furniture { Kind }
+
+// A carton is in an ordered piece, in an extra one, or in none. It's unknown if its barcode isn't
+// on the packing list.
+pub type Status = ordered | extra | stranded | unknown
+
+// `piece` counts from 1, and is the same for all the cartons of one piece. The texts are blank
+// where they don't apply.
+pub data Row {
+  container: Text,
+  barcode: Text,
+  kind: Kind,
+  status: Status,
+  piece: Int?,
+  model: Text,
+  listed_container: Text,
+}
+
+fn row_for(assembly: Assembly, at: Size) -> Row {
+  carton = assembly.cartons[at]
+  var row = Row {
+    container: carton.container,
+    barcode: carton.barcode,
+    kind: Kind { code: "", finish: "" },
+    status: :unknown,
+    piece: none,
+    model: "",
+    listed_container: "",
+  }
+
+  listing = carton.listing else return row
+  row = Row { ..row, kind: listing.kind, status: :stranded, listed_container: listing.container }
+  number = assembly.piece_of[at] else return row
+  piece = assembly.pieces[number]
+  status: Status = if piece.line is none { :extra } else { :ordered }
+  Row { ..row, status, piece: number + 1, model: piece.product.model }
+}
+
+pub fn rows(assembly: Assembly) -> List<Row> {
+  claim result.size == assembly.cartons.size
+  claim every at, carton in assembly.cartons {
+    result[at].barcode == carton.barcode and result[at].container == carton.container
+  }
+
+  List.filled_by(assembly.cartons.size, at => row_for(assembly, at))
+}
+
+// The list is for a spreadsheet, which needs the byte-order mark to show Vietnamese letters.
+pub fn csv_text(assembly: Assembly) -> Text {
+  var writer = csv.Writer.for_people(',', List.filled(8, csv.ColumnFormat.words))
+  writer.write_row([
+    "container", "barcode", "carton", "finish", "status", "piece", "model", "listed_container",
+  ])
+  for row in rows(assembly) {
+    piece = if row.piece is some(number) { "{number}" } else { "" }
+    writer.write_row([
+      row.container,
+      row.barcode,
+      row.kind.code,
+      row.kind.finish,
+      row.status.name,
+      piece,
+      row.model,
+      row.listed_container,
+    ])
+  }
+
+  "\u{feff}{writer.take_text()}"
+}

@@ -1,0 +1,122 @@
+// These tests run the real main on a simulated machine.
+import csv
+import server/scenarios { CommandResult, check_all_or_nothing, read_file, run_command, write_file }
+
+const catalog = """
+  model,carton,quantity,has_finish
+  Bed,HEAD,1,yes
+  Bed,HW,1,no
+  """
+
+const order = """
+  model,finish,quantity,price
+  Bed,Sồi,1,200
+  """
+
+const packing_list = """
+  barcode,carton,finish,container
+  A,HEAD,Sồi,C1
+  B,HW,,C1
+  C,HEAD,Teak,C2
+  D,HW,,C2
+  E,HEAD,Sồi,C2
+  """
+
+const command = "--catalog catalog --order order --packing-list list --out out scans"
+
+// Takes scans such as "A,C1,load B,C1,load", and puts them a second apart.
+fn scan_file(scans: Str) -> Text {
+  var text = "time,barcode,container,action\n"
+  for at, scan in scans.words().list() { text.add("{Moment.from_seconds(at)},{scan}\n") }
+  text
+}
+
+fn with_scans(scans: Str, scene: fn()) {
+  text = scan_file(scans)
+  files = [("catalog", catalog), ("order", order), ("list", packing_list), ("scans", text[..])]
+  scenarios.run(main, autostart: false, files: files.map(x => (x.0, x.1.bytes)), scene)
+}
+
+fn corrected_rows() -> List<List<Text>> {
+  text = read_file("out") else panic("the list was written")
+  csv.rows(text, ',')
+}
+
+test "the corrected list has every loaded carton, whatever became of it" with scenarios {
+  with_scans(
+    "E,C1,load D,C2,load C,C2,load b,c1,load B,C1,load A,C1,load =X,C2,load Y,C1,load Y,C1,unload",
+    () => {
+      _ = run_command(command)
+      expect corrected_rows().map(row => row.join(",")) == [
+        "container,barcode,carton,finish,status,piece,model,listed_container",
+        "C1,A,HEAD,Sồi,ordered,1,Bed,C1",
+        "C1,B,HW,,ordered,1,Bed,C1",
+        "C1,E,HEAD,Sồi,stranded,,,C2",
+        "C2,'=X,,,unknown,,,",
+        "C2,C,HEAD,Teak,extra,2,Bed,C2",
+        "C2,D,HW,,extra,2,Bed,C2",
+      ]
+    },
+  )
+}
+
+type Barcode = a | b | c | unlisted
+type Container = c1 | c2
+data Step { barcode: Barcode, container: Container, is_load: Bool, is_doubled: Bool }
+
+test "the list matches a plain account of the scans, even if a file is given twice" (
+  steps: List<Step>,
+) with scenarios {
+  var scans = "", aboard = List<(Barcode, Container)>()
+  for step in steps {
+    scan =
+      "{step.barcode.name},{step.container.name},{if step.is_load { "load" } else { "unload" }} "
+    scans.add(scan.repeat(if step.is_doubled { 2 } else { 1 }))
+    aboard.retain(
+      ((barcode, container)) => barcode != step.barcode
+        or not step.is_load and container != step.container
+    )
+    if step.is_load { aboard.push((step.barcode, step.container)) }
+  }
+
+  expected = aboard.map(((barcode, container)) => "{container.name} {barcode.name}").sorted()
+  with_scans(scans, () => {
+    for arguments in [command, "{command} scans"] {
+      _ = run_command(arguments)
+      expect corrected_rows()[1..].map(row => "{row[0]} {row[1]}".lower_ascii()) == expected
+    }
+  })
+}
+
+test "a mistake in the input is located, and leaves the last list alone" with scenarios {
+  with_scans("A,C1,load B,C1,lod", () => {
+    write_file("out", "earlier")
+    message = "whole-furniture: scans:3: action is \"lod\", but should be load or unload\n"
+    expect run_command(command) == CommandResult { exit_code: 2, stderr: message }
+    expect run_command("{command} absent").exit_code == 2
+    expect run_command(command.trim_suffix(" scans")).exit_code == 2
+    expect read_file("out") == "earlier"
+  })
+}
+
+test "an input is never overwritten" with scenarios {
+  with_scans("A,C1,load", () => {
+    name = each("catalog", "order", "list", "scans")
+    message = "whole-furniture: {name}: --out would overwrite this input\n"
+    expect run_command(command.replace("--out out", "--out ./{name}"))
+      == CommandResult { exit_code: 2, stderr: message }
+  })
+}
+
+test "a list that can't be written is an error" with scenarios {
+  with_scans("A,C1,load", () => {
+    expect run_command(command.replace("--out out", "--out absent/out")).exit_code == 3
+  })
+}
+
+test "whatever fails, the list is the old one or the new one" with scenarios {
+  with_scans("A,C1,load B,C1,load", () => {
+    write_file("out", "earlier")
+    check_all_or_nothing(command)
+  })
+}

@@ -1,0 +1,51 @@
+// Joins the scans to the packing list and the order.
+import ./assembly { Assembly }
+import ./furniture { Carton, PackingList }
+import ./inputs { Inputs }
+import ./loading { Positions, position_after }
+import ./pieces
+import ./search { Budget }
+
+// `is_best` is false if the budget ran out, and the cartons might be shared out better.
+pub data Shipment { assembly: Assembly, is_best: Bool }
+
+// In order of container and then barcode.
+fn loaded_cartons(packing_list: PackingList, positions: Positions) -> List<Carton> {
+  claim every carton in result {
+    positions.get(carton.barcode) == carton.container
+      and carton.listing == packing_list.get(carton.barcode)
+  }
+
+  claim every barcode: Text {
+    result.count(carton => carton.barcode == barcode) == if positions.has(barcode) { 1 } else { 0 }
+  }
+
+  var cartons = List<Carton>()
+  for barcode, container in positions {
+    cartons.push(Carton { barcode, container, listing: packing_list.get(barcode) })
+  }
+
+  cartons.sort_by(carton => (carton.container[..], carton.barcode[..]))
+  cartons
+}
+
+pub fn work_out(given: Inputs, budget: Budget) -> Shipment {
+  claim result.assembly.order == given.order
+
+  // Each carton is what the packing list says, and where the scans say.
+  claim every carton in result.assembly.cartons {
+    position_after(given.scans, carton.barcode) == carton.container
+      and carton.listing == given.packing_list.get(carton.barcode)
+  }
+
+  // A loaded barcode is one carton, however often it was scanned, and any other is none.
+  claim every barcode: Text {
+    result.assembly.cartons.count(carton => carton.barcode == barcode)
+      == if position_after(given.scans, barcode) is none { 0 } else { 1 }
+  }
+
+  cartons = loaded_cartons(given.packing_list, loading.replay(given.scans))
+  var assembly = Assembly.new(given.order, cartons)
+  is_best = pieces.assemble(edit assembly, given.catalog, budget)
+  Shipment { assembly, is_best }
+}
