@@ -29,6 +29,10 @@ pub fn Shelves.pile(self, container: Str) -> Pile {
   pile
 }
 
+pub fn Shelves.count(self, container: Str, kind: Kind) -> Int {
+  if @by_container[container].get(kind) is some(shelf) { shelf.size } else { 0 }
+}
+
 // Takes `count` cartons, or as many as there are.
 pub fn Shelves.take_up_to(edit self, container: Str, kind: Kind, count: Int) -> List<Size> {
   edit shelf = @by_container[container].get(kind) else return []
