@@ -4,6 +4,7 @@ import io
 import system
 import ./corrected_list
 import ./inputs
+import ./report
 import ./search { Budget }
 import ./sheet
 import ./shipment
@@ -14,7 +15,7 @@ data Options {
   order: cli.File,         // CSV of model, finish, quantity, price
   packing_list: cli.File,  // CSV of barcode, carton, finish, container
   out: cli.File,           // where to write the corrected packing list
-  effort: Effort = 5,      // search for about N seconds for the best use of shared cartons
+  effort: Effort = 5,      // about how many seconds each search may take
   scans: ScanFiles,        // CSV of time, barcode, container, action
 }
 
@@ -25,6 +26,7 @@ type Effort = Int where 0 <= it <= 9_000_000_000
 
 Options is cli.Cli { scans as "SCANS" }
 
+const exit_needs_attention: u8 = 1
 const exit_bad_input: u8 = 2
 const exit_lost_output: u8 = 3
 
@@ -71,5 +73,9 @@ fn main() -> u8 {
     return complain(exit_lost_output, "the corrected list wasn't written: {e}")
   }
 
-  0
+  io.write_stdout(report.text(found, given.packing_list)) catch e {
+    return complain(exit_lost_output, "the report is incomplete: {e}")
+  }
+
+  if found.is_as_ordered() { 0 } else { exit_needs_attention }
 }

@@ -120,3 +120,57 @@ test "whatever fails, the list is the old one or the new one" with scenarios {
     check_all_or_nothing(command)
   })
 }
+
+test "the exit code is 0 only for exactly the order, with nothing in doubt" with scenarios {
+  (scans, exit_code, second_line) = each(
+    ("A,C1,load B,C1,load B,C1,load", 0, ""),
+    ("", 1, "Needs attention: 1 missing piece."),
+    ("A,C1,load B,C1,load D,C1,load", 1, "Needs attention: 1 stranded carton."),
+    ("A,C1,load B,C1,load E,C2,load D,C2,load", 1, "Needs attention: 1 extra piece."),
+    ("A,C1,load B,C1,load B,C2,unload", 1, "Needs attention: 1 doubtful scan."),
+  )
+
+  with_scans(scans, () => {
+    ran = run_command(command)
+    expect ran.exit_code == exit_code and ran.stderr == ""
+    expect ran.stdout.lines()[1] == second_line
+  })
+}
+
+test "an empty container and an extra piece are both shown" with scenarios {
+  with_scans("C,C2,load D,C2,load", () => {
+    shown = run_command(command).stdout
+    expect shown.contains("Container C1: 0 complete pieces (0 cartons loaded, 2 listed)\n\n")
+    expect shown.contains("Container C2: 1 complete piece (2 cartons loaded, 3 listed)\n")
+    expect shown.contains("  Bed (Teak)         0      1\n")
+  })
+}
+
+test "the report says so if the search stopped early" with scenarios {
+  with_scans("A,C1,load B,C1,load E,C2,load D,C2,load", () => {
+    expect run_command("{command} --effort 0").stdout.contains("The search stopped early.")
+    expect not run_command(command).stdout.contains("The search stopped early.")
+  })
+}
+
+test "a scanned label can't send codes to the terminal" with scenarios {
+  with_scans("\u{1b}[2J,C\u{1b}[2J,load A,C\u{1b}[2J,unload", () => {
+    ran = run_command(command)
+    expect ran.exit_code == 1 and not ran.stdout.contains("\u{1b}")
+  })
+}
+
+test "damaged input is reported or read, and never crashes the program" (
+  position: u16,
+  new_byte: u8?,
+) with scenarios {
+  with_scans("A,C1,load B,C1,load E,C2,load E,C2,unload", () => {
+    name = each("catalog", "order", "list", "scans")
+    var contents = scenarios.read_file_bytes(name) else panic("it's one of the inputs")
+    at = Int(position) % contents.size
+    if new_byte is some(byte) { contents[at] = byte } else { contents.truncate(at) }
+    write_file(name, contents)
+    ran = run_command(command)
+    expect ran.exit_code <= 2 and ran.stdout.is_empty() == (ran.exit_code == 2)
+  })
+}

@@ -2,12 +2,21 @@
 import ./assembly { Assembly }
 import ./furniture { Carton, PackingList }
 import ./inputs { Inputs }
-import ./loading { Positions, position_after }
+import ./loading { DoubtfulScan, Positions, position_after }
 import ./pieces
 import ./search { Budget }
+import ./top_up { TopUp }
 
 // `is_best` is false if the budget ran out, and the cartons might be shared out better.
-pub data Shipment { assembly: Assembly, is_best: Bool }
+pub data Shipment { assembly: Assembly, top_up: TopUp, doubts: List<DoubtfulScan>, is_best: Bool }
+
+// The containers hold the whole order and nothing else, and no scan is in doubt.
+pub fn Shipment.is_as_ordered(self) -> Bool {
+  @assembly.shipped == @assembly.order.map(line => Int(line.quantity))
+    and @assembly.pieces.all(piece => piece.line is not none)
+    and @assembly.stranded().is_empty()
+    and @doubts.is_empty()
+}
 
 // In order of container and then barcode.
 fn loaded_cartons(packing_list: PackingList, positions: Positions) -> List<Carton> {
@@ -47,5 +56,7 @@ pub fn work_out(given: Inputs, budget: Budget) -> Shipment {
   cartons = loaded_cartons(given.packing_list, loading.replay(given.scans))
   var assembly = Assembly.new(given.order, cartons)
   is_best = pieces.assemble(edit assembly, given.catalog, budget)
-  Shipment { assembly, is_best }
+  advice = top_up.plan(assembly, given.packing_list, budget)
+  doubts = loading.doubtful_scans(given.scans)
+  Shipment { assembly, doubts, is_best: is_best and advice.is_best, top_up: advice }
 }

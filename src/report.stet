@@ -1,0 +1,240 @@
+// The report for the loading foreman.
+import printf
+import unicode { Align }
+import ./assembly { Assembly }
+import ./furniture { Kind, Money, PackingList, Product }
+import ./loading { DoubtfulScan }
+import ./shipment { Shipment }
+import ./top_up { Completion, Missing }
+
+pub fn text(shipment: Shipment, packing_list: PackingList) -> Text {
+  assembly = shipment.assembly
+  sections = [summary(shipment), order_section(assembly)]
+    + container_sections(assembly, packing_list)
+    + [
+      completions_section(
+        "Load these to complete the most valuable pieces",
+        shipment.top_up.ready,
+        assembly,
+      ),
+      completions_section(
+        "These pieces need cartons that the packing list can't supply",
+        shipment.top_up.blocked,
+        assembly,
+      ),
+      differences_section(assembly, packing_list),
+      doubts_section(shipment.doubts),
+    ]
+
+  sections.filter(section => not section.is_empty()).join("\n")
+}
+
+// A title over an indented table, or nothing if there are no rows.
+fn section(title: Str, header: [Text], rows: [List<Text>], alignments: [Align] = []) -> Text {
+  if rows.is_empty() { return "" }
+  "{title}\n{indented_table(header, rows, alignments)}"
+}
+
+fn indented_table(header: [Text], rows: [List<Text>], alignments: [Align]) -> Text {
+  if rows.is_empty() { return "" }
+  lines = unicode.format_table([copy header] + rows, alignments)
+  lines.lines().map(line => "  {line}\n").join("")
+}
+
+fn with_finish(name: Str, finish: Str) -> Text {
+  if finish.is_empty() { name } else { "{name} ({finish})" }
+}
+
+fn product_name(product: Product) -> Text { with_finish(product.model, product.finish) }
+
+fn kind_name(kind: Kind) -> Text { with_finish(kind.code, kind.finish) }
+
+fn money(amount: Money) -> Text { amount.text().with_commas() }
+
+fn summary(shipment: Shipment) -> Text {
+  assembly = shipment.assembly
+  var worth: Money = 0, full_worth: Money = 0
+  for at, line in assembly.order {
+    worth += line.price * assembly.shipped[at]
+    full_worth += line.price * line.quantity
+  }
+
+  complete = assembly.shipped.sum()
+  ordered = assembly.order.sum(line => Int(line.quantity))
+  var lines = "Complete: {complete.with_commas()} of {ordered.with_noun("ordered piece")}, worth {money(worth)} of {money(full_worth)}.\n"
+  problems = [
+    (ordered - complete, "missing piece"),
+    (assembly.pieces.size - complete, "extra piece"),
+    (assembly.stranded().size, "stranded carton"),
+    (shipment.doubts.size, "doubtful scan"),
+  ].filter(((count, _)) => count > 0)
+
+  if not problems.is_empty() {
+    lines.add(
+      "Needs attention: {problems.map(((count, noun)) => count.with_noun(noun)).join(", ")}.\n"
+    )
+  }
+
+  if not shipment.is_best {
+    lines.add(
+      "The search stopped early. Every piece below is complete, but there may be a better\n"
+    )
+    lines.add("way to share out the cartons. A higher --effort searches for longer.\n")
+  }
+
+  lines
+}
+
+fn order_section(assembly: Assembly) -> Text {
+  var rows = List<List<Text>>()
+  for at, line in assembly.order {
+    counts = [Int(line.quantity), assembly.shipped[at], assembly.shortfall(at)]
+    rows.push(
+      [product_name(line.product), money(line.price)] + counts.map(count => count.with_commas())
+    )
+  }
+
+  section("Order", ["Piece", "Price", "Ordered", "Complete", "Short"], rows, [
+    :left,
+    :right,
+    :right,
+    :right,
+    :right,
+  ])
+}
+
+data PieceCounts { ordered: Int = 0, extra: Int = 0 }
+
+// What one container holds. `stranded` has the barcodes of each kind, which is none if unknown.
+data Contents {
+  listed: Int = 0,
+  loaded: Int = 0,
+  pieces: Map<Product, PieceCounts> = Map(),
+  stranded: Map<Kind?, List<Text>> = Map(),
+}
+
+// A container that's on the packing list gets a section even if it's empty.
+fn container_sections(assembly: Assembly, packing_list: PackingList) -> List<Text> {
+  var containers = Map<Text, Contents>()
+  for _, listing in packing_list {
+    if not listing.container.is_empty() {
+      containers.get_or_insert(listing.container, Contents {}).listed += 1
+    }
+  }
+
+  for at, carton in assembly.cartons {
+    edit contents = containers.get_or_insert(carton.container, Contents {})
+    contents.loaded += 1
+    if assembly.piece_of[at] is none {
+      contents.stranded.get_or_insert(carton.listing?.kind, []).push(carton.barcode)
+    }
+  }
+
+  for piece in assembly.pieces {
+    edit counts = containers[piece.container].pieces.get_or_insert(piece.product, PieceCounts {})
+    if piece.line is none { counts.extra += 1 } else { counts.ordered += 1 }
+  }
+
+  containers.keys().sorted().map(name => container_section(name, containers[name]))
+}
+
+fn container_section(name: Str, contents: Contents) -> Text {
+  var total = 0, pieces = List<List<Text>>(), stranded = List<List<Text>>()
+  for product, counts in contents.pieces {
+    total += counts.ordered + counts.extra
+    pieces.push([product_name(product), counts.ordered.with_commas(), counts.extra.with_commas()])
+  }
+
+  for kind, barcodes in contents.stranded {
+    described: Text = if kind is some(known) { kind_name(known) } else { "unknown" }
+    stranded.push([described, barcodes.size.with_commas(), barcodes.join(" ")])
+  }
+
+  cartons = "{contents.loaded.with_noun("carton")} loaded, {contents.listed.with_commas()} listed"
+  "Container {printf.replace_control_chars(name)}: {total.with_noun("complete piece")} ({cartons})\n"
+    + indented_table(["Complete", "On order", "Extra"], pieces, [:left, :right, :right])
+    + indented_table(["Stranded", "Count", "Barcodes"], stranded, [:left, :right])
+}
+
+// Such as "A1 A2 not loaded, A3 in C2, 4 to be found".
+fn sources(missing: Missing) -> Text {
+  var barcodes = Map<Text, List<Text>>()
+  for spare in missing.spares {
+    place: Text = if spare.container is some(container) { "in {container}" } else { "not loaded" }
+    barcodes.get_or_insert(place, []).push(spare.barcode)
+  }
+
+  var phrases = barcodes.map((place, there) => "{there.join(" ")} {place}")
+  unlisted = missing.count - missing.spares.size
+  if unlisted > 0 { phrases.push("{unlisted.with_commas()} to be found") }
+  phrases.join(", ")
+}
+
+fn completions_section(title: Str, completions: [Completion], assembly: Assembly) -> Text {
+  var rows = List<List<Text>>()
+  for completion in completions {
+    line = assembly.order[completion.line]
+    var lead: List<Text> = [
+      "{completion.count.with_commas()} x {product_name(line.product)}",
+      money(line.price * completion.count),
+      completion.container else "any one",
+    ]
+
+    for missing in completion.missing {
+      rows.push(
+        lead + ["{missing.count.with_commas()} x {kind_name(missing.kind)}", sources(missing)]
+      )
+      lead = ["", "", ""]
+    }
+  }
+
+  section(title, ["Pieces", "Worth", "Container", "Missing", "Where they are"], rows, [
+    :left,
+    :right,
+  ])
+}
+
+fn differences_section(assembly: Assembly, packing_list: PackingList) -> Text {
+  // The keys are the rows, apart from their barcodes.
+  var groups = Map<List<Text>, List<Text>>(), positions = Map<Text, Text>()
+  for carton in assembly.cartons {
+    positions[carton.barcode] = carton.container
+    if carton.listing is none {
+      groups.get_or_insert(["unknown", "not listed", carton.container], []).push(carton.barcode)
+    }
+  }
+
+  for barcode, listing in packing_list {
+    position = positions.get(barcode)
+    if position is some(container)
+        and (listing.container.is_empty() or listing.container == container) {
+      continue
+    }
+
+    listed: Str = if listing.container.is_empty() { "any" } else { listing.container }
+    groups.get_or_insert([kind_name(listing.kind), listed, position else "not loaded"], [])
+      .push(barcode)
+  }
+
+  rows = groups.map((cells, barcodes) => cells + [barcodes.join(" ")])
+  section("Differences from the packing list", ["Carton", "Listed in", "Now in", "Barcodes"], rows)
+}
+
+fn explanation(found: DoubtfulScan) -> Text {
+  container = found.scan.container
+  match found.doubt {
+    :still_in(other) => "loaded into {container}, but never scanned off {other}"
+    :was_in(other) => "scanned off {container}, but it was loaded into {other}"
+    :not_loaded => "scanned off {container}, but it wasn't loaded"
+    :same_time => "contradicts a scan with the same time, and was taken to be the later"
+  }
+}
+
+fn doubts_section(doubts: [DoubtfulScan]) -> Text {
+  var rows = List<List<Text>>()
+  for found in doubts {
+    rows.push([found.scan.barcode, found.scan.source, explanation(found)])
+  }
+
+  section("Doubtful scans", ["Barcode", "Scan", "Problem"], rows)
+}
