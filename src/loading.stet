@@ -85,9 +85,8 @@ fn order_matters(first: Scan, second: Scan) -> Bool {
 }
 
 fn doubt_about(scan: Scan, previous: Scan?, position: Str?) -> Doubt? {
-  if previous is some(earlier) {
-    if is_repeat(scan, earlier) { return none }
-    if earlier.time == scan.time and order_matters(earlier, scan) { return :same_time }
+  if previous is some(earlier) and earlier.time == scan.time and order_matters(earlier, scan) {
+    return :same_time
   }
 
   container = position else return if scan.action is :unload { :not_loaded } else { none }
@@ -98,17 +97,23 @@ fn doubt_about(scan: Scan, previous: Scan?, position: Str?) -> Doubt? {
   }
 }
 
-// The scans have to be in the order in which they happened.
+// Returns the latest doubt about each carton, unless a later scan has settled where it is. A repeat
+// settles nothing, as it may be a second beep. The scans have to be in the order that they
+// happened.
 pub fn doubtful_scans(scans: [Scan]) -> List<DoubtfulScan> {
-  var positions = Positions(), latest = Map<Text, Scan>(), found = List<DoubtfulScan>()
+  var positions = Positions(), latest = Map<Text, Scan>(), open = Map<Text, DoubtfulScan>()
   for scan in scans {
-    if doubt_about(scan, latest.get(scan.barcode), positions.get(scan.barcode)) is some(doubt) {
-      found.push(DoubtfulScan { scan, doubt })
+    if latest.get(scan.barcode) is not some(previous) or not is_repeat(scan, previous) {
+      if doubt_about(scan, latest.get(scan.barcode), positions.get(scan.barcode)) is some(doubt) {
+        open[scan.barcode] = DoubtfulScan { scan, doubt }
+      } else if open.get(scan.barcode) is some(earlier) and earlier.scan.time < scan.time {
+        _ = open.swap_remove(scan.barcode)
+      }
     }
 
     apply(edit positions, scan)
     latest[scan.barcode] = scan
   }
 
-  found
+  open.values().sorted_by(found => found.scan.time)
 }

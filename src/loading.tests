@@ -23,12 +23,14 @@ test "a carton can be taken off, even twice, and loaded elsewhere" {
 test "a second container takes the carton from the first, and a late unload doesn't undo that" {
   scans = story([(:load, "C1"), (:load, "C2"), (:unload, "C1")])
   expect replay(scans).get("A") == "C2"
-  expect doubts(scans) == [:still_in("C1"), :was_in("C2")]
+  expect doubts(scans[..2]) == [:still_in("C1")] and doubts(scans) == [:was_in("C2")]
 }
 
 test "taking off a carton that isn't loaded doesn't cancel a later load" {
   scans = story([(:unload, "C1"), (:load, "C1")])
-  expect replay(scans).get("A") == "C1" and doubts(scans) == [:not_loaded]
+  expect replay(scans).get("A") == "C1"
+    and doubts(scans[..1]) == [:not_loaded]
+    and doubts(scans).is_empty()
 }
 
 test "scans with the same time are doubted only if their order matters" {
@@ -37,4 +39,9 @@ test "scans with the same time are doubted only if their order matters" {
   expect doubts([scan_at(0, :load, "C1"), scan_at(0, :load, "C2", "B")]).is_empty()
   expect doubts([scan_at(0, :load, "C1"), scan_at(1, :unload, "C1"), scan_at(1, :load, "C2")])
     .is_empty()
+}
+
+test "scanning a carton off and on again settles a doubt, and a second beep doesn't" {
+  scans = story([(:load, "C1"), (:load, "C2"), (:load, "C2"), (:unload, "C2"), (:load, "C2")])
+  expect doubts(scans[..3]) == [:still_in("C1")] and doubts(scans).is_empty()
 }
