@@ -1,0 +1,96 @@
+#!/usr/bin/env python3
+"""Runs a season's worth of cartons through the built program, and audits the corrected list."""
+import collections
+import csv
+import datetime
+import os
+import random
+import subprocess
+
+CONTAINERS = int(os.environ.get("CONTAINERS", 200))
+PIECES_PER_CONTAINER = 120
+FINISHES = ["sồi", "óc chó", "teak"]
+rng = random.Random(1)
+
+
+def write(name, header, rows):
+    with open(name, "w", newline="", encoding="utf-8") as file:
+        csv.writer(file).writerows([header.split()] + rows)
+
+
+def kinds(model, finish):
+    return [
+        (code, "" if code.startswith("HW") else finish)
+        for code, count in catalog[model].items()
+        for _ in range(count)
+    ]
+
+
+catalog = {
+    f"M{n}": {f"BODY{n}": 1, f"RAIL{n % 5}": rng.randint(1, 2), f"HW{n % 3}": rng.randint(1, 3)}
+    for n in range(40)
+}
+products = [(model, finish) for model in catalog for finish in FINISHES]
+ordered, listed = collections.Counter(), {}
+for container in range(CONTAINERS):
+    for product in rng.choices(rng.sample(products, 12), k=PIECES_PER_CONTAINER):
+        ordered[product] += 1
+        for kind in kinds(*product):
+            listed[f"V{len(listed)}"] = (*kind, f"C{container}")
+
+# Some cartons are forgotten, misloaded, scanned twice or taken back off.
+scans, aboard = [], {}
+for barcode, (_, _, container) in listed.items():
+    luck = rng.random()
+    if luck < 0.02:
+        continue
+    if luck < 0.04:
+        container = f"C{rng.randrange(CONTAINERS)}"
+    scans += [(barcode, container, "load")] * rng.choice([1, 1, 1, 2])
+    if luck > 0.98:
+        scans.append((barcode, container, "unload"))
+    else:
+        aboard[barcode] = container
+
+start = datetime.datetime(2027, 1, 7)
+timed = [(start + datetime.timedelta(seconds=at), *scan) for at, scan in enumerate(scans)]
+rng.shuffle(timed)
+write("scans.csv", "time barcode container action", timed)
+write("list.csv", "barcode carton finish container", [(key, *row) for key, row in listed.items()])
+write(
+    "order.csv",
+    "model finish quantity price",
+    [(*product, count, rng.randint(2000, 20000) * 1000) for product, count in ordered.items()],
+)
+write(
+    "catalog.csv",
+    "model carton quantity has_finish",
+    [
+        (model, code, count, "no" if code.startswith("HW") else "yes")
+        for model, parts in catalog.items()
+        for code, count in parts.items()
+    ],
+)
+
+arguments = "--catalog catalog.csv --order order.csv --packing-list list.csv --out out.csv scans.csv"
+ran = subprocess.run([os.environ["PROGRAM"], *arguments.split()], capture_output=True, encoding="utf-8")
+assert ran.returncode == 1 and ran.stderr == "", ran.stderr
+assert "stopped early" not in ran.stdout
+
+with open("out.csv", newline="", encoding="utf-8-sig") as file:
+    rows = list(csv.DictReader(file))
+assert len(rows) == len(aboard)
+assert {row["barcode"]: row["container"] for row in rows} == aboard
+
+pieces, shipped = collections.defaultdict(list), collections.Counter()
+for row in rows:
+    if row["piece"]:
+        pieces[row["piece"]].append(row)
+for cartons in pieces.values():
+    held = sorted(listed[row["barcode"]][:2] for row in cartons)
+    product = (cartons[0]["model"], max(finish for _, finish in held))
+    assert held == sorted(kinds(*product))
+    assert len({row["container"] for row in cartons}) == 1
+    shipped[product] += cartons[0]["status"] == "ordered"
+assert all(count <= ordered[product] for product, count in shipped.items())
+assert ran.stdout.startswith(f"Complete: {sum(shipped.values()):,} of {sum(ordered.values()):,} ")
