@@ -45,6 +45,16 @@ pub fn rows(assembly: Assembly) -> List<Row> {
     result[at].barcode == carton.barcode and result[at].container == carton.container
   }
 
+  // A row names the piece that its carton is in, and calls it ordered only if it is.
+  claim every at, owner in assembly.piece_of {
+    if owner is some(number) {
+      result[at].piece == number + 1
+        and (result[at].status is :ordered) == (assembly.pieces[number].line is not none)
+    } else {
+      result[at].piece is none and result[at].status is :stranded | :unknown
+    }
+  }
+
   List.filled_by(assembly.cartons.size, at => row_for(assembly, at))
 }
 

@@ -174,3 +174,22 @@ test "damaged input is reported or read, and never crashes the program" (
     expect ran.exit_code <= 2 and ran.stdout.is_empty() == (ran.exit_code == 2)
   })
 }
+
+test "the largest prices and quantities don't overflow" with scenarios {
+  with_scans("A,C1,load B,C1,load E,C2,load D,C2,load", () => {
+    write_file("catalog", "{catalog}\nTower,HW,{Int.max_value()},no")
+    (row, first_words) = each(
+      (
+        "1,92233720368547758.07",
+        "Complete: 1 of 1 ordered piece, worth 92,233,720,368,547,758.07 ",
+      ),
+      (
+        "4611686018427387903,0.02",
+        "Complete: 2 of 4,611,686,018,427,387,903 ordered pieces, worth 0.04 ",
+      ),
+    )
+
+    write_file("order", "model,finish,quantity,price\nBed,Sồi,{row}")
+    expect run_command(command).stdout.starts_with(first_words)
+  })
+}
