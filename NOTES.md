@@ -18,3 +18,26 @@
 5. The buyer is never counted as getting more pieces than were ordered.
 6. Loading the cartons that are listed as missing really completes the pieces that they're listed
    for, and breaks up no ordered piece.
+
+## Other rules that a user would notice
+- Names and barcodes match whatever their case, and however an accent was typed. They're shown as
+  first spelled. Accents count, so "Sồi" and "Soi" are different finishes.
+- A time with no offset is Vietnam's (+07:00). Scans with the same time stay in the order given.
+- Loading a carton into a second container takes it out of the first, and is reported as doubtful.
+- A doubt about a carton is dropped once a later, consistent scan settles it, as scanning it off and
+  on again does. A repeat of the doubtful scan settles nothing.
+- A carton whose barcode isn't on the packing list counts as stranded, and completes nothing.
+- A listed carton may have no container yet, or a code that no model uses.
+- The input is refused, and nothing is written, if a barcode is listed twice, the order names a model
+  that isn't in the catalog, a finish is missing or is given where the catalog has none, or `--out`
+  is one of the inputs. So is a price with three decimals, since 12.500 may mean 12,500.
+- The order may have several lines for one product. Between choices of equal value, either may be
+  taken, but the same files always give the same answer.
+- Extra pieces are made from what the ordered ones leave, and as many as possible.
+- Among cartons of one kind, those that weren't listed for their container are left over first.
+- A missing piece is completed in the container that has most of its cartons with a finish, and then
+  most of its cartons. The program doesn't know whether that container has room.
+- Missing cartons come first from those that aren't loaded, and then from other containers, where
+  they may be stranded or in an extra piece.
+- In the corrected list, a cell that a spreadsheet would run or change, such as =A1 or 007, gets a '
+  before it.
