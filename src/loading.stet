@@ -33,13 +33,7 @@ pub fn replay(scans: [Scan]) -> Positions {
   claim every barcode: Text { result.get(barcode) == position_after(scans, barcode) }
 
   var positions = Positions()
-  for at, scan in scans {
-    invariant every barcode: Text {
-      positions.get(barcode) == position_after(scans[..at], barcode)
-    }
-
-    apply(edit positions, scan)
-  }
+  for scan in scans { apply(edit positions, scan) }
 
   positions
 }
