@@ -45,13 +45,30 @@ pub fn rows(assembly: Assembly) -> List<Row> {
     result[at].barcode == carton.barcode and result[at].container == carton.container
   }
 
-  // A row names the piece that its carton is in, and calls it ordered only if it is.
+  // A row repeats what the packing list says of its carton, and is unknown only if that's nothing.
+  claim every at, carton in assembly.cartons {
+    if carton.listing is some(listing) {
+      result[at].status is not :unknown
+        and result[at].kind == listing.kind
+        and result[at].listed_container == listing.container
+    } else {
+      result[at].status is :unknown
+        and result[at].kind == Kind { code: "", finish: "" }
+        and result[at].listed_container == ""
+    }
+  }
+
+  // A row names the piece that its carton is in, and says whether that was ordered.
   claim every at, owner in assembly.piece_of {
     if owner is some(number) {
       result[at].piece == number + 1
+        and result[at].model == assembly.pieces[number].product.model
         and (result[at].status is :ordered) == (assembly.pieces[number].line is not none)
+        and (result[at].status is :extra) == (assembly.pieces[number].line is none)
     } else {
-      result[at].piece is none and result[at].status is :stranded | :unknown
+      result[at].piece is none
+        and result[at].model == ""
+        and result[at].status is :stranded | :unknown
     }
   }
 
