@@ -1,0 +1,123 @@
+// Shipments drawn at random, catalog and all. They reach the program as CSV, and share none of its
+// types or helpers.
+import random
+import ./corrected_list
+import ./inputs
+import ./printout { Printout }
+import ./report
+import ./samples
+import ./search { Budget }
+import ./sheet { File }
+import ./shipment
+
+pub data Part { model: Text, code: Text, count: Int }
+pub data Line { model: Text, finish: Text, quantity: Int, cents: Int }
+
+// `listed_in` is blank if no container was chosen, and `now_in` if the carton isn't loaded. `code`
+// is blank if it isn't on the packing list.
+pub data Carton { barcode: Text, code: Text, finish: Text, listed_in: Text, now_in: Text }
+
+pub data Yard { parts: List<Part>, order: List<Line>, cartons: List<Carton> }
+
+fn has_finish(code: Str) -> Bool { not code.starts_with("HW") }
+
+// As the report writes a product or a kind of carton.
+pub fn name(base: Str, finish: Str) -> Text {
+  if finish == "" { base } else { "{base} ({finish})" }
+}
+
+// The cartons of one piece, as codes and finishes.
+pub fn Yard.recipe(self, model: Str, finish: Str) -> List<(Text, Text)> {
+  var kinds = List<(Text, Text)>()
+  for part in @parts.filter(part => part.model == model) {
+    kinds.grow_by(part.count, (part.code, if has_finish(part.code) { finish } else { "" }))
+  }
+
+  kinds
+}
+
+// Up to four models share five codes. The packing list is roughly the order, in up to four
+// containers, and the loading is anything from perfect to chaotic.
+pub fn yard(seed: Int) -> Yard {
+  var rng = random.new(seed), drawn = Yard { parts: [], order: [], cartons: [] }
+  models = List.filled_by(rng.between(1, 4), at => "Model {at}")
+  containers = List.filled_by(rng.between(1, 4), at => "C{at}")
+  for model in models {
+    for code in rng.sample(["HEAD", "RAILS", "DOORS", "HW1", "HW2"], rng.between(1, 3)) {
+      drawn.parts.push(Part { model, code, count: [1, 1, 2, 3][rng.below(4)] })
+    }
+  }
+
+  slips = [0.0, 0.1, 0.2, 0.5][rng.below(4)]
+  for _ in 0..rng.between(1, 5) {
+    model = models[rng.below(models.size)]
+    is_wooden = drawn.parts.any(part => part.model == model and has_finish(part.code))
+    finish = if is_wooden { ["sồi", "óc chó"][rng.below(2)] } else { "" }
+    cents = [0, 1, 24_000, 24_000, 27_550, 161_000][rng.below(6)]
+    line = Line { model, finish, quantity: rng.between(1, 4), cents }
+    if not rng.chance(slips / 2.0) { drawn.order.push(line) }
+    for _ in 0..line.quantity { drawn.pack(line, containers[rng.below(containers.size)]) }
+  }
+
+  drawn.cartons.retain(_ => not rng.chance(slips / 2.0))
+  for edit carton in drawn.cartons {
+    if rng.chance(slips) { carton.now_in = containers[rng.below(containers.size)] }
+    if rng.chance(slips) { carton.now_in = "" }
+    if rng.chance(0.1) { carton.listed_in = "" }
+    if rng.chance(slips / 4.0) {
+      carton = Carton { ..carton, code: "", finish: "", listed_in: "" }
+    }
+  }
+
+  rng.shuffle(edit drawn.cartons)
+  drawn
+}
+
+fn Yard.pack(edit self, line: Line, container: Str) {
+  for (code, finish) in @recipe(line.model, line.finish) {
+    barcode = "V{@cartons.size}"
+    @cartons.push(Carton { barcode, code, finish, listed_in: container, now_in: container })
+  }
+}
+
+fn file(header: Str, rows: [Text]) -> File {
+  File { name: "drawn", text: "{header}\n{rows.join("\n")}" }
+}
+
+pub fn Yard.run(self, budget: Budget = samples.plenty) -> Printout {
+  given = inputs.read(inputs.Files {
+    catalog: file(
+      "model,carton,quantity,has_finish",
+      @parts.map(
+        part => "{part.model},{part.code},{part.count},{if has_finish(part.code) { "yes" } else { "no" }}"
+      ),
+    ),
+    order: file(
+      "model,finish,quantity,price",
+      @order.map(
+        line => "{line.model},{line.finish},{line.quantity},{line.cents / 100}.{(line.cents % 100).zero_pad(2)}"
+      ),
+    ),
+    packing_list: file(
+      "barcode,carton,finish,container",
+      @cartons
+        .filter(carton => carton.code != "")
+        .map(carton => "{carton.barcode},{carton.code},{carton.finish},{carton.listed_in}"),
+    ),
+    scans: [
+      file(
+        "time,barcode,container,action",
+        @cartons
+          .filter(carton => carton.now_in != "")
+          .map(carton => "2027-01-07 08:00,{carton.barcode},{carton.now_in},load"),
+      ),
+    ],
+  })
+
+  found = shipment.work_out(given, budget)
+  printout.read(
+    report.text(found, given.packing_list),
+    corrected_list.csv_text(found.assembly),
+    found.is_as_ordered(),
+  )
+}

@@ -1,0 +1,151 @@
+// These tests see only the text of the report and the corrected list, on drawn shipments.
+import ./drawn { Yard, name }
+import ./printout { Printout, Row, number }
+
+data Piece { container: Text, product: Text, status: Text }
+
+// The pieces on the corrected list, each of which has to be whole.
+fn pieces_on(rows: [Row], yard: Yard) -> List<Piece> {
+  rows
+    .filter(row => row.piece is not none)
+    .sorted_by(row => row.piece else 0)
+    .group_by(row => row.piece)
+    .map((_, own) => {
+      first = own[0]
+      finish = own.map(row => row.finish).max() else ""
+      expect own.all(
+        row => (row.container, row.model, row.status)
+          == (first.container, first.model, first.status)
+      )
+      expect own.map(row => (row.carton, row.finish)).sorted()
+        == yard.recipe(first.model, finish).sorted()
+      Piece { container: first.container, product: name(first.model, finish), status: first.status }
+    })
+}
+
+fn check_rows(shown: Printout, yard: Yard) {
+  loaded = yard.cartons.filter(carton => carton.now_in != "")
+  expect shown.rows.map(row => [
+    row.container,
+    row.barcode,
+    row.carton,
+    row.finish,
+    row.listed_container,
+  ])
+    == loaded
+      .map(carton => [carton.now_in, carton.barcode, carton.code, carton.finish, carton.listed_in])
+      .sorted()
+}
+
+fn check_containers(shown: Printout, yard: Yard) {
+  names = Set.of(yard.cartons.flat_map(carton => [carton.listed_in, carton.now_in]))
+    .keys()
+    .filter(container => container != "")
+    .sorted()
+  sections = shown.sections.filter(section => section.title.starts_with("Container "))
+  expect sections.size == names.size
+  for at, container in names {
+    rows = shown.rows.filter(row => row.container == container)
+    pieces = pieces_on(rows, yard)
+    listed = yard.cartons.count(carton => carton.listed_in == container)
+    cartons = "{rows.size.with_noun("carton")} loaded, {listed} listed"
+    expect sections[at].title
+      == "Container {container}: {pieces.size.with_noun("complete piece")} ({cartons})"
+
+    var expected = List<List<Text>>()
+    if not pieces.is_empty() { expected.push(["Complete", "On order", "Extra"]) }
+    for product, same in pieces.group_by(piece => piece.product) {
+      expected.push(
+        [product]
+          + ["ordered", "extra"].map(status => "{same.count(piece => piece.status == status)}")
+      )
+    }
+
+    stranded = rows.filter(row => row.piece is none)
+    if not stranded.is_empty() { expected.push(["Stranded", "Count", "Barcodes"]) }
+    for kind, same in stranded.group_by(kind_on) {
+      expected.push([kind, "{same.size}", same.map(row => row.barcode).join(" ")])
+    }
+
+    expect sections[at].lines == expected
+  }
+}
+
+fn kind_on(row: Row) -> Text {
+  if row.status == "unknown" { "unknown" } else { name(row.carton, row.finish) }
+}
+
+fn check_differences(shown: Printout, yard: Yard) {
+  var expected = List<Text>()
+  for row in shown.rows {
+    if row.status == "unknown" {
+      expected.push("{row.barcode}|unknown|not listed|{row.container}")
+    } else if row.listed_container != "" and row.listed_container != row.container {
+      expected.push("{row.barcode}|{kind_on(row)}|{row.listed_container}|{row.container}")
+    }
+  }
+
+  for carton in yard.cartons {
+    if carton.code == "" or shown.rows.any(row => row.barcode == carton.barcode) { continue }
+    listed_in: Str = if carton.listed_in == "" { "any" } else { carton.listed_in }
+    expected.push("{carton.barcode}|{name(carton.code, carton.finish)}|{listed_in}|not loaded")
+  }
+
+  printed = shown.table_under("Differences")
+    .flat_map(cells => cells[3].words().map(barcode => "{barcode}|{cells[..3].join("|")}"))
+  expect printed.sorted() == expected.sorted()
+}
+
+fn check_order(shown: Printout, yard: Yard) {
+  lines = shown.table_under("Order")
+  expect lines.size == yard.order.size
+  var counted = List<Text>(), worth = 0
+  for at, line in yard.order {
+    complete = number(lines[at][3])
+    expect lines[at][0] == name(line.model, line.finish) and complete <= line.quantity
+    expect lines[at][1..].map(cell => number(cell))
+      == [line.cents, line.quantity, complete, line.quantity - complete]
+    counted.grow_by(complete, lines[at][0])
+    worth += complete * line.cents
+  }
+
+  ordered = pieces_on(shown.rows, yard).filter(piece => piece.status == "ordered")
+  expect counted.sorted() == ordered.map(piece => piece.product).sorted()
+  expect totals(shown) == [
+    ordered.size,
+    yard.order.sum(line => line.quantity),
+    worth,
+    yard.order.sum(line => line.quantity * line.cents),
+  ]
+}
+
+// The first line's numbers: the pieces that are complete and ordered, and the worth of each lot.
+fn totals(shown: Printout) -> List<Int> {
+  shown.sections[0].title.words().filter(word => word[0].is_digit()).map(word => number(word))
+}
+
+fn check_attention(shown: Printout, yard: Yard) {
+  pieces = pieces_on(shown.rows, yard)
+  ordered = pieces.count(piece => piece.status == "ordered")
+  problems = [
+    (yard.order.sum(line => line.quantity) - ordered).with_noun("missing piece"),
+    pieces.count(piece => piece.status == "extra").with_noun("extra piece"),
+    shown.rows.count(row => row.piece is none).with_noun("stranded carton"),
+  ].filter(problem => not problem.starts_with("0 "))
+
+  expect shown.exits_with_0 == problems.is_empty()
+  expect shown.titles("Needs attention").join("")
+    == if problems.is_empty() { "" } else { "Needs attention: {problems.join(", ")}." }
+}
+
+test "the report agrees with the corrected list, and that with the cartons" {
+  for seed in 0..1000 {
+    yard = drawn.yard(seed)
+    shown = yard.run()
+    check_rows(shown, yard)
+    check_containers(shown, yard)
+    check_differences(shown, yard)
+    check_order(shown, yard)
+    check_attention(shown, yard)
+  }
+}
