@@ -31,8 +31,9 @@
 - The input is refused, and nothing is written, if a barcode is listed twice, the order names a model
   that isn't in the catalog, a finish is missing or is given where the catalog has none, or `--out`
   is one of the inputs. So is a price with three decimals, since 12.500 may mean 12,500.
-- The order may have several lines for one product. Between choices of equal value, either may be
-  taken, but the same files always give the same answer.
+- The order may have several lines for one product, and a price may be 0. Between choices of equal
+  value, the one with the most free pieces is taken, unless their number times the order's value in
+  cents is about 2^63 or more. Otherwise either may be, but the same files give the same answer.
 - Extra pieces are made from what the ordered ones leave, and as many as possible.
 - Among cartons of one kind, those that weren't listed for their container are left over first.
 - A missing piece is completed in the container that has most of its cartons with a finish, and then

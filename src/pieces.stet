@@ -18,10 +18,25 @@ pub fn assemble(edit assembly: Assembly, catalog: Catalog, budget: Budget) -> Bo
 
 // What the order still lacks, with a want for each line.
 pub fn unfilled_wants(assembly: Assembly) -> List<Want> {
-  List.filled_by(assembly.order.size, at => {
+  var wants = List.filled_by(assembly.order.size, at => {
     line = assembly.order[at]
     Want { product: line.product, value: line.price.units, limit: assembly.shortfall(at) }
   })
+
+  value_free_pieces(edit wants)
+  wants
+}
+
+// If a free piece were worth nothing, the search could give away its cartons for no gain, and find
+// an order short when it's all aboard. So each is worth 1, and the prices are scaled up until a
+// cent outweighs them all. An order that's too large to scale is left as it is.
+fn value_free_pieces(edit wants: [Want]) {
+  free = wants.sum(want => if want.value == 0 { i128(want.limit) } else { 0 })
+  total = wants.sum(want => i128(want.value) * want.limit)
+  if (total + 1) * (free + 1) > Int.max_value() { return }
+  for edit want in wants {
+    if want.limit > 0 { want.value = max(want.value * Int(free + 1), 1) }
+  }
 }
 
 // Each model in each finish that the stranded cartons have. They have no price, so all count alike.

@@ -1,5 +1,5 @@
 import random
-import ./furniture { Carton, OrderLine }
+import ./furniture { Carton, OrderLine, Price }
 import ./samples { assembled, cartons, line }
 
 test "cartons in different containers or finishes make no piece" {
@@ -22,6 +22,16 @@ test "a line is filled from the container whose cartons nothing else can use" {
     [line("wardrobe", "oak", 1, 500), line("wardrobe", "ash", 1, 400)],
     loaded,
   ).shipped == [1, 1]
+}
+
+test "a free piece isn't given up for nothing, but no number of them outweighs a cent" {
+  loaded = cartons("C1/DOORS/oak C1/DOORS/ash C1/HW C1/HW C2/DOORS/oak C2/HW C2/HW")
+  order = [line("wardrobe", "oak", 1, Price(each(0, 500))), line("wardrobe", "ash", 1, 0)]
+  expect assembled(order, loaded).shipped == [1, 1]
+
+  scarce = cartons("C1/DOORS/oak C1/HEAD/oak C1/RAILS/oak C1/HEAD/oak C1/RAILS/oak C1/HW C1/HW")
+  expect assembled([line("bed", "oak", 2, 0), line("wardrobe", "oak", 1, 0.01)], scarce).shipped
+    == [0, 1]
 }
 
 test "a piece beyond the order is extra, and never takes cartons from an ordered one, even a free one" {

@@ -1,6 +1,8 @@
 // These tests see only the text of the report and the corrected list, on drawn shipments.
 import ./drawn { Yard, name }
 import ./printout { Printout, Row, number }
+import ./samples
+import ./search { Budget }
 
 data Piece { container: Text, product: Text, status: Text }
 
@@ -147,5 +149,144 @@ test "the report agrees with the corrected list, and that with the cartons" {
     check_differences(shown, yard)
     check_order(shown, yard)
     check_attention(shown, yard)
+  }
+}
+
+const ready_title = "Load these"
+const blocked_title = "These pieces need"
+
+// Some pieces in the advice. `missing` has the cells "Missing" and "Where they are" for each kind.
+data Advice { count: Int, product: Text, worth: Int, container: Text, missing: List<(Text, Text)> }
+
+// Reads a cell such as "2 x HW1".
+fn counted(cell: Str) -> (Int, Text) {
+  (count, some(what)) = cell.cut_text(" x ") else panic("the cell has a count")
+  (number(count), what)
+}
+
+fn advice_under(shown: Printout, title: Str) -> List<Advice> {
+  var found = List<Advice>()
+  for cells in shown.table_under(title) {
+    if cells.size == 5 {
+      (count, product) = counted(cells[0])
+      found.push(Advice {
+        count,
+        product,
+        worth: number(cells[1]),
+        container: cells[2],
+        missing: [],
+      })
+    }
+
+    found[found.size - 1].missing.push((cells[cells.size - 2], cells[cells.size - 1]))
+  }
+
+  found
+}
+
+// Loads the cartons that the advice names, and new ones for those that are to be found. `settled`
+// has the barcodes that mustn't be moved.
+fn follow(advice: Advice, container: Str, edit yard: Yard, edit settled: Set<Text>) {
+  for (wanted, places) in advice.missing {
+    (count, kind) = counted(wanted)
+    before = settled.size
+    for phrase in places.split_text(", ") {
+      for at in cartons_in(phrase, kind, edit yard) {
+        edit carton = yard.cartons[at]
+        expect name(carton.code, carton.finish) == kind and carton.now_in != container
+        expect settled.add(carton.barcode)
+        carton.now_in = container
+      }
+    }
+
+    expect settled.size - before == count
+  }
+}
+
+// Finds the cartons for "V1 V2 in C2" or "V3 not loaded", or makes those for "4 to be found".
+fn cartons_in(phrase: Str, kind: Str, edit yard: Yard) -> List<Size> {
+  if phrase.strip_suffix(" to be found") is some(count) {
+    (code, finish) = kind.trim_suffix(")").cut_text(" (")
+    var made = List<Size>()
+    for _ in 0..number(count) {
+      made.push(yard.cartons.size)
+      barcode = "NEW{yard.cartons.size}"
+      yard.cartons.push(drawn.Carton {
+        barcode,
+        code,
+        finish: finish else "",
+        listed_in: "",
+        now_in: "",
+      })
+    }
+
+    return made
+  }
+
+  (barcodes, place) = phrase.trim_suffix(" not loaded").cut_text(" in ")
+  barcodes.words().map(barcode => {
+    at = yard.cartons.find_where(carton => carton.barcode == barcode) else panic("it's a carton")
+    expect yard.cartons[at].now_in == (place else "")
+    at
+  })
+}
+
+// Whether the containers have the cartons for all of these pieces at once.
+fn holds(yard: Yard, pieces: [Piece]) -> Bool {
+  var left = yard.cartons.map(carton => (carton.now_in, carton.code, carton.finish))
+  for piece in pieces {
+    line = yard.order.first_where(line => name(line.model, line.finish) == piece.product)
+      else return false
+    for (code, finish) in yard.recipe(line.model, line.finish) {
+      at = left.find((piece.container, code, finish)) else return false
+      _ = left.remove(at)
+    }
+  }
+
+  true
+}
+
+// Follows each piece of advice in turn, and checks that its pieces are then there, beside all those
+// that were there before.
+fn followed(steps: [Advice], shown: Printout, take yard: Yard, any_container: Str) -> Yard {
+  var pieces = pieces_on(shown.rows, yard).filter(piece => piece.status == "ordered")
+  var settled = Set.of(shown.rows.filter(row => row.status == "ordered").map(row => row.barcode))
+  for advice in steps {
+    container: Str = if advice.container == "any one" { any_container } else { advice.container }
+    follow(advice, container, edit yard, edit settled)
+    pieces.grow_by(advice.count, Piece { container, product: advice.product, status: "ordered" })
+    expect holds(yard, pieces)
+  }
+
+  yard
+}
+
+test "any one piece of advice can be followed alone, even if the search stopped early" {
+  budget = each(samples.plenty, Budget { steps: 0 })
+  for seed in 0..500 {
+    yard = drawn.yard(seed)
+    shown = yard.run(budget)
+    for advice in advice_under(shown, ready_title) + advice_under(shown, blocked_title) {
+      _ = followed([advice], shown, yard, "C0")
+    }
+  }
+}
+
+test "a second run finds the worth that the advice promised, and then the whole order" {
+  any_container = each("C0", "C9")
+  for seed in 0..1000 {
+    yard = drawn.yard(seed)
+    shown = yard.run()
+    ready = advice_under(shown, ready_title)
+    topped_up = followed(ready, shown, yard, any_container)
+    expect topped_up.cartons.size == yard.cartons.size
+    expect totals(topped_up.run())[2] >= totals(shown)[2] + ready.sum(advice => advice.worth)
+
+    all = ready + advice_under(shown, blocked_title)
+    [complete, ordered, worth, full_worth] = totals(shown) else panic("there are four totals")
+    expect complete + all.sum(advice => advice.count) == ordered
+    expect worth + all.sum(advice => advice.worth) == full_worth
+    expect totals(followed(all, shown, yard, any_container).run())
+      == [ordered, ordered, full_worth, full_worth]
   }
 }
