@@ -2,23 +2,84 @@
 import ./allocation { Pile }
 import ./furniture { Carton, Kind }
 
-// Each list has positions in the list of loaded cartons, with the next to be taken last.
-pub type Shelves { by_container: Map<Text, Map<Kind, List<Size>>> }
+// Each list has positions in `cartons`, with the next to be taken last.
+pub type Shelves {
+  by_container: Map<Text, Map<Kind, List<Size>>>,
+  pub readonly cartons: ProofOnly<List<Carton>>,
+}
+  claim every container, by_kind in @by_container {
+    every kind, shelf in by_kind {
+      every at in shelf { belongs(@cartons, at, container, kind) }
+    }
+  }
+
+pub spec fn belongs(cartons: [Carton], at: Size, container: Text, kind: Kind) -> Bool {
+  at < cartons.size and cartons[at].container == container and cartons[at].listing?.kind == kind
+}
+
+// How many of the `chosen` cartons have this barcode.
+pub spec fn times_in(cartons: [Carton], chosen: [Size], barcode: Text) -> Int {
+  chosen.count(at => at < cartons.size and cartons[at].barcode == barcode)
+}
+
+spec fn stock_in(cartons: [Carton], by_kind: Map<Kind, List<Size>>, barcode: Text) -> Int {
+  claim result >= 0
+
+  by_kind.values().sum(shelf => times_in(cartons, shelf, barcode))
+}
+
+// How many of the shelved cartons have this barcode.
+pub spec fn Shelves.stock(self, barcode: Text) -> Int {
+  claim result >= 0
+
+  @by_container.values().sum(by_kind => stock_in(@cartons, by_kind, barcode))
+}
 
 // Shelves the `free` cartons, apart from any whose kind isn't known. Those that are in the
 // container that the packing list gave them are taken first, so that a misloaded one is what's left
 // over.
 pub fn Shelves.new(cartons: [Carton], free: [Size]) -> Shelves {
-  var by_container = Map<Text, Map<Kind, List<Size>>>()
-  for at in free.sorted_by(at => (cartons[at].is_where_listed(), -at)) {
+  claim result.cartons == cartons
+  claim every barcode: Text { result.stock(barcode) <= times_in(cartons, free, barcode) }
+
+  var shelves = Shelves { by_container: Map(), cartons: proof_only(cartons) }
+  sorted = free.sorted_by(at => (cartons[at].is_where_listed(), -at))
+  for done, at in sorted {
+    invariant shelves.cartons == cartons
+    invariant every barcode: Text {
+      shelves.stock(barcode) <= times_in(cartons, sorted[..done], barcode)
+    }
+
     listing = cartons[at].listing else continue
-    by_container
-      .get_or_insert(cartons[at].container, Map())
-      .get_or_insert(listing.kind, [])
-      .push(at)
+    shelves.put(cartons[at].container, listing.kind, at)
   }
 
-  Shelves { by_container }
+  shelves
+}
+
+fn Shelves.put(edit self, container: Str, kind: Kind, at: Size) {
+  proved require belongs(@cartons, at, container, kind)
+  claim @cartons == old @cartons
+  claim every barcode: Text {
+    @stock(barcode) == (old self).stock(barcode) + times_in(@cartons, [at], barcode)
+  }
+
+  edit by_kind = @by_container.get_or_insert(container, Map())
+  spec before = by_kind
+  edit shelf = by_kind.get_or_insert(kind, [])
+  spec earlier = shelf
+  shelf.push(at)
+  prove every barcode: Text {
+    times_in(@cartons, shelf, barcode)
+      == times_in(@cartons, earlier, barcode) + times_in(@cartons, [at], barcode)
+  }
+
+  prove every barcode: Text {
+    stock_in(@cartons, by_kind, barcode)
+      == stock_in(@cartons, before, barcode) + times_in(@cartons, [at], barcode)
+  } by {
+    cases before.has(kind)
+  }
 }
 
 pub fn Shelves.containers(self) -> List<Text> { @by_container.keys().sorted() }
@@ -35,6 +96,30 @@ pub fn Shelves.count(self, container: Str, kind: Kind) -> Int {
 
 // Takes `count` cartons, or as many as there are.
 pub fn Shelves.take_up_to(edit self, container: Str, kind: Kind, count: Int) -> List<Size> {
-  edit shelf = @by_container[container].get(kind) else return []
-  shelf.split_off(max(shelf.size - count, 0)).reversed()
+  claim @cartons == old @cartons and result.size <= max(count, 0)
+  claim every at in result { belongs(@cartons, at, container, kind) }
+  claim every barcode: Text {
+    @stock(barcode) + times_in(@cartons, result, barcode) == (old self).stock(barcode)
+  }
+
+  edit by_kind = @by_container[container]
+  spec before = by_kind
+  edit shelf = by_kind.get(kind) else return []
+  spec full = shelf
+  taken = shelf.split_off(max(shelf.size - count, 0))
+  prove every barcode: Text {
+    times_in(@cartons, shelf, barcode) + times_in(@cartons, taken, barcode)
+      == times_in(@cartons, full, barcode)
+  }
+
+  prove every barcode: Text {
+    stock_in(@cartons, by_kind, barcode) + times_in(@cartons, taken, barcode)
+      == stock_in(@cartons, before, barcode)
+  }
+
+  prove every barcode: Text {
+    times_in(@cartons, taken, barcode) == times_in(@cartons, taken.reversed(), barcode)
+  }
+
+  taken.reversed()
 }
