@@ -1,4 +1,5 @@
 // Joins the scans to the packing list and the order.
+import ./advice { has_real_spares, makes_whole_pieces, pieces_for, times_advised, times_shipped }
 import ./assembly { Assembly }
 import ./furniture { Carton, PackingList }
 import ./inputs { Inputs }
@@ -53,10 +54,27 @@ pub fn work_out(given: Inputs, budget: Budget) -> Shipment {
       == if position_after(given.scans, barcode) is none { 0 } else { 1 }
   }
 
+  // The advice completes the order, with cartons that nothing else needs.
+  spec completions = result.top_up.ready + result.top_up.blocked
+  claim every completion in completions {
+    makes_whole_pieces(completion, result.assembly)
+      and has_real_spares(completion, result.assembly.cartons, given.packing_list)
+  }
+
+  claim every at, line in given.order {
+    result.assembly.shipped[at] + pieces_for(completions, at) == line.quantity
+  }
+
+  claim every barcode: Text {
+    times_advised(completions, result.assembly.cartons, barcode)
+        + times_shipped(result.assembly, barcode)
+      <= 1
+  }
+
   cartons = loaded_cartons(given.packing_list, loading.replay(given.scans))
   var assembly = Assembly.new(given.order, cartons)
   is_best = pieces.assemble(edit assembly, given.catalog, budget)
-  advice = top_up.plan(assembly, given.packing_list, budget)
+  planned = top_up.plan(assembly, given.packing_list, budget)
   doubts = loading.doubtful_scans(given.scans)
-  Shipment { assembly, doubts, is_best: is_best and advice.is_best, top_up: advice }
+  Shipment { assembly, doubts, is_best: is_best and planned.is_best, top_up: planned }
 }

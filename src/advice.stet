@@ -1,0 +1,107 @@
+// What it means for the advice about missing cartons to be right. Only claims use these terms.
+import ./assembly { Assembly }
+import ./furniture { Carton, Kind, PackingList, Product }
+import ./shelves { times_in }
+import ./top_up { Completion, Missing, Spare }
+
+// How many cartons of this kind one piece takes.
+pub spec fn needed(product: Product, kind: Kind) -> Int {
+  product.parts.sum(
+    part => if kind.code == part.code
+        and kind.finish == (if part.has_finish { product.finish } else { "" }) {
+      part.count
+    } else {
+      0
+    }
+  )
+}
+
+pub spec fn present_of(cartons: [Carton], present: [Size], container: Text?, kind: Kind) -> Int {
+  present.count(
+    at => at < cartons.size
+      and cartons[at].container == container
+      and cartons[at].listing?.kind == kind
+  )
+}
+
+pub spec fn missing_of(missing: [Missing], kind: Kind) -> Int {
+  missing.sum(entry => if entry.kind == kind { entry.count } else { 0 })
+}
+
+// What's in the container and what's missing add up to exactly the pieces' cartons.
+pub spec fn makes_whole_pieces(completion: Completion, assembly: Assembly) -> Bool {
+  completion.line < assembly.order.size and every kind: Kind {
+    present_of(assembly.cartons, completion.present, completion.container, kind)
+        + missing_of(completion.missing, kind)
+      == completion.count * needed(assembly.order[completion.line].product, kind)
+  }
+}
+
+// The spare is of this kind, and is where it's said to be.
+pub spec fn can_be_fetched(
+  spare: Spare,
+  kind: Kind,
+  cartons: [Carton],
+  packing_list: PackingList,
+) -> Bool {
+  if spare.container is some(container) {
+    cartons.any(
+      carton => carton.barcode == spare.barcode
+        and carton.container == container
+        and carton.listing?.kind == kind
+    )
+  } else {
+    is_on_dock(spare.barcode, kind, cartons, packing_list)
+  }
+}
+
+pub spec fn is_on_dock(
+  barcode: Text,
+  kind: Kind,
+  cartons: [Carton],
+  packing_list: PackingList,
+) -> Bool {
+  packing_list.get(barcode)?.kind == kind and cartons.all(carton => carton.barcode != barcode)
+}
+
+pub spec fn has_real_spares(
+  completion: Completion,
+  cartons: [Carton],
+  packing_list: PackingList,
+) -> Bool {
+  every missing in completion.missing {
+    missing.spares.size <= max(missing.count, 0) and every spare in missing.spares {
+      can_be_fetched(spare, missing.kind, cartons, packing_list)
+    }
+  }
+}
+
+// How often a completion relies on this carton, whether it's to stay or to be fetched.
+pub spec fn times_used(completion: Completion, cartons: [Carton], barcode: Text) -> Int {
+  times_in(cartons, completion.present, barcode) + times_fetched(completion.missing, barcode)
+}
+
+pub spec fn times_fetched(missing: [Missing], barcode: Text) -> Int {
+  missing.sum(entry => entry.spares.count(spare => spare.barcode == barcode))
+}
+
+pub spec fn times_advised(completions: [Completion], cartons: [Carton], barcode: Text) -> Int {
+  completions.sum(completion => times_used(completion, cartons, barcode))
+}
+
+// How many of the loaded cartons with this barcode are in ordered pieces.
+pub spec fn times_shipped(assembly: Assembly, barcode: Text) -> Int {
+  range_list(0, assembly.cartons.size)
+    .count(at => assembly.cartons[at].barcode == barcode and is_shipped(assembly, at))
+}
+
+pub spec fn is_shipped(assembly: Assembly, at: Int) -> Bool {
+  0 <= at < assembly.piece_of.size
+    and assembly.piece_of[at] is some(number)
+    and assembly.pieces.get(number) is some(piece)
+    and piece.line is not none
+}
+
+pub spec fn pieces_for(completions: [Completion], line: Int) -> Int {
+  completions.sum(completion => if completion.line == line { completion.count } else { 0 })
+}
