@@ -30,7 +30,7 @@ pub spec fn missing_of(missing: [Missing], kind: Kind) -> Int {
 
 // What's in the container and what's missing add up to exactly the pieces' cartons.
 pub spec fn makes_whole_pieces(completion: Completion, assembly: Assembly) -> Bool {
-  completion.line < assembly.order.size and every kind: Kind {
+  completion.line < assembly.order.size and completion.count >= 1 and every kind: Kind {
     present_of(assembly.cartons, completion.present, completion.container, kind)
         + missing_of(completion.missing, kind)
       == completion.count * needed(assembly.order[completion.line].product, kind)

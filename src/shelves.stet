@@ -45,7 +45,6 @@ pub fn Shelves.new(cartons: [Carton], free: [Size]) -> Shelves {
   var shelves = Shelves { by_container: Map(), cartons: proof_only(cartons) }
   sorted = free.sorted_by(at => (cartons[at].is_where_listed(), -at))
   for done, at in sorted {
-    invariant shelves.cartons == cartons
     invariant every barcode: Text {
       shelves.stock(barcode) <= times_in(cartons, sorted[..done], barcode)
     }
@@ -115,10 +114,6 @@ pub fn Shelves.take_up_to(edit self, container: Str, kind: Kind, count: Int) -> 
   prove every barcode: Text {
     stock_in(@cartons, by_kind, barcode) + times_in(@cartons, taken, barcode)
       == stock_in(@cartons, before, barcode)
-  }
-
-  prove every barcode: Text {
-    times_in(@cartons, taken, barcode) == times_in(@cartons, taken.reversed(), barcode)
   }
 
   taken.reversed()

@@ -1,4 +1,6 @@
 // Finds the missing cartons that would complete the pieces that the order still lacks.
+part spares
+
 import ./advice {
   can_be_fetched, has_real_spares, is_on_dock, is_shipped, makes_whole_pieces, missing_of, needed,
   pieces_for, present_of, times_advised, times_fetched, times_shipped, times_used,
@@ -31,39 +33,6 @@ pub data Completion {
 // the rest of the shortfall. Each has its dearest pieces first, and no carton is named twice.
 pub data TopUp { ready: List<Completion>, blocked: List<Completion>, is_best: Bool }
 
-// The cartons that no ordered piece has, and that no completion has been given yet.
-type Spares {
-  aboard: Shelves,
-  containers: List<Text>,
-  not_loaded: Map<Kind, Deque<Text>>,
-  packing_list: ProofOnly<PackingList>,
-}
-  claim every kind, barcodes in @not_loaded {
-    every barcode in barcodes { is_on_dock(barcode, kind, @aboard.cartons, @packing_list) }
-  }
-
-spec fn dock_stock(not_loaded: Map<Kind, Deque<Text>>, barcode: Text) -> Int {
-  claim result >= 0
-
-  not_loaded.values().sum(barcodes => barcodes.items().count_of(barcode))
-}
-
-// How many of the spares have this barcode.
-spec fn Spares.stock(self, barcode: Text) -> Int {
-  @aboard.stock(barcode) + dock_stock(@not_loaded, barcode)
-}
-
-spec fn Spares.is_from(self, cartons: [Carton], packing_list: PackingList) -> Bool {
-  @aboard.cartons == cartons and identical(@packing_list, packing_list)
-}
-
-// Every carton that the completions use has been taken from the spares that there were `before`.
-spec fn Spares.gave_out(self, completions: [Completion], before: Spares) -> Bool {
-  @is_from(before.aboard.cartons, before.packing_list) and every barcode: Text {
-    @stock(barcode) + times_advised(completions, @aboard.cartons, barcode) <= before.stock(barcode)
-  }
-}
-
 pub fn plan(assembly: Assembly, packing_list: PackingList, budget: Budget) -> TopUp {
   // Loading what's missing completes the pieces that it's listed for.
   claim every completion in result.ready + result.blocked {
@@ -94,14 +63,6 @@ pub fn plan(assembly: Assembly, packing_list: PackingList, budget: Budget) -> To
 
   ready = spares.complete(assembly, ready_counts)
   blocked = spares.complete(assembly, blocked_counts)
-  prove every at in 0..assembly.order.size {
-    pieces_for(ready, at) == ready_counts[at] and pieces_for(blocked, at) == blocked_counts[at]
-  }
-
-  prove every at in 0..assembly.order.size {
-    pieces_for(ready + blocked, at) == pieces_for(ready, at) + pieces_for(blocked, at)
-  }
-
   TopUp { ready, blocked, is_best: chosen.is_best }
 }
 
@@ -115,333 +76,4 @@ fn split_shortfall(assembly: Assembly, batches: [Batch]) -> (List<Amount>, List<
   var ready = List.filled(assembly.order.size, Amount(0))
   for batch in batches { ready[batch.want] = batch.count }
   (ready, List.filled_by(ready.size, line => Amount(assembly.shortfall(line) - ready[line])))
-}
-
-fn Spares.new(assembly: Assembly, packing_list: PackingList) -> Spares {
-  claim result.is_from(assembly.cartons, packing_list)
-  claim every barcode: Text {
-    if assembly.cartons.count(carton => carton.barcode == barcode) <= 1 {
-      result.stock(barcode) + times_shipped(assembly, barcode) <= 1
-    }
-  }
-
-  aboard = Shelves.new(assembly.cartons, not_shipped(assembly))
-  not_loaded = on_dock(assembly.cartons, packing_list)
-  Spares {
-    aboard,
-    containers: aboard.containers(),
-    not_loaded,
-    packing_list: proof_only(packing_list),
-  }
-}
-
-// The loaded cartons that no ordered piece has.
-fn not_shipped(assembly: Assembly) -> List<Size> {
-  claim every barcode: Text {
-    times_in(assembly.cartons, result, barcode) + times_shipped(assembly, barcode)
-      == assembly.cartons.count(carton => carton.barcode == barcode)
-  }
-
-  var free = List<Size>()
-  for at in 0..assembly.cartons.size {
-    invariant every barcode: Text {
-      times_in(assembly.cartons, free, barcode) + range_list(0, at)
-          .count(i => assembly.cartons[i].barcode == barcode and is_shipped(assembly, i))
-        == assembly.cartons[..at].count(carton => carton.barcode == barcode)
-    }
-
-    if assembly.piece_with(at)?.line is none { free.push(at) }
-  }
-
-  free
-}
-
-// The barcodes of the listed cartons that aren't loaded.
-fn on_dock(cartons: [Carton], packing_list: PackingList) -> Map<Kind, Deque<Text>> {
-  claim every kind, barcodes in result {
-    every barcode in barcodes { is_on_dock(barcode, kind, cartons, packing_list) }
-  }
-
-  claim every barcode: Text {
-    dock_stock(result, barcode)
-      <= if cartons.any(carton => carton.barcode == barcode) { 0 } else { 1 }
-  }
-
-  var loaded = Set<Text>(), not_loaded = Map<Kind, Deque<Text>>()
-  for carton in cartons { _ = loaded.add(carton.barcode) }
-  prove every carton in cartons { loaded.has(carton.barcode) }
-  for barcode, listing in packing_list {
-    invariant every kind, barcodes in not_loaded {
-      every other in barcodes { is_on_dock(other, kind, cartons, packing_list) }
-    }
-
-    invariant every other: Text {
-      dock_stock(not_loaded, other) <= if loaded.has(other) or _rest.has(other) { 0 } else { 1 }
-    }
-
-    if not loaded.has(barcode) {
-      not_loaded.get_or_insert(listing.kind, Deque()).push_back(barcode)
-    }
-  }
-
-  not_loaded
-}
-
-fn Spares.pile(self) -> Pile {
-  var pile = Pile()
-  for kind, barcodes in @not_loaded { pile[kind] = barcodes.size }
-  for container in @containers {
-    for kind, count in @aboard.pile(container) { pile.get_or_insert(kind, 0) += count }
-  }
-
-  pile
-}
-
-// Plans `counts[line]` pieces for each line. Every piece takes what's in its own container before
-// any fetches from another, so that no carton is moved out of a place where it's needed.
-fn Spares.complete(edit self, assembly: Assembly, counts: [Amount]) -> List<Completion> {
-  proved require @aboard.cartons == assembly.cartons
-  claim every completion in result {
-    makes_whole_pieces(completion, assembly)
-      and has_real_spares(completion, assembly.cartons, @packing_list)
-  }
-
-  claim @gave_out(result, old self)
-
-  claim every line, count in counts { pieces_for(result, line) == count }
-
-  var completions = List<Completion>()
-  lines =
-    List.filled_by(counts.size, at => Size(at)).sorted_by(at => -assembly.order[at].price.units)
-  for done, line in lines {
-    invariant every completion in completions { makes_whole_pieces(completion, assembly) }
-    invariant @gave_out(completions, old self)
-
-    invariant every at, count in counts {
-      pieces_for(completions, at) == if lines[..done].has(at) { count } else { 0 }
-    }
-
-    completions.append(@start_line(assembly, line, counts[line]))
-  }
-
-  for at in 0..completions.size {
-    invariant every completion in completions { makes_whole_pieces(completion, assembly) }
-    invariant every completion in completions[..at] {
-      has_real_spares(completion, assembly.cartons, @packing_list)
-    }
-
-    invariant @gave_out(completions, old self)
-
-    invariant every line, count in counts { pieces_for(completions, line) == count }
-
-    @supply(assembly, edit completions[at])
-  }
-
-  completions
-}
-
-// Starts `count` pieces for one line of the order.
-fn Spares.start_line(edit self, assembly: Assembly, line: Size, count: Amount) -> List<Completion> {
-  proved require @aboard.cartons == assembly.cartons
-  claim every completion in result { makes_whole_pieces(completion, assembly) }
-  claim @gave_out(result, old self)
-
-  claim every at: Size {
-    pieces_for(result, at) == if at == line { count } else { 0 }
-  }
-
-  needs = assembly.order[line].product.needs()
-  prove every kind: Kind {
-    amount_of(needs, kind) == needed(assembly.order[line].product, kind)
-  }
-
-  var completions = List<Completion>(), left = count
-  while left > 0 {
-    invariant every completion in completions { makes_whole_pieces(completion, assembly) }
-    invariant @gave_out(completions, old self)
-
-    invariant every at: Size {
-      pieces_for(completions, at) == if at == line { count - left } else { 0 }
-    }
-
-    invariant 0 <= left <= count
-
-    completion = @start(line, needs, left)
-    prove makes_whole_pieces(completion, assembly)
-    left -= completion.count
-    completions.push(completion)
-  }
-
-  completions
-}
-
-// Finds the spares for what a completion lacks.
-fn Spares.supply(edit self, assembly: Assembly, edit completion: Completion) {
-  proved require @aboard.cartons == assembly.cartons
-  claim @is_from(assembly.cartons, old @packing_list)
-  claim completion.line == old completion.line and completion.count == old completion.count
-  claim if makes_whole_pieces(old completion, assembly) { makes_whole_pieces(completion, assembly) }
-  claim has_real_spares(completion, assembly.cartons, @packing_list)
-  claim every barcode: Text {
-    @stock(barcode) + times_used(completion, assembly.cartons, barcode)
-      <= (old self).stock(barcode) + times_used(old completion, assembly.cartons, barcode)
-  }
-
-  for at in 0..completion.missing.size {
-    invariant @is_from(assembly.cartons, old @packing_list)
-    invariant every kind: Kind {
-      missing_of(completion.missing, kind) == missing_of(old completion.missing, kind)
-    }
-
-    invariant every missing in completion.missing[..at] {
-      missing.spares.size <= max(missing.count, 0) and every spare in missing.spares {
-        can_be_fetched(spare, missing.kind, assembly.cartons, @packing_list)
-      }
-    }
-
-    invariant every barcode: Text {
-      @stock(barcode) + times_fetched(completion.missing, barcode)
-        <= (old self).stock(barcode) + times_fetched(old completion.missing, barcode)
-    }
-
-    edit missing = completion.missing[at]
-    missing.spares = @fetch(assembly, missing.kind, missing.count)
-  }
-}
-
-spec fn amount_of(needs: [Need], kind: Kind) -> Int {
-  needs.sum(need => if need.kind == kind { need.count } else { 0 })
-}
-
-// How far along one piece is in a container. Cartons with a finish come first, since it's easier to
-// carry hardware to the panels than the other way around.
-fn Spares.progress(self, container: Str, needs: [Need]) -> (Int, Int) {
-  var finished = 0, all = 0
-  for need in needs {
-    present = min(@aboard.count(container, need.kind), need.count)
-    all += present
-    if not need.kind.finish.is_empty() { finished += present }
-  }
-
-  (finished, all)
-}
-
-// Starts up to `most` pieces that all lack the same cartons, where they're furthest along.
-fn Spares.start(edit self, line: Size, needs: [Need], most: Int) -> Completion {
-  proved require most > 0
-  claim @is_from(old @aboard.cartons, old @packing_list)
-  claim result.line == line and 1 <= result.count <= most
-  claim every kind: Kind {
-    present_of(@aboard.cartons, result.present, result.container, kind)
-        + missing_of(result.missing, kind)
-      == result.count * amount_of(needs, kind)
-  }
-
-  claim every barcode: Text {
-    @stock(barcode) + times_used(result, @aboard.cartons, barcode) == (old self).stock(barcode)
-  }
-
-  furthest = @containers.max_by(container => @progress(container, needs))
-  if furthest is not some(container) or @progress(container, needs) == (0, 0) {
-    missing = all_missing(needs, most)
-    return Completion { line, count: most, container: none, present: [], missing }
-  }
-
-  var count = most
-  for need in needs {
-    there = @aboard.count(container, need.kind)
-    if there > 0 { count = min(count, max(there / need.count, 1)) }
-  }
-
-  var present = List<Size>(), lacking = List<Missing>()
-  for done, need in needs {
-    invariant @aboard.cartons == old @aboard.cartons
-    invariant every kind: Kind {
-      present_of(@aboard.cartons, present, container, kind) + missing_of(lacking, kind)
-        == count * amount_of(needs[..done], kind)
-    }
-
-    invariant every barcode: Text {
-      @aboard.stock(barcode) + times_in(@aboard.cartons, present, barcode)
-        == (old @aboard).stock(barcode)
-    }
-
-    invariant every barcode: Text { times_fetched(lacking, barcode) == 0 }
-
-    taken = @aboard.take_up_to(container, need.kind, need.count * count)
-    if taken.size < need.count * count {
-      lacking.push(Missing { kind: need.kind, count: need.count * count - taken.size })
-    }
-
-    present.append(taken)
-  }
-
-  Completion { line, count, container, present, missing: lacking }
-}
-
-fn all_missing(needs: [Need], count: Int) -> List<Missing> {
-  claim every kind: Kind { missing_of(result, kind) == count * amount_of(needs, kind) }
-  claim every barcode: Text { times_fetched(result, barcode) == 0 }
-
-  var missing = List<Missing>()
-  for done, need in needs {
-    invariant every kind: Kind {
-      missing_of(missing, kind) == count * amount_of(needs[..done], kind)
-    }
-
-    missing.push(Missing { kind: need.kind, count: need.count * count })
-  }
-
-  missing
-}
-
-// Takes up to `count` cartons, and only unloads a container when there are no others.
-fn Spares.fetch(edit self, assembly: Assembly, kind: Kind, count: Int) -> List<Spare> {
-  proved require @aboard.cartons == assembly.cartons
-  claim @is_from(assembly.cartons, old @packing_list)
-  claim result.size <= max(count, 0)
-  claim every spare in result { can_be_fetched(spare, kind, assembly.cartons, @packing_list) }
-  claim every barcode: Text {
-    @stock(barcode) + result.count(spare => spare.barcode == barcode) == (old self).stock(barcode)
-  }
-
-  var found = @fetch_from_dock(kind, count)
-  for container in @containers {
-    invariant every barcode: Text {
-      @stock(barcode) + found.count(spare => spare.barcode == barcode) == (old self).stock(barcode)
-    }
-
-    taken = @aboard.take_up_to(container, kind, count - found.size)
-    fetched = taken.map(at => Spare { barcode: assembly.cartons[at].barcode, container })
-    prove every barcode: Text {
-      fetched.count(spare => spare.barcode == barcode) == times_in(assembly.cartons, taken, barcode)
-    }
-
-    found.append(fetched)
-  }
-
-  found
-}
-
-fn Spares.fetch_from_dock(edit self, kind: Kind, count: Int) -> List<Spare> {
-  claim @is_from(old @aboard.cartons, old @packing_list)
-  claim result.size <= max(count, 0)
-  claim every spare in result { can_be_fetched(spare, kind, @aboard.cartons, @packing_list) }
-  claim every barcode: Text {
-    @stock(barcode) + result.count(spare => spare.barcode == barcode) == (old self).stock(barcode)
-  }
-
-  var found = List<Spare>()
-  edit barcodes = @not_loaded.get(kind) else return []
-  spec before = barcodes.items()
-  while found.size < count and barcodes.pop_front() is some(barcode) {
-    invariant every other: Text {
-      barcodes.items().count_of(other) + found.count(spare => spare.barcode == other)
-        == before.count_of(other)
-    }
-
-    found.push(Spare { barcode, container: none })
-  }
-
-  found
 }
