@@ -25,7 +25,7 @@
 - A time with no offset is Vietnam's (+07:00). Scans with the same time stay in the order given.
 - Loading a carton into a second container takes it out of the first, and is reported as doubtful.
 - A doubt about a carton is dropped once a later, consistent scan settles it, as scanning it off and
-  on again does. A repeat of the doubtful scan settles nothing.
+  on again does. A scan settles nothing if it repeats the carton's previous one, or has its time.
 - A carton whose barcode isn't on the packing list counts as stranded, and completes nothing.
 - A listed carton may have no container yet, or a code that no model uses.
 - The input is refused, and nothing is written, if a barcode is listed twice, the order names a model

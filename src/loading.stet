@@ -1,4 +1,5 @@
 // Works out from the scans which container each carton is in.
+import ./doubt_rules { doubt_after, last_scan, lists_open_doubts }
 
 pub type Action = load | unload
 
@@ -92,15 +93,24 @@ fn doubt_about(scan: Scan, previous: Scan?, position: Str?) -> Doubt? {
 }
 
 // Returns the latest doubt about each carton, unless a later scan has settled where it is. A repeat
-// settles nothing, as it may be a second beep. The scans have to be in the order that they
-// happened.
+// settles nothing, as it may be a second beep, and nor does a scan with the same time as the one
+// before, as it may really have come first. The scans have to be in the order that they happened.
 pub fn doubtful_scans(scans: [Scan]) -> List<DoubtfulScan> {
+  claim lists_open_doubts(result, scans)
+
   var positions = Positions(), latest = Map<Text, Scan>(), open = Map<Text, DoubtfulScan>()
-  for scan in scans {
+  for done, scan in scans {
+    invariant every barcode: Text {
+      positions.get(barcode) == position_after(scans[..done], barcode)
+    }
+
+    invariant every barcode: Text { latest.get(barcode) == last_scan(scans[..done], barcode) }
+    invariant every barcode: Text { open.get(barcode) == doubt_after(scans[..done], barcode) }
+
     if latest.get(scan.barcode) is not some(previous) or not is_repeat(scan, previous) {
       if doubt_about(scan, latest.get(scan.barcode), positions.get(scan.barcode)) is some(doubt) {
         open[scan.barcode] = DoubtfulScan { scan, doubt }
-      } else if open.get(scan.barcode) is some(earlier) and earlier.scan.time < scan.time {
+      } else if latest.get(scan.barcode) is some(earlier) and earlier.time < scan.time {
         _ = open.swap_remove(scan.barcode)
       }
     }
@@ -109,5 +119,18 @@ pub fn doubtful_scans(scans: [Scan]) -> List<DoubtfulScan> {
     latest[scan.barcode] = scan
   }
 
-  open.values().sorted_by(found => found.scan.time)
+  oldest_first(open)
+}
+
+fn oldest_first(open: Map<Text, DoubtfulScan>) -> List<DoubtfulScan> {
+  proved require every barcode, found in open { found.scan.barcode == barcode }
+  claim every found in result { open.get(found.scan.barcode) == found }
+  claim every barcode: Text {
+    result.count(found => found.scan.barcode == barcode) == if open.has(barcode) { 1 } else { 0 }
+  }
+
+  var doubts = List<DoubtfulScan>()
+  for _, found in open { doubts.push(found) }
+  doubts.sort_by(found => found.scan.time)
+  doubts
 }

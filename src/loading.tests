@@ -45,3 +45,36 @@ test "scanning a carton off and on again settles a doubt, and a second beep does
   scans = story([(:load, "C1"), (:load, "C2"), (:load, "C2"), (:unload, "C2"), (:load, "C2")])
   expect doubts(scans[..3]) == [:still_in("C1")] and doubts(scans).is_empty()
 }
+
+test "a scan that ties with a repeat of the doubtful one doesn't settle it" {
+  // If the unload from C2 was really the last of the three, the carton isn't aboard.
+  tied = [scan_at(2, :unload, "C2"), scan_at(2, :unload, "C1"), scan_at(2, :load, "C2")]
+  expect doubts(story([(:load, "C1"), (:unload, "C2")]) + tied) == [:was_in("C1")]
+}
+
+// Checks this story, and every longer one of up to six scans in two containers.
+fn check_stories(scans: [Scan], second: Int) {
+  if doubts(scans).is_empty() and scans.last() is some(last) {
+    expect replay(scans).is_empty() == (last.action is :unload)
+    for at, scan in scans {
+      if scan.time == last.time {
+        expect replay(scans[..at] + scans[at + 1..] + [scan]) == replay(scans)
+      }
+    }
+  }
+
+  if scans.size == 6 { return }
+  for next in [second, second + 1] {
+    for action in Action.all {
+      for container in ["C1", "C2"] {
+        longer = scans + [scan_at(next, action, container)]
+        expect doubtful_scans(longer.flat_map(scan => [scan, scan])) == doubtful_scans(longer)
+        check_stories(longer, next)
+      }
+    }
+  }
+}
+
+test "in every short story, a tie that decides the count is doubted, and double beeps don't matter" {
+  check_stories([], 0)
+}

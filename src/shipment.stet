@@ -1,6 +1,7 @@
 // Joins the scans to the packing list and the order.
 import ./advice { has_real_spares, makes_whole_pieces, pieces_for, times_advised, times_shipped }
 import ./assembly { Assembly }
+import ./doubt_rules { lists_open_doubts }
 import ./furniture { Carton, PackingList }
 import ./inputs { Inputs }
 import ./loading { DoubtfulScan, Positions, position_after }
@@ -41,6 +42,7 @@ fn loaded_cartons(packing_list: PackingList, positions: Positions) -> List<Carto
 
 pub fn work_out(given: Inputs, budget: Budget) -> Shipment {
   claim result.assembly.order == given.order
+  claim lists_open_doubts(result.doubts, given.scans)
 
   // Each carton is what the packing list says, and where the scans say.
   claim every carton in result.assembly.cartons {

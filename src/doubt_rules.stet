@@ -1,0 +1,123 @@
+// When a carton's scans are in doubt, and what that guarantees. Only claims use these terms.
+import ./loading { Doubt, DoubtfulScan, Scan, position_after }
+
+pub spec fn is_in_time_order(scans: [Scan]) -> Bool {
+  every later in 0..scans.size {
+    every earlier in 0..later { scans[earlier].time <= scans[later].time }
+  }
+}
+
+pub spec fn last_scan(scans: [Scan], barcode: Text) -> Scan? {
+  scan = scans.last() else return none
+  if scan.barcode == barcode { scan } else { last_scan(scans[..scans.size - 1], barcode) }
+}
+
+spec fn repeats(before: [Scan], scan: Scan) -> Bool {
+  last_scan(before, scan.barcode) is some(previous)
+    and previous.action == scan.action
+    and previous.container == scan.container
+}
+
+// What's wrong with a scan that isn't a repeat, given those before it.
+spec fn fault(before: [Scan], scan: Scan) -> Doubt? {
+  if last_scan(before, scan.barcode) is some(previous) and previous.time == scan.time {
+    are_both_loads = previous.action is :load and scan.action is :load
+    if are_both_loads or previous.container == scan.container { return :same_time }
+  }
+
+  match (scan.action, position_after(before, scan.barcode)) {
+    (:load, some(other)) if other != scan.container => :still_in(other)
+    (:unload, some(other)) if other != scan.container => :was_in(other)
+    (:unload, none) => :not_loaded
+    else => none
+  }
+}
+
+// The doubt about a carton that's still open after these scans.
+pub spec fn doubt_after(scans: [Scan], barcode: Text) -> DoubtfulScan? {
+  claim if result is some(found) { found.scan.barcode == barcode }
+
+  scan = scans.last() else return none
+  before = scans[..scans.size - 1]
+  open = doubt_after(before, barcode)
+  if scan.barcode != barcode or repeats(before, scan) { return open }
+  if fault(before, scan) is some(doubt) { return DoubtfulScan { scan, doubt } }
+  if last_scan(before, barcode) is some(previous) and previous.time < scan.time {
+    none
+  } else {
+    open
+  }
+}
+
+// `doubts` has every open doubt once, and nothing else.
+pub spec fn lists_open_doubts(doubts: [DoubtfulScan], scans: [Scan]) -> Bool {
+  doubts.all(found => doubt_after(scans, found.scan.barcode) == found) and every barcode: Text {
+    doubts.count(found => found.scan.barcode == barcode)
+      == if doubt_after(scans, barcode) is none { 0 } else { 1 }
+  }
+}
+
+// A carton whose last scan took it off is never counted without a warning.
+pub proof fn no_unload_is_ignored(scans: [Scan], barcode: Text) {
+  claim if doubt_after(scans, barcode) is none and last_scan(scans, barcode) is some(last) {
+    match last.action {
+      :load => position_after(scans, barcode) == last.container
+      :unload => position_after(scans, barcode) is none
+    }
+  }
+
+  if scans.size > 0 { no_unload_is_ignored(scans[..scans.size - 1], barcode) }
+}
+
+// Any of a carton's latest scans may really have been the last. Unless there's a warning, none of
+// them would have moved it from where it's counted.
+pub proof fn no_tie_decides_unnoticed(scans: [Scan], barcode: Text) {
+  require is_in_time_order(scans)
+  claim if doubt_after(scans, barcode) is none and last_scan(scans, barcode) is some(last) {
+    every scan in scans {
+      if scan.barcode == barcode and scan.time == last.time {
+        (position_after(scans, barcode) == scan.container) == (scan.action is :load)
+          and (last.action is :load or scan.container == last.container)
+      }
+    }
+  }
+
+  if scans.size > 0 {
+    before = scans[..scans.size - 1]
+    no_tie_decides_unnoticed(before, barcode)
+    no_unload_is_ignored(before, barcode)
+    the_last_is_the_latest(before, barcode)
+  }
+}
+
+proof fn the_last_is_the_latest(scans: [Scan], barcode: Text) {
+  require is_in_time_order(scans)
+  claim if last_scan(scans, barcode) is some(last) { scans.has(last) }
+  claim every scan in scans {
+    if scan.barcode == barcode {
+      last_scan(scans, barcode) is some(last) and scan.time <= last.time
+    }
+  }
+
+  if scans.size > 0 { the_last_is_the_latest(scans[..scans.size - 1], barcode) }
+}
+
+// The carton is only loaded from the dock and taken off the container that it's in, at different
+// times, though any scan may be repeated.
+spec fn is_handled_properly(scans: [Scan], barcode: Text) -> Bool {
+  scan = scans.last() else return true
+  before = scans[..scans.size - 1]
+  if not is_handled_properly(before, barcode) { return false }
+  if scan.barcode != barcode or repeats(before, scan) { return true }
+  position = position_after(before, barcode)
+  last_scan(before, barcode)?.time != scan.time
+    and if scan.action is :load { position is none } else { position == scan.container }
+}
+
+pub proof fn proper_handling_raises_no_doubt(scans: [Scan], barcode: Text) {
+  claim if is_handled_properly(scans, barcode) { doubt_after(scans, barcode) is none }
+
+  if scans.size > 0 {
+    proper_handling_raises_no_doubt(scans[..scans.size - 1], barcode)
+  }
+}
