@@ -82,5 +82,10 @@ pub fn Assembly.piece_with(self, carton: Size) -> read Piece? { @pieces[try @pie
 pub fn Assembly.shortfall(self, line: Size) -> Int { @order[line].quantity - @shipped[line] }
 
 pub fn Assembly.stranded(self) -> List<Size> {
+  claim every at in result { at < @piece_of.size and @piece_of[at] is none }
+  claim every at, owner in @piece_of {
+    if owner is none { result.has(at) }
+  }
+
   List.filled_by(@cartons.size, at => Size(at)).filter(at => @piece_of[at] is none)
 }

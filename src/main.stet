@@ -54,6 +54,11 @@ fn complain(exit_code: u8, message: Str) -> u8 {
 }
 
 fn main() -> u8 {
+  // Once the input has been read, the exit code is 0 only if nothing needs attention.
+  claim every shipment.work_out(_, _) returned found {
+    result == 3 or result == if found.needs_no_attention() { 0 } else { 1 }
+  }
+
   options = cli.read<Options>("whole-furniture", reject_repeats: true) catch e {
     return cli.report(e)
   }

@@ -31,6 +31,11 @@ fn scan_file(scans: Str) -> Text {
   text
 }
 
+// Takes scans such as "08:00,A,C1,load 08:00,B,C1,load".
+fn timed_file(scans: Str) -> Text {
+  "time,barcode,container,action\n" + scans.words().map(scan => "2027-01-07 {scan}\n").join("")
+}
+
 fn with_scans(scans: Str, scene: fn()) {
   text = scan_file(scans)
   files = [("catalog", catalog), ("order", order), ("list", packing_list), ("scans", text[..])]
@@ -134,6 +139,26 @@ test "the exit code is 0 only for exactly the order, with nothing in doubt" with
     ran = run_command(command)
     expect ran.exit_code == exit_code and ran.stderr == ""
     expect ran.stdout.lines()[1] == second_line
+  })
+}
+
+test "each kind of doubt is explained, and alone makes the exit code 1" with scenarios {
+  (rows, explained) = each(
+    ("08:00,B,C2,load 08:01,B,C1,load", "more:3  loaded into C1, but never scanned off C2"),
+    ("08:00,B,C2,unload", "more:2  scanned off C2, but it was loaded into C1"),
+    ("08:00,D,C2,unload", "more:2  scanned off C2, but it wasn't loaded"),
+    (
+      "08:00,B,C1,unload 08:00,B,C1,load",
+      "more:3  contradicts a scan with the same time, and was taken to be the later",
+    ),
+  )
+
+  with_scans("A,C1,load B,C1,load", () => {
+    write_file("more", timed_file(rows))
+    ran = run_command("{command} more")
+    barcode = rows.split(',').list()[1]
+    expect ran.exit_code == 1 and ran.stdout.lines()[1] == "Needs attention: 1 doubtful scan."
+    expect ran.stdout.ends_with("  Barcode  Scan    Problem\n  {barcode}        {explained}\n")
   })
 }
 

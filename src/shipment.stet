@@ -13,7 +13,16 @@ import ./top_up { TopUp }
 pub data Shipment { assembly: Assembly, top_up: TopUp, doubts: List<DoubtfulScan>, is_best: Bool }
 
 // The containers hold the whole order and nothing else, and no scan is in doubt.
+pub spec fn Shipment.needs_no_attention(self) -> Bool {
+  @doubts.size == 0
+    and (every at, line in @assembly.order { @assembly.shipped[at] == line.quantity })
+    and (every piece in @assembly.pieces { piece.line is not none })
+    and (every owner in @assembly.piece_of { owner is not none })
+}
+
 pub fn Shipment.is_as_ordered(self) -> Bool {
+  claim result == @needs_no_attention()
+
   @assembly.shipped == @assembly.order.map(line => Int(line.quantity))
     and @assembly.pieces.all(piece => piece.line is not none)
     and @assembly.stranded().is_empty()
