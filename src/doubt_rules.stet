@@ -1,11 +1,5 @@
 // When a carton's scans are in doubt, and what that guarantees. Only claims use these terms.
-import ./loading { Doubt, DoubtfulScan, Scan, position_after }
-
-pub spec fn is_in_time_order(scans: [Scan]) -> Bool {
-  every later in 0..scans.size {
-    every earlier in 0..later { scans[earlier].time <= scans[later].time }
-  }
-}
+import ./loading { Doubt, DoubtfulScan, Scan, is_in_time_order, position_after }
 
 pub spec fn last_scan(scans: [Scan], barcode: Text) -> Scan? {
   scan = scans.last() else return none

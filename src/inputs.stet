@@ -3,7 +3,7 @@ import time
 import ./furniture {
   Catalog, Count, Kind, Listing, Money, OrderLine, PackingList, Part, Price, Product,
 }
-import ./loading { Action, Scan }
+import ./loading { Action, Scan, is_in_time_order }
 import ./sheet { File, Sheet, Spellings }
 
 pub data Files { catalog: File, order: File, packing_list: File, scans: List<File> }
@@ -16,6 +16,8 @@ pub data Inputs {
 }
 
 pub fn read(files: Files) -> Inputs {
+  claim if succeeds { is_in_time_order(result.scans) }
+
   var spellings = Spellings.new()
   catalog = read_catalog(files.catalog, edit spellings)
   order = read_order(files.order, catalog, edit spellings)
@@ -146,19 +148,44 @@ fn parse_time(text: Str) -> Moment? {
     else time.parse("{stamp}:00{local_offset}")
 }
 
+fn read_scan(rows: Sheet, edit spellings: Spellings) -> Scan {
+  moment =
+    parse_time(rows.cell("time")) else fail rows.wrong_cell("time", "like 2027-01-07 14:30:05")
+  action = Action.from_name(rows.cell("action").lower_ascii())
+    else fail rows.wrong_cell("action", "load or unload")
+  barcode = rows.name("barcode", edit spellings)
+  container = rows.name("container", edit spellings)
+  Scan { time: moment, barcode, container, action, source: rows.source() }
+}
+
+// So far, this many files have been read to their ends, and `scans` has one for each row, in order.
+spec fn has_read(files: Int, scans: [Scan]) -> Bool {
+  Sheet.next.calls.count(call => call.result == false) == files
+    and Sheet.next.calls.count(call => call.result == true) == scans.size
+    and scans == scans_read()
+}
+
+spec fn scans_read() -> [Scan] { read_scan.calls.filter_map(call => call.result) }
+
 // Returns the scans of all the files in order of time. Ties stay in the order given.
 fn read_scans(files: [File], edit spellings: Spellings) -> List<Scan> {
+  claim before sheet.open(file, _) { files.get(sheet.open.calls.size) == file }
+  claim if succeeds { has_read(files.size, scans_read()) }
+  claim if succeeds {
+    is_in_time_order(result) and is_permutation(result, scans_read())
+  }
+
+  claim if succeeds { keeps_ties(result, scans_read(), (a, b) => a.time < b.time) }
+
   var scans = List<Scan>()
-  for file in files {
+  for done, file in files {
+    invariant has_read(done, scans) and sheet.open.calls.size == done
+
     var rows = sheet.open(file, ["time", "barcode", "container", "action"])
     while rows.next() {
-      moment =
-        parse_time(rows.cell("time")) else fail rows.wrong_cell("time", "like 2027-01-07 14:30:05")
-      action = Action.from_name(rows.cell("action").lower_ascii())
-        else fail rows.wrong_cell("action", "load or unload")
-      barcode = rows.name("barcode", edit spellings)
-      container = rows.name("container", edit spellings)
-      scans.push(Scan { time: moment, barcode, container, action, source: rows.source() })
+      invariant has_read(done, scans)
+
+      scans.push(read_scan(rows, edit spellings))
     }
   }
 

@@ -6,6 +6,12 @@ pub type Action = load | unload
 // `source` is the file and line that the scan came from, for messages.
 pub data Scan { time: Moment, barcode: Text, container: Text, action: Action, source: Text = "" }
 
+pub spec fn is_in_time_order(scans: [Scan]) -> Bool {
+  every later in 0..scans.size {
+    every earlier in 0..later { scans[earlier].time <= scans[later].time }
+  }
+}
+
 // The container of each loaded carton, by its barcode.
 pub type Positions = Map<Text, Text>
 

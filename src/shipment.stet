@@ -4,7 +4,7 @@ import ./assembly { Assembly }
 import ./doubt_rules { lists_open_doubts }
 import ./furniture { Carton, PackingList }
 import ./inputs { Inputs }
-import ./loading { DoubtfulScan, Positions, position_after }
+import ./loading { DoubtfulScan, Positions, is_in_time_order, position_after }
 import ./pieces
 import ./search { Budget }
 import ./top_up { TopUp }
@@ -50,6 +50,7 @@ fn loaded_cartons(packing_list: PackingList, positions: Positions) -> List<Carto
 }
 
 pub fn work_out(given: Inputs, budget: Budget) -> Shipment {
+  proved require is_in_time_order(given.scans)
   claim result.assembly.order == given.order
   claim lists_open_doubts(result.doubts, given.scans)
 
