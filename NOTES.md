@@ -9,6 +9,10 @@
   taken to match everything, since it may only have been forgotten.
 - **What if a carton is scanned off a container that it isn't in?** We leave it where it was last
   loaded, so that it stays on the corrected list, and ask the foreman to check.
+- **If two files have the same scan with the same time, did it happen twice?** We take it to be one
+  scan that was exported twice. So if one file has a load and then an unload, and another has just
+  the load, the carton isn't counted. A second scanner may really have loaded it again within that
+  second or minute, so the foreman is asked to check.
 
 ## Rules that must always hold
 1. A piece counts only when all of its cartons are in one container and their finishes match.
@@ -23,6 +27,8 @@
 - Names and barcodes match whatever their case, and however an accent was typed. They're shown as
   first spelled. Accents count, so "Sồi" and "Soi" are different finishes.
 - A time with no offset is Vietnam's (+07:00). Scans with the same time stay in the order given.
+- A file's scans of one carton at one time are ignored as copies if another file has them all, in the
+  same order, apart from double beeps. If each has all of the other's, the one given first is kept.
 - Loading a carton into a second container takes it out of the first, and is reported as doubtful.
 - A doubt about a carton is dropped once a later, consistent scan settles it, as scanning it off and
   on again does. A scan settles nothing if it repeats the carton's previous one, or has its time.

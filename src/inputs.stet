@@ -4,6 +4,7 @@ import ./furniture {
   Catalog, Count, Kind, Listing, Money, OrderLine, PackingList, Part, Price, Product,
 }
 import ./loading { Action, Scan, is_in_time_order }
+import ./overlap
 import ./sheet { File, Sheet, Spellings }
 
 pub data Files { catalog: File, order: File, packing_list: File, scans: List<File> }
@@ -17,12 +18,18 @@ pub data Inputs {
 
 pub fn read(files: Files) -> Inputs {
   claim if succeeds { is_in_time_order(result.scans) }
+  claim if succeeds {
+    any read_scans(given, _) returned all {
+      given == files.scans and overlap.lacks_only_copies(result.scans, all)
+    }
+  }
 
   var spellings = Spellings.new()
   catalog = read_catalog(files.catalog, edit spellings)
   order = read_order(files.order, catalog, edit spellings)
   packing_list = read_packing_list(files.packing_list, catalog, edit spellings)
-  Inputs { catalog, order, packing_list, scans: read_scans(files.scans, edit spellings) }
+  scans = overlap.without_copies(read_scans(files.scans, edit spellings))
+  Inputs { catalog, order, packing_list, scans }
 }
 
 fn read_quantity(rows: Sheet) -> Count {
@@ -148,14 +155,14 @@ fn parse_time(text: Str) -> Moment? {
     else time.parse("{stamp}:00{local_offset}")
 }
 
-fn read_scan(rows: Sheet, edit spellings: Spellings) -> Scan {
+fn read_scan(rows: Sheet, file: Size, edit spellings: Spellings) -> Scan {
   moment =
     parse_time(rows.cell("time")) else fail rows.wrong_cell("time", "like 2027-01-07 14:30:05")
   action = Action.from_name(rows.cell("action").lower_ascii())
     else fail rows.wrong_cell("action", "load or unload")
   barcode = rows.name("barcode", edit spellings)
   container = rows.name("container", edit spellings)
-  Scan { time: moment, barcode, container, action, source: rows.source() }
+  Scan { time: moment, barcode, container, action, file, source: rows.source() }
 }
 
 // So far, this many files have been read to their ends, and `scans` has one for each row, in order.
@@ -185,7 +192,7 @@ fn read_scans(files: [File], edit spellings: Spellings) -> List<Scan> {
     while rows.next() {
       invariant has_read(done, scans)
 
-      scans.push(read_scan(rows, edit spellings))
+      scans.push(read_scan(rows, done, edit spellings))
     }
   }
 

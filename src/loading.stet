@@ -3,8 +3,16 @@ import ./doubt_rules { doubt_after, last_scan, lists_open_doubts }
 
 pub type Action = load | unload
 
-// `source` is the file and line that the scan came from, for messages.
-pub data Scan { time: Moment, barcode: Text, container: Text, action: Action, source: Text = "" }
+// `file` is the position of the scan's file among those given. `source` is its name and line, for
+// messages.
+pub data Scan {
+  time: Moment,
+  barcode: Text,
+  container: Text,
+  action: Action,
+  file: Size = 0,
+  source: Text = "",
+}
 
 pub spec fn is_in_time_order(scans: [Scan]) -> Bool {
   every later in 0..scans.size {

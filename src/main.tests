@@ -93,6 +93,24 @@ test "the list matches a plain account of the scans, even if a file is given twi
   })
 }
 
+test "an earlier export of a scanner doesn't put back a carton that was taken off" with scenarios {
+  with_scans("A,C1,load", () => {
+    write_file("early", timed_file("08:00,B,C1,load"))
+    write_file("late", timed_file("08:00:00,b,c1,load 08:00:00,b,c1,unload"))
+    _ = run_command("{command} {each("early late", "late early")}")
+    expect corrected_rows()[1..].map(row => row[1]) == ["A"]
+  })
+}
+
+test "a file that's given twice raises no doubt about a carton that was moved quickly"
+    with scenarios {
+  with_scans("A,C1,load B,C2,load", () => {
+    write_file("move", timed_file("08:00,B,C2,unload 08:00,B,C1,load"))
+    once = run_command("{command} move")
+    expect once.exit_code == 0 and run_command("{command} move move") == once
+  })
+}
+
 test "a mistake in the input is located, and leaves the last list alone" with scenarios {
   with_scans("A,C1,load B,C1,lod", () => {
     write_file("out", "earlier")
