@@ -1,10 +1,11 @@
 #!/usr/bin/env python3
-"""Runs a season's worth of cartons through the built program, and audits the corrected list."""
+"""Runs a season's worth of cartons through the built program, and audits its list and its report."""
 import collections
 import csv
 import datetime
 import os
 import random
+import re
 import subprocess
 
 CONTAINERS = int(os.environ.get("CONTAINERS", 200))
@@ -72,8 +73,14 @@ write(
     ],
 )
 
-arguments = "--catalog catalog.csv --order order.csv --packing-list list.csv --out out.csv scans.csv"
-ran = subprocess.run([os.environ["PROGRAM"], *arguments.split()], capture_output=True, encoding="utf-8")
+
+def run(*more_scans):
+    arguments = "--catalog catalog.csv --order order.csv --packing-list list.csv --out out.csv scans.csv"
+    command = [os.environ["PROGRAM"], *arguments.split(), *more_scans]
+    return subprocess.run(command, capture_output=True, encoding="utf-8")
+
+
+ran = run()
 assert ran.returncode == 1 and ran.stderr == "", ran.stderr
 assert "stopped early" not in ran.stdout
 
@@ -94,3 +101,26 @@ for cartons in pieces.values():
     shipped[product] += cartons[0]["status"] == "ordered"
 assert all(count <= ordered[product] for product, count in shipped.items())
 assert ran.stdout.startswith(f"Complete: {sum(shipped.values()):,} of {sum(ordered.values()):,} ")
+
+headings = re.findall(r"^Container (\S+): (\d+) complete pieces \((\d+) cartons", ran.stdout, re.M)
+held = collections.Counter(row["container"] for row in rows)
+whole = collections.Counter(cartons[0]["container"] for cartons in pieces.values())
+assert headings == [(name, str(whole[name]), str(held[name])) for name in sorted(held)]
+
+# A second file that repeats half of the scans changes nothing.
+write("half.csv", "time barcode container action", timed[::2])
+assert run("half.csv").stdout == ran.stdout
+
+# Once all the advice has been followed, the whole order is aboard.
+advice = ran.stdout[ran.stdout.index("Load these") : ran.stdout.index("Differences from")]
+moves = []
+for line in advice.splitlines():
+    cells = re.split(r"  +", line.strip())
+    if " x " not in cells[0]:
+        continue
+    if len(cells) == 5:
+        container = cells[2].replace("any one", "C0")
+    moves += [("2028-01-01 08:00", barcode, container, "load") for barcode in re.findall(r"V\d+", cells[-1])]
+write("moves.csv", "time barcode container action", moves)
+total = sum(ordered.values())
+assert run("moves.csv").stdout.startswith(f"Complete: {total:,} of {total:,} ")
