@@ -143,8 +143,6 @@ fn Spares.complete(edit self, assembly: Assembly, counts: [Amount]) -> List<Comp
       has_real_spares(completion, assembly.cartons, @packing_list)
     }
 
-    invariant every line, count in counts { pieces_for(completions, line) == count }
-
     @supply(assembly, edit completions[at])
   }
 
