@@ -46,5 +46,8 @@
   most of its cartons. The program doesn't know whether that container has room.
 - Missing cartons come first from those that aren't loaded, and then from other containers, where
   they may be stranded or in an extra piece.
+- Each run shares out the cartons afresh. After only some of the advice has been followed, it may
+  count other pieces than those promised, if they're worth as much or more, or its search stops early.
+- A carton that's listed with no container differs from the packing list only while it isn't loaded.
 - In the corrected list, a cell that a spreadsheet would run or change, such as =A1 or 007, gets a '
   before it.

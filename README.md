@@ -33,6 +33,8 @@ The inputs are CSV in UTF-8, with a header row. Columns can be in any order, and
 | `--packing-list` | `barcode,carton,finish,container` | This one carton has this code and finish, and is meant for this container. |
 | scans, in one or more files | `time,barcode,container,action` | At a time such as `2027-01-07 14:30:05`, the carton was put in (`load`) or taken off (`unload`). |
 
+Scan files may overlap, as two exports from one scanner do.
+
 The corrected list has a row for each loaded carton. The cartons of one piece share a `piece`
 number. `status` is `ordered`, `extra` (in a complete piece beyond the order), `stranded`, or
 `unknown` (the barcode isn't on the packing list).
@@ -44,11 +46,25 @@ may stop early, and the report says so. Its pieces are still complete, but there
 choice. Each of a run's three searches gets about 5 seconds, or N with `--effort N`.
 
 ## How sure it is
-**Proved,** from the scans in time order to the corrected list's rows:
-- Scanning a carton twice never adds stock. Each carton is in the container that it was last loaded
-  into, unless it was then scanned off that container.
-- Every loaded carton has exactly one row, under its container, and no other carton has one.
-- A row's piece number is that of the piece that its carton was counted in.
+**Proved,** for runs that finish. No proof says that a run can't stop at a failed check.
+- **Reading the scans.** Each row that the CSV reader gives becomes one scan, and they're put in time
+  order, with ties in the order given. A scan is left out only if the same scan is kept from another
+  file. Reading a row's cells, and finding all such copies, are only tested.
+- **Where the cartons are.** Each is in the container that it was last loaded into, unless it was
+  then scanned off that container. It's one carton, however often it was scanned.
+- **The corrected list.** Every loaded carton has exactly one row, and no other carton has one. The
+  row has the carton's container, code, finish and listed container, its piece's number and model,
+  and the right one of the four statuses. Writing the rows as CSV is only tested.
+- **The missing cartons.** With cartons that are already in the container, they make exactly the
+  pieces that they're listed for, and those are exactly what the order lacks. Each barcode that's
+  named is of the right kind, and is where the advice says. No carton is relied on twice, or taken
+  from an ordered piece. Printing the advice is only tested.
+- **Doubtful scans.** A carton has a doubt if it's counted although its last scan was an unload, or
+  if any scan that ties with its last would have moved it. It has none if it was only loaded from the
+  dock and taken off its own container, at different times, with or without double beeps.
+  src/doubt_rules.stet has the exact rule. Printing the doubts is only tested.
+- **The exit code.** Once the input has been read, a run that doesn't exit with 3 gives 0 if the
+  counted pieces are exactly the order, nothing is stranded and no scan is in doubt, and 1 otherwise.
 
 **Checked on every run,** as each piece is counted. It's proved that no piece can skip these checks.
 - A piece has all of its cartons, in one container and with matching finishes.
@@ -58,6 +74,10 @@ choice. Each of a run's three searches gets about 5 seconds, or N with `--effort
 **Only tested:**
 - That the pieces are the most valuable choice, and that none can be made from the stranded cartons.
   The tests compare this with trying every choice.
-- That the missing cartons complete the pieces that they're listed for, and break up no ordered one.
-- Reading the files, sorting the scans by time, finding doubtful scans, the report's text, and
-  writing the rows as CSV.
+- That the pieces under "Load these" are the most valuable that listed cartons could complete, and
+  need no carton that has to be found.
+- The report's text. On 1,000 drawn shipments, each with its own catalog, its totals, containers,
+  stranded barcodes and differences are compared with the corrected list. The advice is then followed
+  as it's printed, and a second run has to find at least the promised worth, and then the whole order.
+- That excerpts of a scan file, given with it in any order, change no count and no doubt.
+- Reading the catalog, the order and the packing list, matching names, and saving the list.
