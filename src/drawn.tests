@@ -73,6 +73,26 @@ pub fn yard(seed: Int) -> Yard {
   drawn
 }
 
+// Thirty containers that hold exactly the order. Six models share five codes, so that the cartons
+// in a container can be put together in many ways.
+pub fn flawless_yard(seed: Int) -> Yard {
+  var rng = random.new(seed), drawn = Yard { parts: [], order: [], cartons: [] }
+  for at in 0..6 {
+    model = "Model {at}"
+    for code in rng.sample(["HEAD", "RAILS", "DOORS", "SHELF"], 2) + ["HW1"] {
+      drawn.parts.push(Part { model, code, count: rng.between(1, 2) })
+    }
+
+    for finish in ["sồi", "óc chó"] {
+      line = Line { model, finish, quantity: rng.between(40, 80), cents: rng.between(100, 90_000) }
+      drawn.order.push(line)
+      for _ in 0..line.quantity { drawn.pack(line, "C{rng.below(30)}") }
+    }
+  }
+
+  drawn
+}
+
 fn Yard.pack(edit self, line: Line, container: Str) {
   for (code, finish) in @recipe(line.model, line.finish) {
     barcode = "V{@cartons.size}"

@@ -290,3 +290,15 @@ test "a second run finds the worth that the advice promised, and then the whole 
       == [ordered, ordered, full_worth, full_worth]
   }
 }
+
+// No search is sure to finish, so this allows for a small shortfall that comes with a warning. The
+// budget is a tenth of the usual one.
+test "containers that hold exactly the order are counted as that, or within 1% and with a warning" {
+  set_time_limit(120s)
+  for seed in 0..12 {
+    shown = drawn.flawless_yard(seed).run(Budget { steps: 500_000_000 })
+    [complete, ordered, ..] = totals(shown) else panic("there are four totals")
+    expect ordered - complete <= ordered / 100
+    expect shown.exits_with_0 or shown.titles("The search stopped early").size == 1
+  }
+}
