@@ -39,11 +39,13 @@ The corrected list has a row for each loaded carton. The cartons of one piece sh
 number. `status` is `ordered`, `extra` (in a complete piece beyond the order), `stranded`, or
 `unknown` (the barcode isn't on the packing list).
 
-When shared cartons run short, a search finds their most valuable use. That usually takes
-milliseconds, and a whole run of 110,000 cartons in 200 containers takes about a second. If dozens of
-models share nearly all their cartons, or dozens of containers hold more than was ordered, the search
-may stop early, and the report says so. Its pieces are still complete, but there may be a better
-choice. Each of a run's three searches gets about 5 seconds, or N with `--effort N`.
+When cartons fit several pieces, a search finds their most valuable use. That usually takes
+milliseconds, and a whole run of 110,000 cartons in 200 containers takes about a second. The search
+may stop early if there are ten or more containers and models have no carton of their own, or dozens
+and the order is exceeded or has several lines for a product. The report then says so. Its pieces are
+still complete, but some that it calls missing may really be aboard. Each of a run's three searches
+gets about 5 seconds, or N with `--effort N`. One that stops early gets up to as long again to improve
+its answer, a few containers at a time.
 
 ## How sure it is
 **Proved,** for runs that finish. No proof says that a run can't stop at a failed check.
@@ -73,7 +75,8 @@ choice. Each of a run's three searches gets about 5 seconds, or N with `--effort
 
 **Only tested:**
 - That the pieces are the most valuable choice, and that none can be made from the stranded cartons.
-  The tests compare this with trying every choice.
+  The tests compare this with trying every choice, on small shipments. On large ones that were loaded
+  exactly to the order, they check that a search that stops early finds at least 99% of the pieces.
 - That the pieces under "Load these" are the most valuable that listed cartons could complete, and
   need no carton that has to be found.
 - The report's text. On 1,000 drawn shipments, each with its own catalog, its totals, containers,

@@ -1,6 +1,7 @@
 // Decides how many of each product to make from piles of cartons, by way of a knapsack problem.
 import ./furniture { Kind, Product }
 import ./knapsack { Amount, Item, Problem, Use }
+import ./rework { Block }
 import ./search { Budget }
 
 // How many cartons there are of each kind. A piece has to come from one pile.
@@ -14,13 +15,14 @@ pub data Batch { pile: Size, want: Size, count: Int }
 
 pub data Allocation { batches: List<Batch>, is_best: Bool }
 
+// If the search uses up its budget, the same again is spent on improving what it found.
 pub fn most_valuable(wants: [Want], piles: [Pile], budget: Budget) -> Allocation {
   // The first resources are the wants' limits, and the rest are each pile's kinds.
   var problem = Problem { capacities: wants.map(want => Int(want.limit)), items: [] }
-  var batches = List<Batch>()
+  var batches = List<Batch>(), blocks = List<Block>()
   needs = wants.map(want => want.product.needs())
   for pile_at, pile in piles {
-    var resources = Map<Kind, Size>()
+    var resources = Map<Kind, Size>(), block = Block {}
     for kind, count in pile {
       resources[kind] = problem.capacities.size
       problem.capacities.push(count)
@@ -30,13 +32,24 @@ pub fn most_valuable(wants: [Want], piles: [Pile], budget: Budget) -> Allocation
       if not needs[want_at].all(need => resources.has(need.kind)) { continue }
       var demands =
         needs[want_at].map(need => Use { resource: resources[need.kind], amount: need.count })
+      block.items.push(problem.items.size)
+      block.resources.extend(demands.map(demand => demand.resource))
       demands.push(Use { resource: want_at, amount: 1 })
       problem.items.push(Item { value: want.value, limit: want.limit, demands })
       batches.push(Batch { pile: pile_at, want: want_at, count: 0 })
     }
+
+    if not block.items.is_empty() { blocks.push(block) }
   }
 
   solution = search.solve(problem, budget)
-  for at, count in solution.counts { batches[at].count = count }
+  wanted = wants.sum(want => Int(want.limit))
+  counts = if solution.is_best {
+    solution.counts
+  } else {
+    rework.improved(problem, blocks, solution.counts, wanted, budget)
+  }
+
+  for at, count in counts { batches[at].count = count }
   Allocation { batches: batches.filter(batch => batch.count > 0), is_best: solution.is_best }
 }

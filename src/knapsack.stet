@@ -56,7 +56,7 @@ pub fn Problem.split(self) -> List<Subproblem> {
 }
 
 // The problem that has just these items, and the resources that they use.
-fn restricted(capacities: [Int], items: [Item], origins: [Size]) -> Problem {
+pub fn restricted(capacities: [Int], items: [Item], origins: [Size]) -> Problem {
   var renumbered = Map<Size, Size>(), kept = List<Item>()
   for origin in origins {
     var item = items[origin]

@@ -14,7 +14,7 @@ pub data Budget { steps: Int }
 
 // `counts` always fits, and leaves room for no further item. `is_best` is false if the budget ran
 // out before every more valuable choice was ruled out.
-pub data Solution { counts: List<Int>, is_best: Bool }
+pub data Solution { counts: List<Int>, is_best: Bool, steps_taken: Int }
 
 pub fn solve(problem: Problem, budget: Budget) -> Solution {
   var counts = List.filled(problem.items.size, 0), is_best = true, steps_left = budget.steps
@@ -29,7 +29,7 @@ pub fn solve(problem: Problem, budget: Budget) -> Solution {
     for at, origin in group.origins { counts[origin] = search.best[at] }
   }
 
-  Solution { counts, is_best }
+  Solution { counts, is_best, steps_taken: budget.steps - steps_left }
 }
 
 // The choices in which each item's count is from `low` to `high`.

@@ -89,8 +89,8 @@ test "two cheap items can beat the dearest one" {
   dear = Item { value: 5, limit: 1, demands: [Use { resource: 0, amount: 2 }] }
   cheap = Item { value: 3, limit: 9, demands: [Use { resource: 0, amount: 1 }] }
   problem = Problem { capacities: [2], items: [dear, cheap] }
-  expect solve(problem, plenty) == Solution { counts: [0, 2], is_best: true }
-  expect solve(problem, Budget { steps: 0 }) == Solution { counts: [1, 0], is_best: false }
+  expect solve(problem, plenty) is Solution { counts: [0, 2], is_best: true, .. }
+  expect solve(problem, Budget { steps: 0 }) is Solution { counts: [1, 0], is_best: false, .. }
 }
 
 test "settles a shortage that's far too large to try every choice" {
