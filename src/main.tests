@@ -236,3 +236,12 @@ test "the largest prices and quantities don't overflow" with scenarios {
     expect run_command(command).stdout.starts_with(first_words)
   })
 }
+
+test "the report doesn't ask for a longer search when the whole order has been found"
+    with scenarios {
+  with_scans("A,C1,load B,C1,load E,C2,load D,C2,load", () => {
+    write_file("order", "{order}\nBed,Sồi,1,180")
+    ran = run_command("{command} --effort 0")
+    expect ran.exit_code == 0 and not ran.stdout.contains("The search stopped early.")
+  })
+}
