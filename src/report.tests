@@ -302,3 +302,13 @@ test "containers that hold exactly the order are counted as that, or within 1% a
     expect shown.exits_with_0 or shown.titles("The search stopped early").size == 1
   }
 }
+
+test "on any budget, the search is said to have stopped early only if something could be gained" {
+  steps = each(0, 20_000)
+  for seed in 0..1000 {
+    shown = drawn.yard(seed).run(Budget { steps })
+    if shown.titles("The search stopped early").is_empty() { continue }
+    attention = shown.titles("Needs attention").join("")
+    expect attention.contains("missing piece") or attention.contains("extra piece")
+  }
+}
