@@ -51,5 +51,8 @@ pub fn most_valuable(wants: [Want], piles: [Pile], budget: Budget) -> Allocation
   }
 
   for at, count in counts { batches[at].count = count }
-  Allocation { batches: batches.filter(batch => batch.count > 0), is_best: solution.is_best }
+
+  // Nothing beats having every piece that's wanted, whether or not the search saw that.
+  is_best = solution.is_best or counts.sum() == wanted
+  Allocation { batches: batches.filter(batch => batch.count > 0), is_best }
 }

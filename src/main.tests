@@ -190,7 +190,8 @@ test "an empty container and an extra piece are both shown" with scenarios {
 }
 
 test "the report says so if the search stopped early" with scenarios {
-  with_scans("A,C1,load B,C1,load E,C2,load D,C2,load", () => {
+  with_scans("C,C2,load E,C2,load D,C2,load", () => {
+    write_file("order", "{order}\nBed,Teak,1,180")
     expect run_command("{command} --effort 0").stdout.contains("The search stopped early.")
     expect not run_command(command).stdout.contains("The search stopped early.")
   })
