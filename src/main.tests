@@ -246,3 +246,12 @@ test "the report doesn't ask for a longer search when the whole order has been f
     expect ran.exit_code == 0 and not ran.stdout.contains("The search stopped early.")
   })
 }
+
+test "the corrected list can be given as the next run's packing list" with scenarios {
+  with_scans("8931234567890,C1,load 007,C1,load", () => {
+    write_file("list", "barcode,carton,finish,container\n8931234567890,HEAD,Sồi,C2\n007,HW,,C2")
+    expect run_command(command).exit_code == 0
+    again = "--catalog catalog --order order --packing-list out --out next scans"
+    expect run_command(again).exit_code == 0
+  })
+}
