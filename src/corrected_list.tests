@@ -1,0 +1,38 @@
+import random
+import ./inputs
+import ./samples
+import ./sheet { File }
+import ./shipment
+
+// Made of what a spreadsheet would run or change, and of the marks that prevent it.
+fn awkward_name(edit rng: random.Rng) -> Text {
+  bits = [
+    "0", "7", "8931234567890", "E5", "-", "+", "=", "@", "'", ",", ";", "\"", ".", "true", "ồ",
+  ]
+  List.filled_by(rng.between(1, 4), _ => "{bits[rng.below(bits.size)]}").join("")
+}
+
+fn file(header: Str, cells: [Text]) -> File {
+  row = cells.map(cell => "\"{cell.replace("\"", "\"\"")}\"").join(",")
+  File { name: "f", text: "{header}\n{row}" }
+}
+
+test "whatever the names, the corrected list reads back as the packing list that it came from" {
+  for seed in 0..2000 {
+    var rng = random.new(seed)
+    [barcode, code, finish, container] =
+      List.filled_by(4, _ => awkward_name(edit rng)) else panic("there are four")
+    var files = inputs.Files {
+      catalog: file("model,carton,quantity,has_finish", ["Bed", code, "1", "yes"]),
+      order: file("model,finish,quantity,price", ["Bed", finish, "1", "200"]),
+      packing_list: file("barcode,carton,finish,container", [barcode, code, finish, container]),
+      scans: [
+        file("time,barcode,container,action", ["2027-01-07 08:00", barcode, container, "load"]),
+      ],
+    }
+
+    first = inputs.read(files)
+    files.packing_list.text = csv_text(shipment.work_out(first, samples.plenty).assembly)
+    expect inputs.read(files) == first
+  }
+}
