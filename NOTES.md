@@ -50,4 +50,5 @@
   count other pieces than those promised, if they're worth as much or more, or its search stops early.
 - A carton that's listed with no container differs from the packing list only while it isn't loaded.
 - In the corrected list, a cell that a spreadsheet would run or change, such as =A1 or 007, gets a '
-  before it.
+  before it. Such a ' is ignored in any input, so the list can be the next run's packing list, once
+  its unknown cartons have been given codes.

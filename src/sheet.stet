@@ -59,8 +59,9 @@ pub fn Sheet.wrong_cell(self, column: Str, expected: Str) -> Mistake {
   @mistake("{column} is \"{@cell(column)}\", but should be {expected}")
 }
 
+// The corrected list may come back as an input, so the ' that it puts before 007 isn't kept.
 pub fn Sheet.name_or_blank(self, column: Str, edit spellings: Spellings) -> Text {
-  typed = @cell(column)
+  typed = csv.unescape_formula(@cell(column))
   spellings.first.get_or_insert((column, unicode.name_key(typed)), typed)
 }
 
