@@ -24,3 +24,7 @@ test "a mistake says where it is" {
 
   expect finishes("note,finish\na,oak\nb") fails Mistake { source: "f.csv:3", .. }
 }
+
+test "columns that aren't needed may have the same name" {
+  expect finishes("kg,finish,kg\n40,oak,42") == ["oak"]
+}
