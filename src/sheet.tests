@@ -28,3 +28,16 @@ test "a mistake says where it is" {
 test "columns that aren't needed may have the same name" {
   expect finishes("kg,finish,kg\n40,oak,42") == ["oak"]
 }
+
+type Heading = note | kg | blank
+
+test "whatever other columns and blank rows there are, the same cells are read" (
+  before: List<Heading>,
+  after: List<Heading>,
+) {
+  others =
+    [before, after].map(side => side.map(name => if name is :blank { " " } else { name.name }))
+  header = "{others[0].map(name => "{name},").join("")}finish,{others[1].join(",")}"
+  row = "{"x,".repeat(before.size)}oak,{after.map(_ => "x").join(",")}"
+  expect finishes("{header}\n{row}\n{each("", " \n", ",\n")}{row}") == ["oak", "oak"]
+}
