@@ -13,37 +13,56 @@ pub type Spellings { first: Map<(Text, Text), Text> }
 
 pub fn Spellings.new() -> Spellings { Spellings { first: Map() } }
 
-// A cursor over a file's rows.
-pub type Sheet { file_name: Str, reader: csv.Reader }
+// A cursor over a file's rows. `positions` says which of a row's `width` cells each column is.
+pub type Sheet { file_name: Str, reader: csv.Reader, positions: Map<Text, Size>, width: Size }
 
-fn malformed(file_name: Str, problem: csv.ParseError) -> Mistake {
-  Mistake { source: "{file_name}:{problem.line}", message: "{problem.kind.message()}" }
-}
-
-// The file may have other columns too, and they may be in any order.
+// The file may have other columns too, with any names, and they may be in any order.
 pub fn open(file: File, columns: [Str]) -> Sheet {
-  var reader = csv.named_reader(file.text, csv.guess_separator(file.text)) catch e {
-    fail malformed(file.name, e)
+  reader = csv.reader(file.text, csv.guess_separator(file.text))
+  var rows = Sheet { file_name: file.name, reader, positions: Map(), width: 0 }
+  headings: List<Text> = if rows.skip_to_content() {
+    rows.reader.row.map(cell => unicode.name_key(cell))
+  } else {
+    []
   }
 
-  reader.rename_columns(name => unicode.name_key(name)) catch e { fail malformed(file.name, e) }
+  rows.width = headings.size
   for column in columns {
-    if not reader.names.any(name => name == column) {
+    at = headings.find_where(heading => heading == column) else {
       message = "the first row has no column \"{column}\" (it needs {columns.join(", ")})"
       fail Mistake { source: file.name, message }
     }
+
+    if headings.count(heading => heading == column) > 1 {
+      fail rows.mistake("two columns are called \"{column}\"")
+    }
+
+    rows.positions[column] = at
   }
 
-  Sheet { file_name: file.name, reader }
+  rows
 }
 
 // Moves to the next row that has anything in it, or returns false at the end.
-pub fn Sheet.next(edit self) -> Bool {
+fn Sheet.skip_to_content(edit self) -> Bool {
   loop {
-    has_row = @reader.next() catch e { fail malformed(@file_name, e) }
+    has_row = @reader.next() catch e {
+      fail Mistake { source: "{@file_name}:{e.line}", message: "{e.kind.message()}" }
+    }
+
     if not has_row { return false }
     if @reader.row.any(cell => not unicode.trim(cell).is_empty()) { return true }
   }
+}
+
+// Moves to the next row of data, or returns false at the end.
+pub fn Sheet.next(edit self) -> Bool {
+  if not @skip_to_content() { return false }
+  if @reader.row.size != @width {
+    fail @mistake("a row has a different number of cells than the header")
+  }
+
+  true
 }
 
 pub fn Sheet.source(self) -> Text { "{@file_name}:{@reader.line}" }
@@ -51,9 +70,7 @@ pub fn Sheet.source(self) -> Text { "{@file_name}:{@reader.line}" }
 pub fn Sheet.mistake(self, message: Str) -> Mistake { Mistake { source: @source(), message } }
 
 // `column` has to be one of those that `open` was given.
-pub fn Sheet.cell(self, column: Str) -> Str {
-  unicode.trim(@reader.get(column) else panic("`open` checked that the column is there"))
-}
+pub fn Sheet.cell(self, column: Str) -> Str { unicode.trim(@reader.row[@positions[column]]) }
 
 pub fn Sheet.wrong_cell(self, column: Str, expected: Str) -> Mistake {
   @mistake("{column} is \"{@cell(column)}\", but should be {expected}")

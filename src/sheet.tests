@@ -22,7 +22,10 @@ test "a mistake says where it is" {
     message: "finish is blank",
   }
 
-  expect finishes("note,finish\na,oak\nb") fails Mistake { source: "f.csv:3", .. }
+  expect finishes("note,finish\na,oak\n{each("b", "b,c,oak", "\"b,oak")}") fails Mistake {
+    source: "f.csv:3",
+    ..,
+  }
 }
 
 test "columns that aren't needed may have the same name" {
