@@ -255,3 +255,12 @@ test "the corrected list can be given as the next run's packing list" with scena
     expect run_command(again).exit_code == 0
   })
 }
+
+test "the report shows where each barcode begins and ends" with scenarios {
+  with_scans("", () => {
+    labels = ["12 3", "4", "\"5\"\"\"", "\"6,\""]
+    rows = labels.map(label => "2027-01-07 08:00,{label},C1,load\n")
+    write_file("scans", "time,barcode,container,action\n{rows.join("")}")
+    expect run_command(command).stdout.contains(`  "12 3" 4 "5""" "6,"`)
+  })
+}
