@@ -95,7 +95,7 @@ pub fn flawless_yard(seed: Int) -> Yard {
 
 fn Yard.pack(edit self, line: Line, container: Str) {
   for (code, finish) in @recipe(line.model, line.finish) {
-    barcode = "V{@cartons.size}"
+    barcode = if @cartons.size % 3 == 0 { "V {@cartons.size}" } else { "V{@cartons.size}" }
     @cartons.push(Carton { barcode, code, finish, listed_in: container, now_in: container })
   }
 }

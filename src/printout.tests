@@ -48,3 +48,6 @@ pub fn Printout.table_under(self, start: Str) -> List<List<Text>> {
 pub fn number(cell: Str) -> Int {
   cell.replace(",", "").replace(".", "").to_int() else panic("the cell has a number")
 }
+
+// Reads a list such as `V1 "V 2"`.
+pub fn barcodes_in(cell: Str) -> List<Text> { csv.rows(cell, ' ').flat_map(row => copy row) }

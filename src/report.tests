@@ -1,6 +1,6 @@
 // These tests see only the text of the report and the corrected list, on drawn shipments.
 import ./drawn { Yard, name }
-import ./printout { Printout, Row, number }
+import ./printout { Printout, Row, barcodes_in, number }
 import ./samples
 import ./search { Budget }
 
@@ -66,10 +66,12 @@ fn check_containers(shown: Printout, yard: Yard) {
     stranded = rows.filter(row => row.piece is none)
     if not stranded.is_empty() { expected.push(["Stranded", "Count", "Barcodes"]) }
     for kind, same in stranded.group_by(kind_on) {
-      expected.push([kind, "{same.size}", same.map(row => row.barcode).join(" ")])
+      expected.push([kind, "{same.size}", same.map(row => row.barcode).join("|")])
     }
 
-    expect sections[at].lines == expected
+    var printed = copy sections[at].lines
+    for edit cells in printed { cells[2] = barcodes_in(cells[2]).join("|") }
+    expect printed == expected
   }
 }
 
@@ -94,7 +96,7 @@ fn check_differences(shown: Printout, yard: Yard) {
   }
 
   printed = shown.table_under("Differences")
-    .flat_map(cells => cells[3].words().map(barcode => "{barcode}|{cells[..3].join("|")}"))
+    .flat_map(cells => barcodes_in(cells[3]).map(barcode => "{barcode}|{cells[..3].join("|")}"))
   expect printed.sorted() == expected.sorted()
 }
 
@@ -224,7 +226,7 @@ fn cartons_in(phrase: Str, kind: Str, edit yard: Yard) -> List<Size> {
   }
 
   (barcodes, place) = phrase.trim_suffix(" not loaded").cut_text(" in ")
-  barcodes.words().map(barcode => {
+  barcodes_in(barcodes).map(barcode => {
     at = yard.cartons.find_where(carton => carton.barcode == barcode) else panic("it's a carton")
     expect yard.cartons[at].now_in == (place else "")
     at
