@@ -52,3 +52,4 @@
 - In the corrected list, a cell that a spreadsheet would run or change, such as =A1 or 007, gets a '
   before it. Such a ' is ignored in any input, so the list can be the next run's packing list, once
   its unknown cartons have been given codes.
+- In the report's lists, a barcode that has a space, a comma or a quote is put in quotes.

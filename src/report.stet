@@ -51,6 +51,16 @@ fn kind_name(kind: Kind) -> Text { with_finish(kind.code, kind.finish) }
 
 fn money(amount: Money) -> Text { amount.text().with_commas() }
 
+// Spaces separate the barcodes, so one that could be misread is quoted as it would be in CSV.
+fn barcode_list(barcodes: [Text]) -> Text {
+  barcodes
+    .map(barcode => {
+      is_plain = not barcode.chars.any(c => c.is_space() or c is '"' | ',')
+      if is_plain { barcode } else { "\"{barcode.replace("\"", "\"\"")}\"" }
+    })
+    .join(" ")
+}
+
 fn summary(shipment: Shipment) -> Text {
   assembly = shipment.assembly
   var worth: Money = 0, full_worth: Money = 0
@@ -147,7 +157,7 @@ fn container_section(name: Str, contents: Contents) -> Text {
 
   for kind, barcodes in contents.stranded {
     described: Text = if kind is some(known) { kind_name(known) } else { "unknown" }
-    stranded.push([described, barcodes.size.with_commas(), barcodes.join(" ")])
+    stranded.push([described, barcodes.size.with_commas(), barcode_list(barcodes)])
   }
 
   cartons = "{contents.loaded.with_noun("carton")} loaded, {contents.listed.with_commas()} listed"
@@ -164,7 +174,7 @@ fn sources(missing: Missing) -> Text {
     barcodes.get_or_insert(place, []).push(spare.barcode)
   }
 
-  var phrases = barcodes.map((place, there) => "{there.join(" ")} {place}")
+  var phrases = barcodes.map((place, there) => "{barcode_list(there)} {place}")
   unlisted = missing.count - missing.spares.size
   if unlisted > 0 { phrases.push("{unlisted.with_commas()} to be found") }
   phrases.join(", ")
@@ -216,7 +226,7 @@ fn differences_section(assembly: Assembly, packing_list: PackingList) -> Text {
       .push(barcode)
   }
 
-  rows = groups.map((cells, barcodes) => cells + [barcodes.join(" ")])
+  rows = groups.map((cells, barcodes) => cells + [barcode_list(barcodes)])
   section("Differences from the packing list", ["Carton", "Listed in", "Now in", "Barcodes"], rows)
 }
 
