@@ -70,7 +70,7 @@ pub spec fn has_real_spares(
   packing_list: PackingList,
 ) -> Bool {
   every missing in completion.missing {
-    missing.spares.size <= max(missing.count, 0) and every spare in missing.spares {
+    missing.spares.size <= missing.count and every spare in missing.spares {
       can_be_fetched(spare, missing.kind, cartons, packing_list)
     }
   }

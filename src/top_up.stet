@@ -7,7 +7,7 @@ import ./advice {
 }
 import ./allocation { Batch, Pile }
 import ./assembly { Assembly }
-import ./furniture { Carton, Kind, Need, PackingList }
+import ./furniture { Carton, Count, Kind, Need, PackingList }
 import ./knapsack { Amount }
 import ./pieces
 import ./search { Budget }
@@ -17,7 +17,7 @@ import ./shelves { Shelves, times_in }
 pub data Spare { barcode: Text, container: Text? }
 
 // If there are fewer spares than `count`, the packing list has no more to give.
-pub data Missing { kind: Kind, count: Int, spares: List<Spare> = [] }
+pub data Missing { kind: Kind, count: Count, spares: List<Spare> = [] }
 
 // Loading `missing` into `container` would complete `count` pieces for a line of the order, along
 // with the cartons that are `present` there. If none are, there's no container, and any will do.
