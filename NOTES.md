@@ -13,6 +13,20 @@
   scan that was exported twice. So if one file has a load and then an unload, and another has just
   the load, the carton isn't counted. A second scanner may really have loaded it again within that
   second or minute, so the foreman is asked to check.
+- **Should a load settle an earlier unload of a carton that wasn't aboard?** It does, with no
+  warning, since the first load may have been missed. But if the unloading scanner's clock is behind,
+  or the load is dated 2072, a carton that's on the dock is counted, and the run can exit with 0. The
+  alternative is to keep the doubt until the carton is scanned off and on again.
+- **May the advice break up a cheap piece to complete a dear one?** It doesn't (rule 6). So if a bed
+  worth 200 has the only hardware pack, a wardrobe worth 5,000 whose doors are on the dock is listed
+  as needing a pack "to be found", although loading the doors alone would be worth 4,800 more.
+- **Should the advice keep to the packing list's containers?** It treats unloaded cartons of one kind
+  as alike, so it may send C1's hardware pack to C2 and C2's to C1, and says "any one" container for
+  a piece that has nothing aboard. The alternative is to prefer the listed container.
+- **Are "hòa" and "hoà" one name? Are names that differ only in their inner or invisible spaces?**
+  They aren't, so such a finish gives a missing piece and an extra one that look alike.
+- **Should every code with a digit get a ' in the corrected list?** A spreadsheet may turn MAR12 or
+  DEC-01 into a date. Marking them all would prevent that, but Excel would show 'V01 and 'CONT-1.
 
 ## Rules that must always hold
 1. A piece counts only when all of its cartons are in one container and their finishes match.
@@ -24,8 +38,9 @@
    for, and breaks up no ordered piece.
 
 ## Other rules that a user would notice
-- Names and barcodes match whatever their case, and however an accent was typed. They're shown as
-  first spelled. Accents count, so "Sồi" and "Soi" are different finishes.
+- Names and barcodes match whatever their case, and whether or not an accent was typed as a separate
+  character. They're shown as first spelled. Accents count, so "Sồi" and "Soi" are different
+  finishes.
 - A time with no offset is Vietnam's (+07:00). Scans with the same time stay in the order given.
 - A file's scans of one carton at one time are ignored as copies if another file has them all, in the
   same order, apart from double beeps. If each has all of the other's, the one given first is kept.
@@ -49,7 +64,7 @@
 - Each run shares out the cartons afresh. After only some of the advice has been followed, it may
   count other pieces than those promised, if they're worth as much or more, or its search stops early.
 - A carton that's listed with no container differs from the packing list only while it isn't loaded.
-- In the corrected list, a cell that a spreadsheet would run or change, such as =A1 or 007, gets a '
-  before it. Such a ' is ignored in any input, so the list can be the next run's packing list, once
-  its unknown cartons have been given codes.
+- In the corrected list, a cell that a spreadsheet would run, or change as a number, such as =A1 or
+  007, gets a ' before it. Such a ' is ignored in any input, so the list can be the next run's packing
+  list, once its unknown cartons have been given codes.
 - In the report's lists, a barcode that has a space, a comma or a quote is put in quotes.

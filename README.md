@@ -41,19 +41,20 @@ number. `status` is `ordered`, `extra` (in a complete piece beyond the order), `
 
 When cartons fit several pieces, a search finds their most valuable use. That usually takes
 milliseconds, and a whole run of 110,000 cartons in 200 containers takes about a second. The search
-may stop early if there are ten or more containers and models have no carton of their own, or dozens
-and the order is exceeded or has several lines for a product. The report then says so. Its pieces are
+may stop early if many models have no carton of their own, or if there are dozens of containers and
+the order is exceeded or has several lines for a product. The report then says so. Its pieces are
 still complete, but some that it calls missing may really be aboard. Each of a run's three searches
 gets about 5 seconds, or N with `--effort N`. One that stops early gets up to as long again to improve
 its answer, a few containers at a time.
 
 ## How sure it is
 **Proved,** for runs that finish. No proof says that a run can't stop at a failed check.
-- **Reading the scans.** Each row that the CSV reader gives becomes one scan, and they're put in time
+- **Reading the scans.** Each row that's found in a file becomes one scan, and they're put in time
   order, with ties in the order given. A scan is left out only if the same scan is kept from another
-  file. Reading a row's cells, and finding all such copies, are only tested.
+  file. Finding the rows, reading their cells, and finding all such copies are only tested.
 - **Where the cartons are.** Each is in the container that it was last loaded into, unless it was
-  then scanned off that container. It's one carton, however often it was scanned.
+  then scanned off that container. It's one carton, however often it was scanned. "Last" goes by the
+  scanners' clocks, and a wrong clock may raise no doubt.
 - **The corrected list.** Every loaded carton has exactly one row, and no other carton has one. The
   row has the carton's container, code, finish and listed container, its piece's number and model,
   and the right one of the four statuses. Writing the rows as CSV is only tested.
@@ -75,12 +76,13 @@ its answer, a few containers at a time.
 
 **Only tested:**
 - That the pieces are the most valuable choice, and that none can be made from the stranded cartons.
-  The tests compare this with trying every choice, on small shipments. On large ones that were loaded
-  exactly to the order, they check that a search that stops early finds at least 99% of the pieces.
+  The tests compare this with trying every choice, on small shipments. On twelve larger ones that
+  were loaded exactly to the order, a search that stops early has to find 99% of the pieces.
 - That the pieces under "Load these" are the most valuable that listed cartons could complete, and
   need no carton that has to be found.
 - The report's text. On 1,000 drawn shipments, each with its own catalog, its totals, containers,
   stranded barcodes and differences are compared with the corrected list. The advice is then followed
   as it's printed, and a second run has to find at least the promised worth, and then the whole order.
 - That excerpts of a scan file, given with it in any order, change no count and no doubt.
-- Reading the catalog, the order and the packing list, matching names, and saving the list.
+- Reading the catalog, the order and the packing list, matching names, saving the list, and reading
+  it back as a packing list.
