@@ -1,32 +1,12 @@
 # Notes
 
 ## Open questions about the spec
-- **When shared cartons run short, which pieces get them?** The spec doesn't say. We count the
-  pieces that are worth the most on the order, even if cheaper pieces would be more numerous.
-- **Does a complete piece that nobody ordered count as shipped?** We show it as an extra piece,
-  since the container really holds it, but give it no value and don't count it against the order.
-- **Which cartons have a finish?** The catalog says so for each carton code. A blank finish is never
-  taken to match everything, since it may only have been forgotten.
-- **What if a carton is scanned off a container that it isn't in?** We leave it where it was last
-  loaded, so that it stays on the corrected list, and ask the foreman to check.
-- **If two files have the same scan with the same time, did it happen twice?** We take it to be one
-  scan that was exported twice. So if one file has a load and then an unload, and another has just
-  the load, the carton isn't counted. A second scanner may really have loaded it again within that
-  second or minute, so the foreman is asked to check.
 - **Should a load settle an earlier unload of a carton that wasn't aboard?** It does, with no
   warning, since the first load may have been missed. But if the unloading scanner's clock is behind,
   or the load is dated 2072, a carton that's on the dock is counted, and the run can exit with 0. The
   alternative is to keep the doubt until the carton is scanned off and on again.
-- **May the advice break up a cheap piece to complete a dear one?** It doesn't (rule 6). So if a bed
-  worth 200 has the only hardware pack, a wardrobe worth 5,000 whose doors are on the dock is listed
-  as needing a pack "to be found", although loading the doors alone would be worth 4,800 more.
-- **Should the advice keep to the packing list's containers?** It treats unloaded cartons of one kind
-  as alike, so it may send C1's hardware pack to C2 and C2's to C1, and says "any one" container for
-  a piece that has nothing aboard. The alternative is to prefer the listed container.
 - **Are "hòa" and "hoà" one name? Are names that differ only in their inner or invisible spaces?**
   They aren't, so such a finish gives a missing piece and an extra one that look alike.
-- **Should every code with a digit get a ' in the corrected list?** A spreadsheet may turn MAR12 or
-  DEC-01 into a date. Marking them all would prevent that, but Excel would show 'V01 and 'CONT-1.
 
 ## Rules that must always hold
 1. A piece counts only when all of its cartons are in one container and their finishes match.
@@ -41,10 +21,16 @@
 - Names and barcodes match whatever their case, and whether or not an accent was typed as a separate
   character. They're shown as first spelled. Accents count, so "Sồi" and "Soi" are different
   finishes.
+- The catalog says which carton codes have a finish. A blank finish never matches every finish.
 - A time with no offset is Vietnam's (+07:00). Scans with the same time stay in the order given.
+- The same scan with the same time in two files is one scan that was exported twice. So if one file has
+  a load and then an unload at that time, and another has just the load, the carton isn't counted, and
+  is reported as doubtful.
 - A file's scans of one carton at one time are ignored as copies if another file has them all, in the
   same order, apart from double beeps. If each has all of the other's, the one given first is kept.
 - Loading a carton into a second container takes it out of the first, and is reported as doubtful.
+- A carton that's scanned off a container that it isn't in stays where it was, and is reported as
+  doubtful.
 - A doubt about a carton is dropped once a later, consistent scan settles it, as scanning it off and
   on again does. A scan settles nothing if it repeats the carton's previous one, or has its time.
 - A carton whose barcode isn't on the packing list counts as stranded, and completes nothing.
@@ -52,19 +38,28 @@
 - The input is refused, and nothing is written, if a barcode is listed twice, the order names a model
   that isn't in the catalog, a finish is missing or is given where the catalog has none, or `--out`
   is one of the inputs. So is a price with three decimals, since 12.500 may mean 12,500.
+- When shared cartons run short, they go to the pieces that are worth the most on the order, even if
+  cheaper pieces would be more numerous. The search for those may stop early, with a warning.
 - The order may have several lines for one product, and a price may be 0. Between choices of equal
   value, the one with the most free pieces is taken, unless their number times the order's value in
   cents is about 2^63 or more. Otherwise either may be, but the same files give the same answer.
+- A complete piece that nobody ordered is shown as extra. It has no value, and doesn't count against
+  the order.
 - Extra pieces are made from what the ordered ones leave, and as many as possible.
 - Among cartons of one kind, those that weren't listed for their container are left over first.
 - A missing piece is completed in the container that has most of its cartons with a finish, and then
   most of its cartons. The program doesn't know whether that container has room.
 - Missing cartons come first from those that aren't loaded, and then from other containers, where
   they may be stranded or in an extra piece.
+- The advice doesn't break up a cheap ordered piece even to complete a far dearer one (rule 6). The
+  carton that the dearer one lacks is listed as "to be found".
+- The advice treats unloaded cartons of one kind as alike, whichever container they were listed for,
+  and says "any one" container for a piece that has nothing aboard.
 - Each run shares out the cartons afresh. After only some of the advice has been followed, it may
   count other pieces than those promised, if they're worth as much or more, or its search stops early.
 - A carton that's listed with no container differs from the packing list only while it isn't loaded.
 - In the corrected list, a cell that a spreadsheet would run, or change as a number, such as =A1 or
   007, gets a ' before it. Such a ' is ignored in any input, so the list can be the next run's packing
   list, once its unknown cartons have been given codes.
+- Other codes get no ', even those such as MAR12 or DEC-01 that a spreadsheet may turn into dates.
 - In the report's lists, a barcode that has a space, a comma or a quote is put in quotes.
