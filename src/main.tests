@@ -264,3 +264,76 @@ test "the report shows where each barcode begins and ends" with scenarios {
     expect run_command(command).stdout.contains(`  "12 3" 4 "5""" "6,"`)
   })
 }
+
+// Runs the command on the rows of an order, a packing list and a scan file.
+fn run_rows(
+  ordered: Str,
+  listed: [Str],
+  scanned: [Str],
+  arguments: Str = command,
+) -> CommandResult {
+  write_file("order", "model,finish,quantity,price\n{ordered}\n")
+  write_file("list", "barcode,carton,finish,container\n{listed.join("\n")}\n")
+  write_file("scans", "time,barcode,container,action\n{scanned.join("\n")}\n")
+  run_command(arguments)
+}
+
+// One bed is ordered, and its headboard is in C1. These are the scans of its hardware pack, V2.
+fn run_oak_bed(scanned: [Str], arguments: Str = command) -> CommandResult {
+  headboard: List<Str> = ["2027-01-07 08:00:00,V1,C1,load"]
+  run_rows("Bed,oak,1,200", ["V1,HEAD,oak,C1", "V2,HW,,C1"], headboard + scanned, arguments)
+}
+
+const oak_bed_report = """
+  Complete: 1 of 1 ordered piece, worth 200.00 of 200.00.
+
+  Order
+    Piece       Price  Ordered  Complete  Short
+    Bed (oak)  200.00        1         1      0
+
+  Container C1: 1 complete piece (2 cartons loaded, 2 listed)
+    Complete   On order  Extra
+    Bed (oak)         1      0
+
+  """
+
+fn oak_bed_with_clock_warning(source: Str) -> CommandResult {
+  stdout = oak_bed_report.replace("\nOrder", "Needs attention: 1 doubtful scan.\n\nOrder")
+    + "\nDoubtful scans\n  Barcode  {"Scan".pad_end(source.size)}  Problem\n"
+    + "  V2       {source}  scanned off C1 before it was loaded there, so a clock may be wrong\n"
+  CommandResult { exit_code: 1, stdout }
+}
+
+test "an unload that a slow clock puts before its load is doubted" with scenarios {
+  with_scans("", () => {
+    write_file("dock.csv", timed_file("08:07:00,V2,C1,unload"))
+    expect run_oak_bed(["2027-01-07 08:10:00,V2,C1,load"], "{command} dock.csv")
+      == oak_bed_with_clock_warning("dock.csv:2")
+  })
+}
+
+test "a load that's dated 2072 doesn't hide its unload, even with a second beep" with scenarios {
+  with_scans("", () => {
+    ran = run_oak_bed([
+      "2072-01-07 08:10:00,V2,C1,load",
+      "2072-01-07 08:10:02,V2,C1,load",
+      "2027-01-07 08:12:00,V2,C1,unload",
+    ])
+
+    expect ran == oak_bed_with_clock_warning("scans:5")
+  })
+}
+
+test "an early unload is settled by scanning off and on again, or by a load elsewhere"
+    with scenarios {
+  scans = each(
+    "08:07:00,V2,C1,unload 08:10:00,V2,C1,load 09:00:00,V2,C1,unload 09:00:10,V2,C1,load",
+    "08:07:00,V2,C2,unload 08:10:00,V2,C1,load",
+  )
+
+  with_scans("", () => {
+    write_file("more", timed_file(scans))
+    expect run_oak_bed([], "{command} more")
+      == CommandResult { exit_code: 0, stdout: oak_bed_report }
+  })
+}
