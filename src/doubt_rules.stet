@@ -63,6 +63,29 @@ pub proof fn no_unload_is_ignored(scans: [Scan], barcode: Text) {
   if scans.size > 0 { no_unload_is_ignored(scans[..scans.size - 1], barcode) }
 }
 
+// The carton was scanned off this container while it wasn't loaded, other than by a second beep,
+// and has since only been loaded into it. Any of those scans may be repeated.
+spec fn may_have_left_last(scans: [Scan], barcode: Text, container: Text) -> Bool {
+  scan = scans.last() else return false
+  before = scans[..scans.size - 1]
+  if scan.barcode == barcode and not repeats(before, scan) {
+    if scan.container != container { return false }
+    if scan.action is :unload { return position_after(before, barcode) is none }
+  }
+
+  may_have_left_last(before, barcode, container)
+}
+
+// If a clock is wrong, that unload really came after the loads, and the carton is on the dock. So
+// it's never counted without a warning, whatever times the scans have.
+pub proof fn no_early_unload_is_ignored(scans: [Scan], barcode: Text, container: Text) {
+  claim if may_have_left_last(scans, barcode, container) { doubt_after(scans, barcode) is not none }
+
+  if scans.size > 0 {
+    no_early_unload_is_ignored(scans[..scans.size - 1], barcode, container)
+  }
+}
+
 // Any of a carton's latest scans may really have been the last. Unless there's a warning, none of
 // them would have moved it from where it's counted.
 pub proof fn no_tie_decides_unnoticed(scans: [Scan], barcode: Text) {
