@@ -1,10 +1,9 @@
 # Notes
 
 ## Open questions about the spec
-- **Should a load settle an earlier unload of a carton that wasn't aboard?** It does, with no
-  warning, since the first load may have been missed. But if the unloading scanner's clock is behind,
-  or the load is dated 2072, a carton that's on the dock is counted, and the run can exit with 0. The
-  alternative is to keep the doubt until the carton is scanned off and on again.
+- **Should a second stray unload hide the first?** If a carton that isn't loaded is scanned off C1,
+  then off C2, and is then loaded into C1, it counts with no warning. Only its latest doubt is kept,
+  and a load into a different container settles that. Warning of it would take a doubt per container.
 - **Are "hòa" and "hoà" one name? Are names that differ only in their inner or invisible spaces?**
   They aren't, so such a finish gives a missing piece and an extra one that look alike.
 
@@ -16,6 +15,10 @@
 5. The buyer is never counted as getting more pieces than were ordered.
 6. Loading the cartons that are listed as missing really completes the pieces that they're listed
    for, and breaks up no ordered piece.
+7. A carton that's scanned off a container while it isn't loaded, other than by a second beep, and
+   after that is only loaded into that container, is never counted without a warning.
+8. A carton that's only loaded from the dock and taken off its own container, at different times, with
+   or without second beeps, raises no doubt.
 
 ## Other rules that a user would notice
 - Names and barcodes match whatever their case, and whether or not an accent was typed as a separate
@@ -33,7 +36,12 @@
   doubtful.
 - A doubt about a carton is dropped once a later, consistent scan settles it, as scanning it off and
   on again does. A scan settles nothing if it repeats the carton's previous one, or has its time.
-- A carton whose barcode isn't on the packing list counts as stranded, and completes nothing.
+- If a carton is in doubt because it was scanned off a container while it wasn't loaded, a later load
+  into that container counts but doesn't settle the doubt, which then says that a clock may be wrong.
+  It still names the unload, and is settled or replaced like any other. A later load into a different
+  container does settle it. A load into the same one, at the time of the unload or of its second beep,
+  is reported as a tie.
+ on the packing list counts as stranded, and completes nothing.
 - A listed carton may have no container yet, or a code that no model uses.
 - The input is refused, and nothing is written, if a barcode is listed twice, the order names a model
   that isn't in the catalog, a finish is missing or is given where the catalog has none, or `--out`

@@ -35,6 +35,11 @@ The inputs are CSV in UTF-8, with a header row. Columns can be in any order, and
 
 Scan files may overlap, as two exports from one scanner do.
 
+If a carton is scanned off a container before it's loaded there, it counts as aboard, and the report
+warns that a clock may be wrong. Scanning it off and on again settles that, once any time in the
+future has been corrected in its file. A wrong clock goes unnoticed if the scans still tell a
+consistent story, or if the scan that follows the early unload is a load into another container.
+
 The corrected list has a row for each loaded carton. The cartons of one piece share a `piece`
 number. `status` is `ordered`, `extra` (in a complete piece beyond the order), `stranded`, or
 `unknown` (the barcode isn't on the packing list).
@@ -63,8 +68,10 @@ its answer, a few containers at a time.
   named is of the right kind, and is where the advice says. No carton is relied on twice, or taken
   from an ordered piece. Printing the advice is only tested.
 - **Doubtful scans.** A carton has a doubt if it's counted although its last scan was an unload, or
-  if any scan that ties with its last would have moved it. It has none if it was only loaded from the
-  dock and taken off its own container, at different times, with or without double beeps.
+  if any scan that ties with its last would have moved it. So does one that was scanned off a container
+  while it wasn't loaded, other than by a double beep, if its only scans since are loads into that
+  container. It has none if it was only loaded from the dock and taken off its own container, at
+  different times, with or without double beeps.
   src/doubt_rules.stet has the exact rule. Printing the doubts is only tested.
 - **The exit code.** Once the input has been read, a run that doesn't exit with 3 gives 0 if the
   counted pieces are exactly the order, nothing is stranded and no scan is in doubt, and 1 otherwise.

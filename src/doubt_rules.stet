@@ -36,10 +36,15 @@ pub spec fn doubt_after(scans: [Scan], barcode: Text) -> DoubtfulScan? {
   open = doubt_after(before, barcode)
   if scan.barcode != barcode or repeats(before, scan) { return open }
   if fault(before, scan) is some(doubt) { return DoubtfulScan { scan, doubt } }
-  if last_scan(before, barcode) is some(previous) and previous.time < scan.time {
-    none
+  if last_scan(before, barcode) is not some(previous) or previous.time >= scan.time { return open }
+
+  // A later, consistent scan settles the doubt, unless it's the load that an unload was lacking.
+  found = try open
+  is_load_there = scan.action is :load and scan.container == found.scan.container
+  if found.doubt is :not_loaded and is_load_there {
+    DoubtfulScan { ..found, doubt: :before_load }
   } else {
-    open
+    none
   }
 }
 
@@ -80,6 +85,22 @@ spec fn may_have_left_last(scans: [Scan], barcode: Text, container: Text) -> Boo
 // it's never counted without a warning, whatever times the scans have.
 pub proof fn no_early_unload_is_ignored(scans: [Scan], barcode: Text, container: Text) {
   claim if may_have_left_last(scans, barcode, container) { doubt_after(scans, barcode) is not none }
+
+  // The induction also needs these. The unload can't have followed a load, so it isn't doubted as a
+  // tie, and the first load finds the one doubt that it can't settle.
+  claim if last_scan(scans, barcode) is some(last) and last.action is :load {
+    position_after(scans, barcode) is not none
+  }
+
+  claim if may_have_left_last(scans, barcode, container) {
+    last_scan(scans, barcode) is some(last)
+      and last.container == container
+      and if last.action is :unload {
+        doubt_after(scans, barcode) is some(found)
+          and found.doubt is :not_loaded
+          and found.scan.container == container
+      }
+  }
 
   if scans.size > 0 {
     no_early_unload_is_ignored(scans[..scans.size - 1], barcode, container)

@@ -77,6 +77,7 @@ pub type Doubt =
   | still_in(Text)  // It was loaded while it was in this other container.
   | was_in(Text)    // It was taken off one container while it was in this other one.
   | not_loaded      // It was taken off while it was in no container.
+  | before_load     // The same, and it was later loaded into the one that it was taken off.
   | same_time       // Its previous scan has the same time, and the other order would end elsewhere.
 
 pub data DoubtfulScan { scan: Scan, doubt: Doubt }
@@ -106,6 +107,11 @@ fn doubt_about(scan: Scan, previous: Scan?, position: Str?) -> Doubt? {
   }
 }
 
+// If a clock is wrong, an unload that found the carton in no container really followed this load.
+fn may_be_out_of_order(found: DoubtfulScan, later: Scan) -> Bool {
+  found.doubt is :not_loaded and later.action is :load and later.container == found.scan.container
+}
+
 // Returns the latest doubt about each carton, unless a later scan has settled where it is. A repeat
 // settles nothing, as it may be a second beep, and nor does a scan with the same time as the one
 // before, as it may really have come first. The scans have to be in the order that they happened.
@@ -125,7 +131,11 @@ pub fn doubtful_scans(scans: [Scan]) -> List<DoubtfulScan> {
       if doubt_about(scan, latest.get(scan.barcode), positions.get(scan.barcode)) is some(doubt) {
         open[scan.barcode] = DoubtfulScan { scan, doubt }
       } else if latest.get(scan.barcode) is some(earlier) and earlier.time < scan.time {
-        _ = open.swap_remove(scan.barcode)
+        if open.get(scan.barcode) is some(found) and may_be_out_of_order(found, scan) {
+          open[scan.barcode].doubt = :before_load
+        } else {
+          _ = open.swap_remove(scan.barcode)
+        }
       }
     }
 

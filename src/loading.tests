@@ -30,7 +30,24 @@ test "taking off a carton that isn't loaded doesn't cancel a later load" {
   scans = story([(:unload, "C1"), (:load, "C1")])
   expect replay(scans).get("A") == "C1"
     and doubts(scans[..1]) == [:not_loaded]
-    and doubts(scans).is_empty()
+    and doubts(scans) == [:before_load]
+}
+
+test "the doubt about a clock names the unload, and is settled or replaced like any other" {
+  early = story([(:unload, "C1"), (:unload, "C1"), (:load, "C1"), (:load, "C1")])
+  expect doubtful_scans(early) == [DoubtfulScan { scan: early[0], doubt: :before_load }]
+  expect doubts(early + [scan_at(9, :unload, "C1")]).is_empty()
+  expect doubts(early + [scan_at(9, :unload, "C2")]) == [:was_in("C1")]
+  expect doubts(early + [scan_at(9, :load, "C2")]) == [:still_in("C1")]
+  expect doubts(early + [scan_at(3, :unload, "C1")]) == [:same_time]
+}
+
+test "a clock is only doubted for a later load into the container of the open doubt" {
+  expect doubts([scan_at(0, :unload, "C1"), scan_at(0, :load, "C1")]) == [:same_time]
+  expect doubts(story([(:unload, "C1"), (:load, "C2")])).is_empty()
+  expect doubts(story([(:unload, "C1"), (:unload, "C2"), (:load, "C1")])).is_empty()
+  expect doubts(story([(:load, "C1"), (:unload, "C1"), (:unload, "C2"), (:load, "C2")]))
+    == [:before_load]
 }
 
 test "scans with the same time are doubted only if their order matters" {

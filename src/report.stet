@@ -236,6 +236,7 @@ fn explanation(found: DoubtfulScan) -> Text {
     :still_in(other) => "loaded into {container}, but never scanned off {other}"
     :was_in(other) => "scanned off {container}, but it was loaded into {other}"
     :not_loaded => "scanned off {container}, but it wasn't loaded"
+    :before_load => "scanned off {container} before it was loaded there, so a clock may be wrong"
     :same_time => "contradicts a scan with the same time, and was taken to be the later"
   }
 }
