@@ -337,3 +337,103 @@ test "an early unload is settled by scanning off and on again, or by a load else
       == CommandResult { exit_code: 0, stdout: oak_bed_report }
   })
 }
+
+fn two_complete(piece: Str, container: Str) -> CommandResult {
+  width = piece.char_count()
+  stdout = """
+    Complete: 2 of 2 ordered pieces, worth 400.00 of 400.00.
+
+    Order
+      {"Piece".pad_end(width)}   Price  Ordered  Complete  Short
+      {piece}  200.00        2         2      0
+
+    Container {container}: 2 complete pieces (4 cartons loaded, 4 listed)
+      {"Complete".pad_end(width)}  On order  Extra
+      {piece}         2      0
+
+    """
+  CommandResult { exit_code: 0, stdout }
+}
+
+test "names match whatever their spaces and invisible characters" with scenarios {
+  with_scans("", () => {
+    ran = run_rows(
+      "Bed,light oak,2,200",
+      [
+        "V1,HEAD,light\u{a0}oak,CONT 1",
+        "V2,HW,\u{200b},CONT 1",
+        "V3,HEAD,Light \u{200b} oak \u{2060},CONT  1",
+        "V4,HW,,CONT 1",
+      ],
+      [
+        "2027-01-07 08:00:00,V1,CONT 1,load",
+        "2027-01-07 08:01:00,V2,CONT\u{a0}1,load",
+        "2027-01-07 08:02:00,\u{feff}V3,CONT 1,load",
+        "2027-01-07 08:03:00,V4,CONT 1,load",
+        "2027-01-07 08:03:02,V\u{200b}4,CONT 1,load",
+      ],
+    )
+
+    expect ran == two_complete("Bed (light oak)", "CONT 1")
+  })
+}
+
+test "names match whichever vowel of oa, oe or uy has the tone mark" with scenarios {
+  with_scans("V1,C1,load V2,C1,load V3,C1,load V4,C1,load", () => {
+    write_file("catalog", catalog.replace("Bed", "Thủy Hòa"))
+    write_file("order", "model,finish,quantity,price\nThuỷ Hoà,hòe,2,200")
+    write_file(
+      "list",
+      """
+        barcode,carton,finish,container
+        V1,HEAD,hoè,C1
+        V2,HW,,C1
+        V3,HEAD,HOE\u{300},C1
+        V4,HW,,C1
+        """,
+    )
+    expect run_command(command) == two_complete("Thủy Hòa (hòe)", "C1")
+  })
+}
+
+test "a finish with another tone is another finish" with scenarios {
+  stdout = """
+    Complete: 0 of 1 ordered piece, worth 0.00 of 200.00.
+    Needs attention: 1 missing piece, 1 extra piece.
+
+    Order
+      Piece       Price  Ordered  Complete  Short
+      Bed (hòe)  200.00        1         0      1
+
+    Container C1: 1 complete piece (2 cartons loaded, 2 listed)
+      Complete   On order  Extra
+      Bed (hoé)         0      1
+
+    These pieces need cartons that the packing list can't supply
+      Pieces          Worth  Container  Missing         Where they are
+      1 x Bed (hòe)  200.00  C1         1 x HEAD (hòe)  1 to be found
+
+    """
+  with_scans("", () => {
+    ran = run_rows(
+      "Bed,hòe,1,200",
+      ["V1,HEAD,hoé,C1", "V2,HW,,C1"],
+      ["2027-01-07 08:00:00,V1,C1,load", "2027-01-07 08:10:00,V2,C1,load"],
+    )
+
+    expect ran == CommandResult { exit_code: 1, stdout }
+  })
+}
+
+test "two listed barcodes that look alike are refused" with scenarios {
+  with_scans("", () => {
+    ran = run_rows(
+      "Bed,oak,1,200",
+      ["V 1,HEAD,oak,C1", "V\u{a0}1,HW,,C1"],
+      ["2027-01-07 08:00:00,V 1,C1,load"],
+    )
+
+    stderr = "whole-furniture: list:3: barcode V 1 is listed twice\n"
+    expect ran == CommandResult { exit_code: 2, stderr }
+  })
+}
