@@ -4,8 +4,6 @@
 - **Should a second stray unload hide the first?** If a carton that isn't loaded is scanned off C1,
   then off C2, and is then loaded into C1, it counts with no warning. Only its latest doubt is kept,
   and a load into a different container settles that. Warning of it would take a doubt per container.
-- **Are "hòa" and "hoà" one name? Are names that differ only in their inner or invisible spaces?**
-  They aren't, so such a finish gives a missing piece and an extra one that look alike.
 
 ## Rules that must always hold
 1. A piece counts only when all of its cartons are in one container and their finishes match.
@@ -19,11 +17,18 @@
    after that is only loaded into that container, is never counted without a warning.
 8. A carton that's only loaded from the dock and taken off its own container, at different times, with
    or without second beeps, raises no doubt.
+9. Retyping a name in any way that still matches changes no count and no exit code. Finishes that
+   differ in a letter or a tone never match.
 
 ## Other rules that a user would notice
-- Names and barcodes match whatever their case, and whether or not an accent was typed as a separate
-  character. They're shown as first spelled. Accents count, so "Sồi" and "Soi" are different
-  finishes.
+- Names, which are models, carton codes, finishes, containers and barcodes, match whatever their case,
+  and whether or not an accent was typed as a separate character. They're shown as first spelled.
+  Accents count, so "Sồi" and "Soi" are different finishes.
+- U+200B, U+200C, U+200D, U+2060 and U+FEFF are ignored anywhere in a name, and left out of the report
+  and the corrected list. A name or a row with only those and spaces is blank.
+- Inside a name, any run of white space matches one space. "lightoak" isn't "light oak".
+- In "oa", "oe" and "uy", the tone mark may be on either vowel. "hòe", "hóe" and "hoe" are three names.
+  Other pairs, such as "oă", have to have it on the same vowel.
 - The catalog says which carton codes have a finish. A blank finish never matches every finish.
 - A time with no offset is Vietnam's (+07:00). Scans with the same time stay in the order given.
 - The same scan with the same time in two files is one scan that was exported twice. So if one file has
@@ -43,7 +48,7 @@
   is reported as a tie.
  on the packing list counts as stranded, and completes nothing.
 - A listed carton may have no container yet, or a code that no model uses.
-- The input is refused, and nothing is written, if a barcode is listed twice, the order names a model
+- The input is refused, and nothing is written, if two listed barcodes match, the order names a model
   that isn't in the catalog, a finish is missing or is given where the catalog has none, or `--out`
   is one of the inputs. So is a price with three decimals, since 12.500 may mean 12,500.
 - When shared cartons run short, they go to the pieces that are worth the most on the order, even if
@@ -68,6 +73,7 @@
 - A carton that's listed with no container differs from the packing list only while it isn't loaded.
 - In the corrected list, a cell that a spreadsheet would run, or change as a number, such as =A1 or
   007, gets a ' before it. Such a ' is ignored in any input, so the list can be the next run's packing
-  list, once its unknown cartons have been given codes.
+  list, once its unknown cartons have been given codes. The list may also put one after a tab or a line
+  break, so it's ignored after any space too, and "Bed '-L" matches "Bed -L".
 - Other codes get no ', even those such as MAR12 or DEC-01 that a spreadsheet may turn into dates.
 - In the report's lists, a barcode that has a space, a comma or a quote is put in quotes.

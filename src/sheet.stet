@@ -1,6 +1,7 @@
 // Reads a CSV file as a spreadsheet or a scanner writes it, and says where a mistake is.
 import csv
 import unicode
+import ./names
 
 pub data File { name: Text, text: Text }
 
@@ -51,7 +52,7 @@ fn Sheet.skip_to_content(edit self) -> Bool {
     }
 
     if not has_row { return false }
-    if @reader.row.any(cell => not unicode.trim(cell).is_empty()) { return true }
+    if @reader.row.any(cell => not names.is_blank(cell)) { return true }
   }
 }
 
@@ -76,13 +77,12 @@ pub fn Sheet.wrong_cell(self, column: Str, expected: Str) -> Mistake {
   @mistake("{column} is \"{@cell(column)}\", but should be {expected}")
 }
 
-// The corrected list may come back as an input, so the ' that it puts before 007 isn't kept.
 pub fn Sheet.name_or_blank(self, column: Str, edit spellings: Spellings) -> Text {
-  typed = csv.unescape_formula(@cell(column))
-  spellings.first.get_or_insert((column, unicode.name_key(typed)), typed)
+  cell = @cell(column)
+  spellings.first.get_or_insert_by((column, names.key(cell)), () => names.spelling(cell))
 }
 
 pub fn Sheet.name(self, column: Str, edit spellings: Spellings) -> Text {
-  if @cell(column).is_empty() { fail @mistake("{column} is blank") }
+  if names.is_blank(@cell(column)) { fail @mistake("{column} is blank") }
   @name_or_blank(column, edit spellings)
 }

@@ -18,13 +18,15 @@ fn spaces(least: Int, edit rng: random.Rng) -> Text {
   run
 }
 
-// The name has to have plain spaces, and the tone mark of any "oa", "oe" or "uy" on its first vowel.
-// The result is a CSV cell, in quotes.
+// The name has to have plain spaces, and the tone mark of any "oa", "oe" or "uy" on its first
+// vowel. The result is a CSV cell, in quotes.
 pub fn retyped(name: Str, edit rng: random.Rng) -> Text {
   var letters = unicode.nfd(unicode.lower(name))
   for (first, second) in [("o", "a"), ("o", "e"), ("u", "y")] {
     for tone in "\u{300}\u{301}\u{303}\u{309}\u{323}".chars {
-      if rng.chance(0.5) { letters = letters.replace("{first}{tone}{second}", "{first}{second}{tone}") }
+      if rng.chance(0.5) {
+        letters = letters.replace("{first}{tone}{second}", "{first}{second}{tone}")
+      }
     }
   }
 
