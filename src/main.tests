@@ -268,8 +268,8 @@ test "the report shows where each barcode begins and ends" with scenarios {
 // Runs the command on the rows of an order, a packing list and a scan file.
 fn run_rows(
   ordered: Str,
-  listed: [Str],
-  scanned: [Str],
+  listed: [Text],
+  scanned: [Text],
   arguments: Str = command,
 ) -> CommandResult {
   write_file("order", "model,finish,quantity,price\n{ordered}\n")
@@ -279,8 +279,8 @@ fn run_rows(
 }
 
 // One bed is ordered, and its headboard is in C1. These are the scans of its hardware pack, V2.
-fn run_oak_bed(scanned: [Str], arguments: Str = command) -> CommandResult {
-  headboard: List<Str> = ["2027-01-07 08:00:00,V1,C1,load"]
+fn run_oak_bed(scanned: [Text], arguments: Str = command) -> CommandResult {
+  headboard: List<Text> = ["2027-01-07 08:00:00,V1,C1,load"]
   run_rows("Bed,oak,1,200", ["V1,HEAD,oak,C1", "V2,HW,,C1"], headboard + scanned, arguments)
 }
 
@@ -435,5 +435,21 @@ test "two listed barcodes that look alike are refused" with scenarios {
 
     stderr = "whole-furniture: list:3: barcode V 1 is listed twice\n"
     expect ran == CommandResult { exit_code: 2, stderr }
+  })
+}
+
+test "the space in a container's name doesn't change how many pieces there are" with scenarios {
+  // Either container could hold the ordered bed, and the second could hold a cot and a pen instead.
+  listed: List<Text> = [
+    "A,HEAD,oak,C 1", "B,HW,,C 1", "C,HEAD,oak,C 2", "D,HW,,C 2", "E,BARS,oak,C 2",
+    "F,BARS,oak,C 2",
+  ]
+  retyped = listed.map(row => row.replace("C 1", "C\u{a0}1"))
+  scanned =
+    ["A,C 1", "B,C 1", "C,C 2", "D,C 2", "E,C 2", "F,C 2"].map(row => "2027-01-07 08:00,{row},load")
+  with_scans("", () => {
+    write_file("catalog", "{catalog}\nCot,HEAD,1,yes\nCot,BARS,1,yes\nPen,HW,1,no\nPen,BARS,1,yes")
+    expect run_rows("Bed,oak,1,200", retyped, scanned).stdout.lines()[1]
+      == run_rows("Bed,oak,1,200", listed, scanned).stdout.lines()[1]
   })
 }
