@@ -104,8 +104,8 @@ fn file(header: Str, rows: [Text]) -> File {
   File { name: "drawn", text: "{header}\n{rows.join("\n")}" }
 }
 
-pub fn Yard.run(self, budget: Budget = samples.plenty) -> Printout {
-  given = inputs.read(inputs.Files {
+pub fn Yard.files(self) -> inputs.Files {
+  inputs.Files {
     catalog: file(
       "model,carton,quantity,has_finish",
       @parts.map(
@@ -132,8 +132,13 @@ pub fn Yard.run(self, budget: Budget = samples.plenty) -> Printout {
           .map(carton => "2027-01-07 08:00,{carton.barcode},{carton.now_in},load"),
       ),
     ],
-  })
+  }
+}
 
+pub fn Yard.run(self, budget: Budget = samples.plenty) -> Printout { run_files(@files(), budget) }
+
+pub fn run_files(files: inputs.Files, budget: Budget = samples.plenty) -> Printout {
+  given = inputs.read(files)
   found = shipment.work_out(given, budget)
   printout.read(
     report.text(found, given.packing_list),
