@@ -95,5 +95,8 @@ its answer, a few containers at a time.
   stranded barcodes and differences are compared with the corrected list. The advice is then followed
   as it's printed, and a second run has to find at least the promised worth, and then the whole order.
 - That excerpts of a scan file, given with it in any order, change no count and no doubt.
-- Reading the catalog, the order and the packing list, matching names, saving the list, and reading
-  it back as a packing list.
+- Matching names. On 500 drawn shipments, retyping every name changes no count and no exit code. Every
+  pair of Vietnamese vowels is tried with every tone, and only the moved marks of "oa", "oe" and "uy"
+  match.
+- Reading the catalog, the order and the packing list, saving the list, and reading it back
+  as a packing list.

@@ -1,4 +1,5 @@
 // What's sold, and the cartons that it's packed in.
+import ./names
 
 pub type Count = Int where it >= 1
 
@@ -52,3 +53,7 @@ pub fn Carton.is_of_kind(self, kind: Kind) -> Bool {
 pub fn Carton.is_where_listed(self) -> Bool {
   @listing is some(listing) and listing.container == @container
 }
+
+// The order of the cartons decides between equally good choices, so it mustn't depend on how their
+// names were typed.
+pub fn Carton.sort_key(self) -> (Text, Text) { (names.key(@container), names.key(@barcode)) }

@@ -42,7 +42,7 @@ fn value_free_pieces(edit wants: [Want]) {
 // Each model in each finish that the stranded cartons have. They have no price, so all count alike.
 fn extra_wants(assembly: Assembly, catalog: Catalog) -> List<Want> {
   var finishes_by_code = Map<Text, Set<Text>>(), wants = List<Want>()
-  for at in assembly.stranded() {
+  for at in assembly.stranded().sorted_by(at => assembly.cartons[at].sort_key()) {
     listing = assembly.cartons[at].listing else continue
     _ = finishes_by_code.get_or_insert(listing.kind.code, Set()).add(listing.kind.finish)
   }

@@ -1,6 +1,7 @@
 // Cartons that are free to be used, sorted by container and kind.
 import ./allocation { Pile }
 import ./furniture { Carton, Kind }
+import ./names
 
 // Each list has positions in `cartons`, with the next to be taken last.
 pub type Shelves {
@@ -43,7 +44,8 @@ pub fn Shelves.new(cartons: [Carton], free: [Size]) -> Shelves {
   claim every barcode: Text { result.stock(barcode) <= times_in(cartons, free, barcode) }
 
   var shelves = Shelves { by_container: Map(), cartons: proof_only(cartons) }
-  sorted = free.sorted_by(at => (cartons[at].is_where_listed(), -at))
+  by_name = free.sorted_by(at => cartons[at].sort_key())
+  sorted = by_name.reversed().sorted_by(at => cartons[at].is_where_listed())
   for done, at in sorted {
     invariant every barcode: Text {
       shelves.stock(barcode) <= times_in(cartons, sorted[..done], barcode)
@@ -81,7 +83,9 @@ fn Shelves.put(edit self, container: Str, kind: Kind, at: Size) {
   }
 }
 
-pub fn Shelves.containers(self) -> List<Text> { @by_container.keys().sorted() }
+pub fn Shelves.containers(self) -> List<Text> {
+  @by_container.keys().sorted_by(name => names.key(name))
+}
 
 pub fn Shelves.pile(self, container: Str) -> Pile {
   var pile = Pile()
