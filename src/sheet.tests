@@ -98,3 +98,8 @@ test "of all pairs of vowels with any tones, only oa, oe and uy match with their
 
   expect finishes("finish\n{typed.join("\n")}") == expected
 }
+
+test "a cell of several lines doesn't hide the header" {
+  note = "\"Terms:\nFOB;\n30% down;\nno pallets;\nrush\""
+  expect finishes("finish,note\noak,{note}") == ["oak"]
+}
