@@ -4,12 +4,19 @@ import ./samples
 import ./sheet { File }
 import ./shipment
 
-// Made of what a spreadsheet would run or change, and of the marks that prevent it.
+// Made of what a spreadsheet would run or change, of the marks that prevent it, and of gaps.
 fn awkward_name(edit rng: random.Rng) -> Text {
   bits = [
     "0", "7", "8931234567890", "E5", "-", "+", "=", "@", "'", ",", ";", "\"", ".", "true", "ồ",
   ]
-  List.filled_by(rng.between(1, 4), _ => "{bits[rng.below(bits.size)]}").join("")
+  gaps = [" ", "\t", "\n", "\u{a0}", "\u{200b}", "\u{feff}"]
+  var name = ""
+  for _ in 0..rng.between(1, 4) {
+    if rng.chance(0.2) { name.add(gaps[rng.below(gaps.size)]) }
+    name.add(bits[rng.below(bits.size)])
+  }
+
+  name
 }
 
 fn file(header: Str, cells: [Text]) -> File {
@@ -18,7 +25,7 @@ fn file(header: Str, cells: [Text]) -> File {
 }
 
 test "whatever the names, the corrected list reads back as the packing list that it came from" {
-  for seed in 0..2000 {
+  for seed in 0..4000 {
     var rng = random.new(seed)
     [barcode, code, finish, container] =
       List.filled_by(4, _ => awkward_name(edit rng)) else panic("there are four")
