@@ -19,7 +19,21 @@ pub type Sheet { file_name: Str, reader: csv.Reader, positions: Map<Text, Size>,
 
 // The file may have other columns too, with any names, and they may be in any order.
 pub fn open(file: File, columns: [Str]) -> Sheet {
-  reader = csv.reader(file.text, csv.guess_separator(file.text))
+  open_with(file, columns, csv.guess_separator(file.text)) catch mistake {
+    // A cell of several lines can mislead the guess, so any separator that finds the columns will
+    // do.
+    for separator in separators {
+      return open_with(file, columns, separator) catch _ { continue }
+    }
+
+    fail mistake
+  }
+}
+
+const separators: List<csv.Separator> = [',', ';', '\t', '|']
+
+fn open_with(file: File, columns: [Str], separator: csv.Separator) -> Sheet {
+  reader = csv.reader(file.text, separator)
   var rows = Sheet { file_name: file.name, reader, positions: Map(), width: 0 }
   headings: List<Text> = if rows.skip_to_content() {
     rows.reader.row.map(cell => unicode.name_key(cell))
