@@ -42,7 +42,8 @@ Scan files may overlap, as two exports from one scanner do.
 If a carton is scanned off a container before it's loaded there, it counts as aboard, and the report
 warns that a clock may be wrong. Scanning it off and on again settles that, once any time in the
 future has been corrected in its file. A wrong clock goes unnoticed if the scans still tell a
-consistent story, or if the scan that follows the early unload is a load into another container.
+consistent story, as they do if the early unload looks like a second beep of a previous one. It's also
+missed if the scan that follows the early unload is a load into another container.
 
 The corrected list has a row for each loaded carton. The cartons of one piece share a `piece`
 number. `status` is `ordered`, `extra` (in a complete piece beyond the order), `stranded`, or
