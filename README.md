@@ -33,9 +33,9 @@ The inputs are CSV in UTF-8, with a header row. Columns can be in any order, and
 | `--packing-list` | `barcode,carton,finish,container` | This one carton has this code and finish, and is meant for this container. |
 | scans, in one or more files | `time,barcode,container,action` | At a time such as `2027-01-07 14:30:05`, the carton was put in (`load`) or taken off (`unload`). |
 
-Names and barcodes match whatever their case, the kind or number of spaces between their words, any
-zero-width characters, and the way that an accent was typed, as in "hòe" and "hoè". NOTES.md has the
-exact rules.
+Names and barcodes match whatever their case, the kind or number of spaces between their words, and
+the way that an accent was typed, as in "hòe" and "hoè". Five invisible characters, such as the
+zero-width space, are ignored. NOTES.md has the exact rules.
 
 Scan files may overlap, as two exports from one scanner do.
 
