@@ -1,9 +1,9 @@
 # Notes
 
 ## Open questions about the spec
-- **Should a second stray unload hide the first?** If a carton that isn't loaded is scanned off C1,
-  then off C2, and is then loaded into C1, it counts with no warning. Only its latest doubt is kept,
-  and a load into a different container settles that. Warning of it would take a doubt per container.
+- **Should a sealed container's pieces be counted first?** If a sealed container and an open one each
+  hold a bed, and one bed is ordered, the sealed one's may be called extra. The open one's cartons are
+  then not spare. Counting it the other way would change the corrected list, which rule 12 forbids.
 
 ## Rules that must always hold
 1. A piece counts only when all of its cartons are in one container and their finishes match.
@@ -19,6 +19,10 @@
    or without second beeps, raises no doubt.
 9. Retyping a name in any way that still matches changes no count and no exit code. Finishes that
    differ in a letter or a tone never match.
+10. With `--containers`, following all or part of the advice, in any order, never touches a sealed
+    container, and never loads one beyond its capacity.
+11. Every missing piece is in exactly one of the advice's tables.
+12. For accepted input, `--containers` changes no count, no exit code and nothing in the corrected list.
 
 ## Other rules that a user would notice
 - Names, which are models, carton codes, finishes, containers and barcodes, match whatever their case,
@@ -46,7 +50,9 @@
   It still names the unload, and is settled or replaced like any other. A later load into a different
   container does settle it. A load into the same one, at the time of the unload or of its second beep,
   is reported as a tie.
- on the packing list counts as stranded, and completes nothing.
+- Only a carton's latest doubt is kept, so a second stray unload hides the first. One that isn't loaded,
+  and is scanned off C1, then off C2, and is then loaded into C1, counts with no warning.
+- A carton whose barcode isn't on the packing list counts as stranded, and completes nothing.
 - A listed carton may have no container yet, or a code that no model uses.
 - The input is refused, and nothing is written, if two listed barcodes match, the order names a model
   that isn't in the catalog, a finish is missing or is given where the catalog has none, or `--out`
@@ -60,14 +66,14 @@
   the order.
 - Extra pieces are made from what the ordered ones leave, and as many as possible.
 - Among cartons of one kind, those that weren't listed for their container are left over first.
-- A missing piece is completed in the container that has most of its cartons with a finish, and then
-  most of its cartons. The program doesn't know whether that container has room.
+- Without `--containers`, a missing piece is completed in the container that has most of its cartons
+  with a finish, and then most of its cartons, whether or not it has room.
 - Missing cartons come first from those that aren't loaded, and then from other containers, where
   they may be stranded or in an extra piece.
 - The advice doesn't break up a cheap ordered piece even to complete a far dearer one (rule 6). The
   carton that the dearer one lacks is listed as "to be found".
-- The advice treats unloaded cartons of one kind as alike, whichever container they were listed for,
-  and says "any one" container for a piece that has nothing aboard.
+- Without `--containers`, the advice treats unloaded cartons of one kind as alike, whichever container
+  they were listed for, and says "any one" container for a piece that has nothing aboard.
 - Each run shares out the cartons afresh. After only some of the advice has been followed, it may
   count other pieces than those promised, if they're worth as much or more, or its search stops early.
 - A carton that's listed with no container differs from the packing list only while it isn't loaded.
@@ -77,3 +83,24 @@
   break, so it's ignored after any space too, and "Bed '-L" matches "Bed -L".
 - Other codes get no ', even those such as MAR12 or DEC-01 that a spreadsheet may turn into dates.
 - In the report's lists, a barcode that has a space, a comma or a quote is put in quotes.
+
+### With `--containers`
+- The input is refused for a bad cell, two volumes for one carton code, a container that's given twice,
+  or a missing one that's on the packing list or holds a carton. One that was only scanned, and is now
+  empty, may be left out. Other files' spellings of a container win.
+- Room is capacity less everything aboard, and an exact fit is allowed. An overfull container just has
+  no room. A carton with an unknown barcode or code counts as the catalog's largest, or as nothing if
+  the catalog is empty.
+- "Load these" has the most valuable set of pieces that fits. Even if its search stops early, it leaves
+  out no piece that the unused cartons and room could complete.
+- A spare carton is at hand for a container if it's aboard it, or is listed for it and not loaded.
+- Dearest first, and in the order's own order at one price, each piece goes to the open container, of
+  those with room for what it would add, that has most of its cartons with a finish at hand. Ties go to
+  most cartons at hand, then most aboard, then the first in the file.
+- "Load these" departs from that only to load more worth, so never for the sake of a free piece.
+- A piece takes its cartons at hand, those aboard first. Once all of its table's pieces have theirs,
+  the rest come from those that aren't loaded, and then from other open containers.
+- The other missing pieces are then placed by the same rule, with no departures, in the room that's
+  left. A carton that's to be found takes room too. Those that fit nowhere are listed under "No open
+  container has room for these", with one row per order line, dearest first.
+- A line's pieces that lack the same cartons in one container share a row, where the first of them is.
