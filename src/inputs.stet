@@ -6,14 +6,22 @@ import ./furniture {
 import ./loading { Action, Scan, is_in_time_order }
 import ./overlap
 import ./sheet { File, Sheet, Spellings }
+import ./space { Container, CubicMetres, Litres, Space }
 
-pub data Files { catalog: File, order: File, packing_list: File, scans: List<File> }
+pub data Files {
+  catalog: File,
+  order: File,
+  packing_list: File,
+  scans: List<File>,
+  containers: File? = none,
+}
 
 pub data Inputs {
   catalog: Catalog,
   order: List<OrderLine>,
   packing_list: PackingList,
   scans: List<Scan>,
+  space: Space?,
 }
 
 pub fn read(files: Files) -> Inputs {
@@ -29,7 +37,24 @@ pub fn read(files: Files) -> Inputs {
   order = read_order(files.order, catalog, edit spellings)
   packing_list = read_packing_list(files.packing_list, catalog, edit spellings)
   scans = overlap.without_copies(read_scans(files.scans, edit spellings))
-  Inputs { catalog, order, packing_list, scans }
+
+  // This file is read last, so that the others' spellings win.
+  space: Space? = if files.containers is some(file) {
+    volumes = read_volumes(files.catalog, edit spellings)
+    Space { containers: read_containers(file, packing_list, scans, edit spellings), volumes }
+  } else {
+    none
+  }
+
+  Inputs { catalog, order, packing_list, scans, space }
+}
+
+fn read_yes_or_no(rows: Sheet, column: Str) -> Bool {
+  match rows.cell(column).lower_ascii() {
+    "yes" => true
+    "no" => false
+    else => fail rows.wrong_cell(column, "yes or no")
+  }
 }
 
 fn read_quantity(rows: Sheet) -> Count {
@@ -51,18 +76,15 @@ fn read_price(rows: Sheet) -> Price {
   fail rows.wrong_cell("price", "like 1250 or 1250.50, with no thousands separators")
 }
 
+const catalog_columns: List<Str> = ["model", "carton", "quantity", "has_finish"]
+
 fn read_catalog(file: File, edit spellings: Spellings) -> Catalog {
-  var rows = sheet.open(file, ["model", "carton", "quantity", "has_finish"])
+  var rows = sheet.open(file, catalog_columns)
   var catalog = Catalog(), has_finish_by_code = Map<Text, Bool>()
   while rows.next() {
     model = rows.name("model", edit spellings)
     code = rows.name("carton", edit spellings)
-    has_finish = match rows.cell("has_finish").lower_ascii() {
-      "yes" => true
-      "no" => false
-      else => fail rows.wrong_cell("has_finish", "yes or no")
-    }
-
+    has_finish = read_yes_or_no(rows, "has_finish")
     if has_finish_by_code.get_or_insert(code, has_finish) != has_finish {
       fail rows.mistake("an earlier row disagrees on whether {code} has a finish")
     }
@@ -142,6 +164,61 @@ fn read_packing_list(file: File, catalog: Catalog, edit spellings: Spellings) ->
   }
 
   packing_list
+}
+
+fn read_litres(rows: Sheet, column: Str) -> Litres {
+  (_, fraction) = rows.cell(column).cut('.')
+  has_few_places = fraction is not some(digits) or digits.size <= 3
+  if has_few_places
+      and CubicMetres.read(rows.cell(column)) is some(volume)
+      and Litres.of(volume.units) is some(litres) {
+    return litres
+  }
+
+  fail rows.wrong_cell(column, "from 0.001 to 1000 cubic metres, with at most three decimals")
+}
+
+fn read_volumes(catalog: File, edit spellings: Spellings) -> Map<Text, Litres> {
+  var rows = sheet.open(catalog, catalog_columns + ["volume"]), volumes = Map<Text, Litres>()
+  while rows.next() {
+    code = rows.name("carton", edit spellings)
+    volume = read_litres(rows, "volume")
+    if volumes.get_or_insert(code, volume) != volume {
+      fail rows.mistake("an earlier row gives {code} a different volume")
+    }
+  }
+
+  volumes
+}
+
+fn read_containers(
+  file: File,
+  packing_list: PackingList,
+  scans: [Scan],
+  edit spellings: Spellings,
+) -> Map<Text, Container> {
+  var rows = sheet.open(file, ["container", "capacity", "sealed"])
+  var containers = Map<Text, Container>()
+  while rows.next() {
+    name = rows.name("container", edit spellings)
+    if containers.has(name) { fail rows.mistake("container {name} is given twice") }
+    capacity = read_litres(rows, "capacity")
+    containers[name] = Container { capacity, is_sealed: read_yes_or_no(rows, "sealed") }
+  }
+
+  for _, listing in packing_list {
+    if listing.container.is_empty() or containers.has(listing.container) { continue }
+    message = "container {listing.container} is on the packing list, but has no row"
+    fail sheet.Mistake { source: file.name, message }
+  }
+
+  for _, name in loading.replay(scans) {
+    if containers.has(name) { continue }
+    message = "container {name} holds a carton, but has no row"
+    fail sheet.Mistake { source: file.name, message }
+  }
+
+  containers
 }
 
 // Vietnam has one time zone, and doesn't change its clocks.

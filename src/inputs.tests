@@ -89,3 +89,68 @@ test "a wrong row in the packing list is refused" {
   row = each("A1,HEAD,oak,C2", "a2,HEAD,,C1", "a2,HW,oak,C1", "a2,,oak,C1", ",HW,,C1")
   expect read_rows(packing_list: "a1,HEAD,oak,C1\n{row}") fails Mistake { source: "p:3", .. }
 }
+
+fn read_space(
+  containers: Str?,
+  catalog: Str = "Bed,HW,1,no,0.005",
+  packing_list: Str = "",
+  scans: Str = "",
+) -> Space? {
+  read(Files {
+    catalog: File { name: "c", text: "model,carton,quantity,has_finish,volume\n{catalog}" },
+    order: File { name: "o", text: "model,finish,quantity,price" },
+    packing_list: File { name: "p", text: "barcode,carton,finish,container\n{packing_list}" },
+    scans: [File { name: "s", text: "time,barcode,container,action\n{scans}" }],
+    containers: containers.map(rows => File {
+      name: "k",
+      text: "container,capacity,sealed\n{rows}",
+    }),
+  }).space
+}
+
+test "containers keep their file's order, and take the other files' spellings" {
+  found = read_space(
+    "c3,0.001,no\nc2,67.5,YES\ncont  1,1000,No",
+    catalog: "Bed,HW,1,no,0.3\nCot,hw,1,no,0.300",
+    packing_list: "A,HW,,Cont 1\nB,HW,,",
+    scans: "2027-01-07 08:00,A,C2,load",
+  ) else panic("the file was given")
+
+  expect found.containers.map((name, it) => "{name} {it.capacity} {it.is_sealed}")
+    == ["c3 1 false", "C2 67500 true", "Cont 1 1000000 false"]
+  expect found.volumes.map((code, volume) => "{code} {volume}") == ["HW 300"]
+}
+
+test "a wrong volume or capacity is refused, and volumes are only read with containers" {
+  cell = each("", "0", "-1", "0.0004", "0.3000", "1000.001", "\"0,3\"", "big")
+  expect read_space("C1,{cell},no") fails Mistake { source: "k:2", .. }
+  expect read_space("", catalog: "Bed,HW,1,no,{cell}") fails Mistake { source: "c:2", .. }
+  expect read_space(none, catalog: "Bed,HW,1,no,{cell}") is none
+}
+
+test "two volumes for one code are refused" {
+  expect read_space("", catalog: "Bed,HW,1,no,0.3\nCot,hw,1,no,0.301") fails Mistake {
+    source: "c:3",
+    message: "an earlier row gives HW a different volume",
+  }
+}
+
+test "a wrong row among the containers is refused" {
+  row = each("c1,28,no", ",28,no", "C2,28,", "C2,28,shut")
+  expect read_space("C1,28,no\n{row}") fails Mistake { source: "k:3", .. }
+}
+
+test "a container needs a row if it's on the packing list or holds a carton" {
+  expect read_space("C1,28,no", packing_list: "A,HW,,C7") fails Mistake {
+    source: "k",
+    message: "container C7 is on the packing list, but has no row",
+  }
+
+  loaded = "2027-01-07 08:00,X,C7,load"
+  expect read_space("C1,28,no", scans: loaded) fails Mistake {
+    source: "k",
+    message: "container C7 holds a carton, but has no row",
+  }
+
+  expect read_space("C1,28,no", scans: "{loaded}\n2027-01-07 08:01,X,C7,unload") is not none
+}

@@ -1,0 +1,24 @@
+// How large the containers and the cartons are, and which containers are sealed.
+import ./furniture { Carton }
+
+// The files and the report have cubic metres, and the rest of the program counts their thousandths.
+pub type CubicMetres = Decimal(3)
+pub type Litres = Int where 1 <= it <= 1_000_000
+
+pub data Container { capacity: Litres, is_sealed: Bool }
+
+// `containers` is by name, in the file's order. `volumes` has one carton's, for each code in the
+// catalog.
+pub data Space { containers: Map<Text, Container>, volumes: Map<Text, Litres> }
+
+// The litres aboard each container, which has to be one of `containers` if it holds a carton.
+pub fn Space.loaded(self, cartons: [Carton]) -> Map<Text, Int> {
+  largest = @volumes.map((_, volume) => Int(volume)).max() else 0
+  var litres = Map.of(@containers.keys(), name => (name, 0))
+  for carton in cartons {
+    known = if carton.listing is some(listing) { @volumes.get(listing.kind.code) } else { none }
+    litres[carton.container] += if known is some(volume) { Int(volume) } else { largest }
+  }
+
+  litres
+}
