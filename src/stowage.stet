@@ -1,0 +1,195 @@
+// How many of each missing piece go to each open container, and the rule for where the next one
+// goes. This only counts cartons, and top_up picks their barcodes.
+import ./allocation { Pile, Want }
+import ./furniture { Count, Kind }
+import ./knapsack { Amount }
+import ./space { Litres }
+
+// An open container. `aboard` has its spare cartons, and `listed` has those that are listed for it
+// and not loaded.
+pub data Hold { room: Amount, aboard: Pile, listed: Pile }
+
+// Kinds are numbered here, since the search looks them up so often. `litres` is for one carton.
+pub data Need { kind: Size, count: Count, litres: Litres, has_finish: Bool }
+
+// What one line of the order is missing some of.
+pub data Piece { line: Size, value: Amount, needs: List<Need> }
+
+// What a hold has left, after `counts` of each piece. `aboard` and `at_hand` are by kind, and go
+// below 0 by the number of cartons that have to come from elsewhere.
+pub data Load { counts: List<Int>, room: Int, aboard: List<Int>, at_hand: List<Int> }
+
+// `pieces` has the dearest first, and `lacking` how many of each are still to be placed. `spare`
+// has the unused cartons of each kind, wherever they are.
+pub type Stowage {
+  pub readonly pieces: Frozen<List<Piece>>,
+  pub readonly lacking: List<Int>,
+  pub readonly spare: List<Int>,
+  pub readonly loads: List<Load>,
+  pub readonly value: Int = 0,
+}
+
+// There's a want for each line of the order. With no `spare`, any number of cartons can be found.
+pub fn Stowage.new(
+  wants: [Want],
+  holds: [Hold],
+  spare: Pile?,
+  volumes: Map<Text, Litres>,
+) -> Stowage {
+  var numbers = Map<Kind, Size>(), pieces = List<Piece>()
+  for line, want in wants {
+    if want.limit == 0 { continue }
+    needs = want.product.needs().map(need => {
+      next = numbers.size
+      Need {
+        kind: numbers.get_or_insert(need.kind, next),
+        count: need.count,
+        litres: volumes[need.kind.code],
+        has_finish: not need.kind.finish.is_empty(),
+      }
+    })
+
+    pieces.push(Piece { line, value: want.value, needs })
+  }
+
+  pieces.sort_by(piece => -piece.value)
+  kinds = numbers.keys()
+  Stowage {
+    pieces: Frozen.of(pieces),
+    lacking: pieces.map(piece => Int(wants[piece.line].limit)),
+    spare: kinds.map(kind => if spare is some(pile) {
+      pile.get(kind) else 0
+    } else {
+      Int.max_value()
+    }),
+    loads: holds.map(hold => Load {
+      counts: List.filled(pieces.size, 0),
+      room: hold.room,
+      aboard: kinds.map(kind => hold.aboard.get(kind) else 0),
+      at_hand: kinds.map(kind => (hold.aboard.get(kind) else 0) + (hold.listed.get(kind) else 0)),
+    }),
+  }
+}
+
+// The litres that `count` pieces would add. A negative count gives back what the last ones added.
+fn Load.litres_for(self, piece: Piece, count: Int) -> i128 {
+  piece.needs.sum(need => {
+    aboard = @aboard[need.kind]
+    i128(max(need.count * count - aboard, 0) - max(-aboard, 0)) * need.litres
+  })
+}
+
+// How many of up to `most` pieces there's room for.
+pub fn Load.room_for(self, piece: Piece, most: Int) -> Int {
+  if @litres_for(piece, most) <= @room { return most }
+  var fitting = 0, too_many = most
+  while too_many - fitting > 1 {
+    middle = fitting + (too_many - fitting) / 2
+    if @litres_for(piece, middle) <= @room { fitting = middle } else { too_many = middle }
+  }
+
+  fitting
+}
+
+fn Need.found_in(self, stock: [Int]) -> Int { stock[@kind].clamp(0, @count) }
+
+// The rule prefers the hold for which this is highest.
+fn Load.rank(self, piece: Piece) -> (Int, Int, Int) {
+  (
+    piece.needs.sum(need => if need.has_finish { need.found_in(@at_hand) } else { 0 }),
+    piece.needs.sum(need => need.found_in(@at_hand)),
+    piece.needs.sum(need => need.found_in(@aboard)),
+  )
+}
+
+// How many of the next `most` pieces would find the same cartons here as the first.
+fn Load.alike(self, piece: Piece, most: Int) -> Int {
+  var count = most
+  for need in piece.needs {
+    for there in [@aboard[need.kind], @at_hand[need.kind]] {
+      if there > 0 { count = min(count, max(there / need.count, 1)) }
+    }
+  }
+
+  count
+}
+
+pub fn Stowage.holds(self) -> List<Size> { List.filled_by(@loads.size, hold => Size(hold)) }
+
+pub fn Stowage.placed(self, piece: Size) -> Int { @loads.sum(load => load.counts[piece]) }
+
+// How many more of a piece are wanted and have their cartons.
+pub fn Stowage.available(self, piece: Size) -> Int {
+  var most = @lacking[piece]
+  for need in @pieces[piece].needs { most = min(most, @spare[need.kind] / need.count) }
+  most
+}
+
+// A negative count takes pieces out. This doesn't check that there's room.
+pub fn Stowage.add(edit self, piece: Size, hold: Size, count: Int) {
+  edit load = @loads[hold]
+  load.room -= Int(load.litres_for(@pieces[piece], count))
+  load.counts[piece] += count
+  for need in @pieces[piece].needs {
+    load.aboard[need.kind] -= need.count * count
+    load.at_hand[need.kind] -= need.count * count
+    @spare[need.kind] -= need.count * count
+  }
+
+  @lacking[piece] -= count
+  @value += @pieces[piece].value * count
+}
+
+// Where the rule puts one more piece, among the holds that are allowed.
+pub fn Stowage.preferred(self, piece: Size, is_allowed: fn(Size) -> Bool) -> Size? {
+  @holds()
+    .filter(hold => is_allowed(hold) and @loads[hold].room_for(@pieces[piece], 1) == 1)
+    .max_by(hold => @loads[hold].rank(@pieces[piece]))
+}
+
+// Places up to `most` of a piece by the rule.
+pub fn Stowage.place(edit self, piece: Size, most: Int) {
+  var left = min(most, @available(piece))
+  while left > 0 and @preferred(piece, _ => true) is some(hold) {
+    count = @loads[hold].room_for(@pieces[piece], @loads[hold].alike(@pieces[piece], left))
+    @add(piece, hold, count)
+    left -= count
+  }
+}
+
+// Places all that the cartons and the room allow, by the rule.
+pub fn Stowage.fill(edit self) {
+  for piece in 0..@pieces.size { @place(piece, @lacking[piece]) }
+}
+
+// Pieces for one line of the order, which all lack the same cartons in their hold.
+pub data Group { line: Size, hold: Size, count: Int }
+
+// The pieces that have been placed, in the order in which the rule comes to them.
+pub fn Stowage.groups(self) -> List<Group> {
+  var replay = @emptied(@holds()), counts = Map<(Size, Size, Int), Int>()
+  for at, piece in @pieces {
+    while replay.preferred(at, hold => replay.loads[hold].counts[at] < @loads[hold].counts[at])
+        is some(hold) {
+      load = replay.loads[hold]
+      count = load.alike(piece, @loads[hold].counts[at] - load.counts[at])
+
+      // What's aboard only dwindles, so pieces that find as many cartons find the same ones.
+      (_, _, aboard) = load.rank(piece)
+      counts.get_or_insert((piece.line, hold, aboard), 0) += count
+      replay.add(at, hold, count)
+    }
+  }
+
+  counts.map(((line, hold, _), count) => Group { line, hold, count })
+}
+
+// The same, but with no pieces in these holds.
+pub fn Stowage.emptied(self, holds: [Size]) -> Stowage {
+  var rest = self
+  for hold in holds {
+    for piece, count in @loads[hold].counts { rest.add(piece, hold, -count) }
+  }
+
+  rest
+}
