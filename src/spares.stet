@@ -2,34 +2,19 @@
 part of top_up
 
 // The cartons that no ordered piece has, and that no completion has been given yet.
-type Spares {
-  aboard: Shelves,
-  containers: List<Text>,
-  not_loaded: Map<Kind, Deque<Text>>,
-  packing_list: ProofOnly<PackingList>,
-}
-  claim every kind, barcodes in @not_loaded {
-    every barcode in barcodes { is_on_dock(barcode, kind, @aboard.cartons, @packing_list) }
-  }
-
-spec fn dock_stock(not_loaded: Map<Kind, Deque<Text>>, barcode: Text) -> Int {
-  claim result >= 0
-
-  not_loaded.values().sum(barcodes => barcodes.items().count_of(barcode))
-}
+type Spares { aboard: Shelves, containers: List<Text>, dock: Dock }
+  claim @dock.cartons == @aboard.cartons
 
 // How many of the spares have this barcode.
-spec fn Spares.stock(self, barcode: Text) -> Int {
-  @aboard.stock(barcode) + dock_stock(@not_loaded, barcode)
-}
+spec fn Spares.stock(self, barcode: Text) -> Int { @aboard.stock(barcode) + @dock.stock(barcode) }
 
 spec fn Spares.is_from(self, cartons: [Carton], packing_list: PackingList) -> Bool {
-  @aboard.cartons == cartons and identical(@packing_list, packing_list)
+  @aboard.cartons == cartons and identical(@dock.packing_list, packing_list)
 }
 
 // Every carton that the completions use has been taken from the spares that there were `before`.
 spec fn Spares.gave_out(self, completions: [Completion], before: Spares) -> Bool {
-  @is_from(before.aboard.cartons, before.packing_list) and every barcode: Text {
+  @is_from(before.aboard.cartons, before.dock.packing_list) and every barcode: Text {
     @stock(barcode) + times_advised(completions, @aboard.cartons, barcode) <= before.stock(barcode)
   }
 }
@@ -43,13 +28,7 @@ fn Spares.new(assembly: Assembly, packing_list: PackingList) -> Spares {
   }
 
   aboard = Shelves.new(assembly.cartons, not_shipped(assembly))
-  not_loaded = on_dock(assembly.cartons, packing_list)
-  Spares {
-    aboard,
-    containers: aboard.containers(),
-    not_loaded,
-    packing_list: proof_only(packing_list),
-  }
+  Spares { aboard, containers: aboard.containers(), dock: Dock.new(assembly.cartons, packing_list) }
 }
 
 // The loaded cartons that no ordered piece has.
@@ -73,40 +52,8 @@ fn not_shipped(assembly: Assembly) -> List<Size> {
   free
 }
 
-// The barcodes of the listed cartons that aren't loaded.
-fn on_dock(cartons: [Carton], packing_list: PackingList) -> Map<Kind, Deque<Text>> {
-  claim every kind, barcodes in result {
-    every barcode in barcodes { is_on_dock(barcode, kind, cartons, packing_list) }
-  }
-
-  claim every barcode: Text {
-    dock_stock(result, barcode)
-      <= if cartons.any(carton => carton.barcode == barcode) { 0 } else { 1 }
-  }
-
-  var loaded = Set<Text>(), not_loaded = Map<Kind, Deque<Text>>()
-  for carton in cartons { _ = loaded.add(carton.barcode) }
-  prove every carton in cartons { loaded.has(carton.barcode) }
-  for barcode, listing in packing_list {
-    invariant every kind, barcodes in not_loaded {
-      every other in barcodes { is_on_dock(other, kind, cartons, packing_list) }
-    }
-
-    invariant every other: Text {
-      dock_stock(not_loaded, other) <= if loaded.has(other) or _rest.has(other) { 0 } else { 1 }
-    }
-
-    if not loaded.has(barcode) {
-      not_loaded.get_or_insert(listing.kind, Deque()).push_back(barcode)
-    }
-  }
-
-  not_loaded
-}
-
 fn Spares.pile(self) -> Pile {
-  var pile = Pile()
-  for kind, barcodes in @not_loaded { pile[kind] = barcodes.size }
+  var pile = @dock.pile(none)
   for container in @containers {
     for kind, count in @aboard.pile(container) { pile.get_or_insert(kind, 0) += count }
   }
@@ -120,7 +67,7 @@ fn Spares.complete(edit self, assembly: Assembly, counts: [Amount]) -> List<Comp
   proved require @aboard.cartons == assembly.cartons
   claim every completion in result {
     makes_whole_pieces(completion, assembly)
-      and has_real_spares(completion, assembly.cartons, @packing_list)
+      and has_real_spares(completion, assembly.cartons, @dock.packing_list)
   }
 
   claim @gave_out(result, old self)
@@ -140,7 +87,7 @@ fn Spares.complete(edit self, assembly: Assembly, counts: [Amount]) -> List<Comp
   for at in 0..completions.size {
     invariant every completion in completions { makes_whole_pieces(completion, assembly) }
     invariant every completion in completions[..at] {
-      has_real_spares(completion, assembly.cartons, @packing_list)
+      has_real_spares(completion, assembly.cartons, @dock.packing_list)
     }
 
     @supply(assembly, edit completions[at])
@@ -180,10 +127,10 @@ fn Spares.start_line(edit self, assembly: Assembly, line: Size, count: Amount) -
 // Finds the spares for what a completion lacks.
 fn Spares.supply(edit self, assembly: Assembly, edit completion: Completion) {
   proved require @aboard.cartons == assembly.cartons
-  claim @is_from(assembly.cartons, old @packing_list)
+  claim @is_from(assembly.cartons, old @dock.packing_list)
   claim completion.line == old completion.line and completion.count == old completion.count
   claim if makes_whole_pieces(old completion, assembly) { makes_whole_pieces(completion, assembly) }
-  claim has_real_spares(completion, assembly.cartons, @packing_list)
+  claim has_real_spares(completion, assembly.cartons, @dock.packing_list)
   claim every barcode: Text {
     @stock(barcode) + times_used(completion, assembly.cartons, barcode)
       <= (old self).stock(barcode) + times_used(old completion, assembly.cartons, barcode)
@@ -215,7 +162,7 @@ fn Spares.progress(self, container: Str, needs: [Need]) -> (Int, Int) {
 // Starts up to `most` pieces that all lack the same cartons, where they're furthest along.
 fn Spares.start(edit self, line: Size, needs: [Need], most: Int) -> Completion {
   proved require most > 0
-  claim @is_from(old @aboard.cartons, old @packing_list)
+  claim @is_from(old @aboard.cartons, old @dock.packing_list)
   claim result.line == line and 1 <= result.count <= most
   claim every kind: Kind {
     present_of(@aboard.cartons, result.present, result.container, kind)
@@ -276,14 +223,17 @@ fn all_missing(needs: [Need], count: Int) -> List<Missing> {
 // Takes up to `count` cartons, and only unloads a container when there are no others.
 fn Spares.fetch(edit self, assembly: Assembly, kind: Kind, count: Int) -> List<Spare> {
   proved require @aboard.cartons == assembly.cartons
-  claim @is_from(assembly.cartons, old @packing_list)
+  claim @is_from(assembly.cartons, old @dock.packing_list)
   claim result.size <= max(count, 0)
-  claim every spare in result { can_be_fetched(spare, kind, assembly.cartons, @packing_list) }
+  claim every spare in result {
+    can_be_fetched(spare, kind, assembly.cartons, @dock.packing_list)
+  }
+
   claim every barcode: Text {
     @stock(barcode) + result.count(spare => spare.barcode == barcode) == (old self).stock(barcode)
   }
 
-  var found = @fetch_from_dock(kind, count)
+  var found = @fetch_from_dock(none, kind, count)
   for container in @containers {
     taken = @aboard.take_up_to(container, kind, count - found.size)
     found.append(taken.map(at => Spare { barcode: assembly.cartons[at].barcode, container }))
@@ -292,25 +242,16 @@ fn Spares.fetch(edit self, assembly: Assembly, kind: Kind, count: Int) -> List<S
   found
 }
 
-fn Spares.fetch_from_dock(edit self, kind: Kind, count: Int) -> List<Spare> {
-  claim @is_from(old @aboard.cartons, old @packing_list)
+fn Spares.fetch_from_dock(edit self, listed_for: Text?, kind: Kind, count: Int) -> List<Spare> {
+  claim @is_from(old @aboard.cartons, old @dock.packing_list)
   claim result.size <= max(count, 0)
-  claim every spare in result { can_be_fetched(spare, kind, @aboard.cartons, @packing_list) }
+  claim every spare in result {
+    can_be_fetched(spare, kind, @aboard.cartons, @dock.packing_list)
+  }
+
   claim every barcode: Text {
     @stock(barcode) + result.count(spare => spare.barcode == barcode) == (old self).stock(barcode)
   }
 
-  var found = List<Spare>()
-  edit barcodes = @not_loaded.get(kind) else return []
-  spec before = barcodes.items()
-  while found.size < count and barcodes.pop_front() is some(barcode) {
-    invariant every other: Text {
-      barcodes.items().count_of(other) + found.count(spare => spare.barcode == other)
-        == before.count_of(other)
-    }
-
-    found.push(Spare { barcode, container: none })
-  }
-
-  found
+  @dock.take_up_to(listed_for, kind, count).map(barcode => Spare { barcode, container: none })
 }

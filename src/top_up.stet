@@ -2,11 +2,12 @@
 part spares
 
 import ./advice {
-  can_be_fetched, has_real_spares, is_on_dock, is_shipped, makes_whole_pieces, missing_of, needed,
-  pieces_for, present_of, times_advised, times_fetched, times_shipped, times_used,
+  can_be_fetched, has_real_spares, is_shipped, makes_whole_pieces, missing_of, needed, pieces_for,
+  present_of, times_advised, times_fetched, times_shipped, times_used,
 }
 import ./allocation { Batch, Pile }
 import ./assembly { Assembly }
+import ./dock { Dock }
 import ./furniture { Carton, Count, Kind, Need, PackingList }
 import ./knapsack { Amount }
 import ./pieces
