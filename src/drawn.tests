@@ -141,7 +141,7 @@ pub fn run_files(files: inputs.Files, budget: Budget = samples.plenty) -> Printo
   given = inputs.read(files)
   found = shipment.work_out(given, budget)
   printout.read(
-    report.text(found, given.packing_list),
+    report.text(found, given.packing_list, given.space),
     corrected_list.csv_text(found.assembly),
     found.is_as_ordered(),
   )

@@ -14,6 +14,7 @@ data Options {
   catalog: cli.File,       // CSV of model, carton, quantity, has_finish
   order: cli.File,         // CSV of model, finish, quantity, price
   packing_list: cli.File,  // CSV of barcode, carton, finish, container
+  containers: cli.File?,   // CSV of container, capacity, sealed; the catalog then needs volume
   out: cli.File,           // where to write the corrected packing list
   effort: Effort = 5,      // about how many seconds each search may take
   scans: ScanFiles,        // CSV of time, barcode, container, action
@@ -35,7 +36,9 @@ fn load_file(file: cli.File) -> sheet.File {
 }
 
 fn read_inputs(options: Options) -> inputs.Inputs {
-  for file in [options.catalog, options.order, options.packing_list] + options.scans {
+  var files = [options.catalog, options.order, options.packing_list] + options.scans
+  if options.containers is some(file) { files.push(file) }
+  for file in files {
     if io.is_same_file(file.path(), options.out.path()) {
       fail sheet.Mistake { source: file.text(), message: "--out would overwrite this input" }
     }
@@ -46,6 +49,7 @@ fn read_inputs(options: Options) -> inputs.Inputs {
     order: load_file(options.order),
     packing_list: load_file(options.packing_list),
     scans: options.scans.map(file => load_file(file)),
+    containers: options.containers.map(file => load_file(file)),
   })
 }
 
@@ -78,7 +82,7 @@ fn main() -> u8 {
     return complain(exit_lost_output, "the corrected list wasn't written: {e}")
   }
 
-  io.write_stdout(report.text(found, given.packing_list)) catch e {
+  io.write_stdout(report.text(found, given.packing_list, given.space)) catch e {
     return complain(exit_lost_output, "the report is incomplete: {e}")
   }
 

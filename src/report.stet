@@ -2,14 +2,19 @@
 import printf
 import unicode { Align }
 import ./assembly { Assembly }
-import ./furniture { Kind, Money, PackingList, Product }
+import ./furniture { Kind, Money, OrderLine, PackingList, Product }
 import ./loading { DoubtfulScan }
 import ./shipment { Shipment }
+import ./space { CubicMetres, Space }
 import ./top_up { Completion, Missing }
 
-pub fn text(shipment: Shipment, packing_list: PackingList) -> Text {
+pub fn text(shipment: Shipment, packing_list: PackingList, space: Space?) -> Text {
   assembly = shipment.assembly
-  sections = [summary(shipment), order_section(assembly)]
+  sections = [
+    summary(shipment),
+    order_section(assembly),
+    space.map(given => space_section(shipment, given)) else "",
+  ]
     + container_sections(assembly, packing_list)
     + [
       completions_section(
@@ -22,6 +27,7 @@ pub fn text(shipment: Shipment, packing_list: PackingList) -> Text {
         shipment.top_up.blocked,
         assembly,
       ),
+      no_room_section(shipment),
       differences_section(assembly, packing_list),
       doubts_section(shipment.doubts),
     ]
@@ -113,6 +119,22 @@ fn order_section(assembly: Assembly) -> Text {
   ])
 }
 
+fn space_section(shipment: Shipment, space: Space) -> Text {
+  loaded = space.loaded(shipment.assembly.cartons)
+  var rows = List<List<Text>>()
+  for name, container in space.containers {
+    sealed: Text = if container.is_sealed { "yes" } else { "no" }
+    to_load = top_up.litres_added(shipment.top_up.ready, name, space)
+    volumes = [Int(container.capacity), loaded[name], to_load]
+    rows.push(
+      [name, sealed] + volumes.map(litres => CubicMetres.units(litres).text().with_commas())
+    )
+  }
+
+  header: List<Text> = ["Container", "Sealed", "Capacity", "Loaded", "To load"]
+  section("Space in cubic metres", header, rows, [:left, :left, :right, :right, :right])
+}
+
 data PieceCounts { ordered: Int = 0, extra: Int = 0 }
 
 // What one container holds. `stranded` has the barcodes of each kind, which is none if unknown.
@@ -180,16 +202,16 @@ fn sources(missing: Missing) -> Text {
   phrases.join(", ")
 }
 
+fn pieces_and_worth(line: OrderLine, count: Int) -> List<Text> {
+  ["{count.with_commas()} x {product_name(line.product)}", money(line.price * count)]
+}
+
 fn completions_section(title: Str, completions: [Completion], assembly: Assembly) -> Text {
   var rows = List<List<Text>>()
   for completion in completions {
     line = assembly.order[completion.line]
-    var lead: List<Text> = [
-      "{completion.count.with_commas()} x {product_name(line.product)}",
-      money(line.price * completion.count),
-      completion.container else "any one",
-    ]
-
+    var lead = pieces_and_worth(line, completion.count)
+    lead.push(completion.container else "any one")
     for missing in completion.missing {
       rows.push(
         lead + ["{missing.count.with_commas()} x {kind_name(missing.kind)}", sources(missing)]
@@ -202,6 +224,17 @@ fn completions_section(title: Str, completions: [Completion], assembly: Assembly
     :left,
     :right,
   ])
+}
+
+fn no_room_section(shipment: Shipment) -> Text {
+  order = shipment.assembly.order
+  var rows = List<List<Text>>()
+  for at in List.filled_by(order.size, at => at).sorted_by(at => -order[at].price.units) {
+    count = shipment.top_up.no_room[at]
+    if count > 0 { rows.push(pieces_and_worth(order[at], count)) }
+  }
+
+  section("No open container has room for these", ["Pieces", "Worth"], rows, [:left, :right])
 }
 
 fn differences_section(assembly: Assembly, packing_list: PackingList) -> Text {

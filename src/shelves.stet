@@ -89,7 +89,8 @@ pub fn Shelves.containers(self) -> List<Text> {
 
 pub fn Shelves.pile(self, container: Str) -> Pile {
   var pile = Pile()
-  for kind, shelf in @by_container[container] { pile[kind] = shelf.size }
+  by_kind = @by_container.get(container) else return pile
+  for kind, shelf in by_kind { pile[kind] = shelf.size }
   pile
 }
 
@@ -105,7 +106,7 @@ pub fn Shelves.take_up_to(edit self, container: Str, kind: Kind, count: Int) -> 
     @stock(barcode) + times_in(@cartons, result, barcode) == (old self).stock(barcode)
   }
 
-  edit by_kind = @by_container[container]
+  edit by_kind = @by_container.get(container) else return []
   spec before = by_kind
   edit shelf = by_kind.get(kind) else return []
   spec full = shelf

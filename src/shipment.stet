@@ -66,7 +66,7 @@ pub fn work_out(given: Inputs, budget: Budget) -> Shipment {
       == if position_after(given.scans, barcode) is none { 0 } else { 1 }
   }
 
-  // The advice completes the order, with cartons that nothing else needs.
+  // The advice completes all of the order that has room, with cartons that nothing else needs.
   spec completions = result.top_up.ready + result.top_up.blocked
   claim every completion in completions {
     makes_whole_pieces(completion, result.assembly)
@@ -74,7 +74,12 @@ pub fn work_out(given: Inputs, budget: Budget) -> Shipment {
   }
 
   claim every at, line in given.order {
-    result.assembly.shipped[at] + pieces_for(completions, at) == line.quantity
+    result.assembly.shipped[at] + pieces_for(completions, at) + result.top_up.no_room[at]
+      == line.quantity
+  }
+
+  claim if given.space is none {
+    every count in result.top_up.no_room { count == 0 }
   }
 
   claim every barcode: Text {
@@ -86,7 +91,7 @@ pub fn work_out(given: Inputs, budget: Budget) -> Shipment {
   cartons = loaded_cartons(given.packing_list, loading.replay(given.scans))
   var assembly = Assembly.new(given.order, cartons)
   is_best = pieces.assemble(edit assembly, given.catalog, budget)
-  planned = top_up.plan(assembly, given.packing_list, budget)
+  planned = top_up.plan(assembly, given.packing_list, budget, given.space)
   doubts = loading.doubtful_scans(given.scans)
   Shipment { assembly, doubts, is_best: is_best and planned.is_best, top_up: planned }
 }

@@ -1,5 +1,6 @@
 // How large the containers and the cartons are, and which containers are sealed.
 import ./furniture { Carton }
+import ./knapsack { Amount }
 
 // The files and the report have cubic metres, and the rest of the program counts their thousandths.
 pub type CubicMetres = Decimal(3)
@@ -21,4 +22,15 @@ pub fn Space.loaded(self, cartons: [Carton]) -> Map<Text, Int> {
   }
 
   litres
+}
+
+// The litres of room in each container that's open.
+pub fn Space.rooms(self, cartons: [Carton]) -> Map<Text, Amount> {
+  loaded = @loaded(cartons)
+  var rooms = Map<Text, Amount>()
+  for name, container in @containers {
+    if not container.is_sealed { rooms[name] = max(container.capacity - loaded[name], 0) }
+  }
+
+  rooms
 }

@@ -1,7 +1,8 @@
 // Hands out spare cartons. Whatever is handed out leaves the stock, so none is given twice.
 part of top_up
 
-// The cartons that no ordered piece has, and that no completion has been given yet.
+// The cartons that no ordered piece has, and that no completion has been given yet. Loaded ones
+// are only fetched from `containers`.
 type Spares { aboard: Shelves, containers: List<Text>, dock: Dock }
   claim @dock.cartons == @aboard.cartons
 
@@ -16,6 +17,17 @@ spec fn Spares.is_from(self, cartons: [Carton], packing_list: PackingList) -> Bo
 spec fn Spares.gave_out(self, completions: [Completion], before: Spares) -> Bool {
   @is_from(before.aboard.cartons, before.dock.packing_list) and every barcode: Text {
     @stock(barcode) + times_advised(completions, @aboard.cartons, barcode) <= before.stock(barcode)
+  }
+}
+
+spec fn are_sound(
+  completions: [Completion],
+  assembly: Assembly,
+  packing_list: PackingList,
+) -> Bool {
+  every completion in completions {
+    makes_whole_pieces(completion, assembly)
+      and has_real_spares(completion, assembly.cartons, packing_list)
   }
 }
 
@@ -61,15 +73,15 @@ fn Spares.pile(self) -> Pile {
   pile
 }
 
+fn Spares.holds(self, rooms: Map<Text, Amount>) -> List<Hold> {
+  rooms.map((name, room) => Hold { room, aboard: @aboard.pile(name), listed: @dock.pile(name) })
+}
+
 // Plans `counts[line]` pieces for each line. Every piece takes what's in its own container before
 // any fetches from another, so that no carton is moved out of a place where it's needed.
 fn Spares.complete(edit self, assembly: Assembly, counts: [Amount]) -> List<Completion> {
   proved require @aboard.cartons == assembly.cartons
-  claim every completion in result {
-    makes_whole_pieces(completion, assembly)
-      and has_real_spares(completion, assembly.cartons, @dock.packing_list)
-  }
-
+  claim are_sound(result, assembly, @dock.packing_list)
   claim @gave_out(result, old self)
   claim every line, count in counts { pieces_for(result, line) == count }
 
@@ -84,22 +96,37 @@ fn Spares.complete(edit self, assembly: Assembly, counts: [Amount]) -> List<Comp
     completions.append(@start_line(assembly, line, counts[line]))
   }
 
-  for at in 0..completions.size {
-    invariant every completion in completions { makes_whole_pieces(completion, assembly) }
-    invariant every completion in completions[..at] {
-      has_real_spares(completion, assembly.cartons, @dock.packing_list)
-    }
+  @supply_all(assembly, edit completions, :anywhere)
+  completions
+}
 
-    @supply(assembly, edit completions[at])
+// Plans each group's pieces in its hold, which is a position in `names`. Every piece takes what's
+// at hand before any fetches from elsewhere.
+fn Spares.complete_groups(
+  edit self,
+  assembly: Assembly,
+  groups: [Group],
+  names: [Text],
+) -> List<Completion> {
+  proved require @aboard.cartons == assembly.cartons
+  claim are_sound(result, assembly, @dock.packing_list)
+  claim @gave_out(result, old self)
+
+  var completions = List<Completion>()
+  for group in groups {
+    needs = assembly.order[group.line].product.needs()
+    completions.push(@start_in(names[group.hold], group.line, needs, group.count))
   }
 
+  @supply_all(assembly, edit completions, :at_hand)
+  @supply_all(assembly, edit completions, :anywhere)
   completions
 }
 
 // Starts `count` pieces for one line of the order.
 fn Spares.start_line(edit self, assembly: Assembly, line: Size, count: Amount) -> List<Completion> {
   proved require @aboard.cartons == assembly.cartons
-  claim every completion in result { makes_whole_pieces(completion, assembly) }
+  claim are_sound(result, assembly, @dock.packing_list)
   claim @gave_out(result, old self)
   claim every at: Size {
     pieces_for(result, at) == if at == line { count } else { 0 }
@@ -124,9 +151,34 @@ fn Spares.start_line(edit self, assembly: Assembly, line: Size, count: Amount) -
   completions
 }
 
-// Finds the spares for what a completion lacks.
-fn Spares.supply(edit self, assembly: Assembly, edit completion: Completion) {
+type Reach = at_hand | anywhere
+
+fn Spares.supply_all(
+  edit self,
+  assembly: Assembly,
+  edit completions: List<Completion>,
+  reach: Reach,
+) {
   proved require @aboard.cartons == assembly.cartons
+  proved require are_sound(completions, assembly, @dock.packing_list)
+  claim @is_from(assembly.cartons, old @dock.packing_list)
+  claim are_sound(completions, assembly, @dock.packing_list)
+  claim every line: Int {
+    pieces_for(completions, line) == pieces_for(old completions, line)
+  }
+
+  claim every barcode: Text {
+    @stock(barcode) + times_advised(completions, assembly.cartons, barcode)
+      <= (old self).stock(barcode) + times_advised(old completions, assembly.cartons, barcode)
+  }
+
+  for at in 0..completions.size { @supply(assembly, edit completions[at], reach) }
+}
+
+// Finds the spares for what a completion still lacks.
+fn Spares.supply(edit self, assembly: Assembly, edit completion: Completion, reach: Reach) {
+  proved require @aboard.cartons == assembly.cartons
+  proved require has_real_spares(completion, assembly.cartons, @dock.packing_list)
   claim @is_from(assembly.cartons, old @dock.packing_list)
   claim completion.line == old completion.line and completion.count == old completion.count
   claim if makes_whole_pieces(old completion, assembly) { makes_whole_pieces(completion, assembly) }
@@ -138,7 +190,11 @@ fn Spares.supply(edit self, assembly: Assembly, edit completion: Completion) {
 
   for at in 0..completion.missing.size {
     edit missing = completion.missing[at]
-    missing.spares = @fetch(assembly, missing.kind, missing.count)
+    count = missing.count - missing.spares.size
+    missing.spares.append(match reach {
+      :at_hand => @fetch_from_dock(completion.container, missing.kind, count)
+      :anywhere => @fetch(assembly, missing.kind, count)
+    })
   }
 }
 
@@ -164,6 +220,7 @@ fn Spares.start(edit self, line: Size, needs: [Need], most: Int) -> Completion {
   proved require most > 0
   claim @is_from(old @aboard.cartons, old @dock.packing_list)
   claim result.line == line and 1 <= result.count <= most
+  claim every missing in result.missing { missing.spares.size == 0 }
   claim every kind: Kind {
     present_of(@aboard.cartons, result.present, result.container, kind)
         + missing_of(result.missing, kind)
@@ -184,6 +241,30 @@ fn Spares.start(edit self, line: Size, needs: [Need], most: Int) -> Completion {
   for need in needs {
     there = @aboard.count(container, need.kind)
     if there > 0 { count = min(count, max(there / need.count, 1)) }
+  }
+
+  @start_in(container, line, needs, count)
+}
+
+// Starts `count` pieces with the cartons that are aboard the container.
+fn Spares.start_in(
+  edit self,
+  container: Text,
+  line: Size,
+  needs: [Need],
+  count: Count,
+) -> Completion {
+  claim @is_from(old @aboard.cartons, old @dock.packing_list)
+  claim result.line == line and result.count == count
+  claim every missing in result.missing { missing.spares.size == 0 }
+  claim every kind: Kind {
+    present_of(@aboard.cartons, result.present, result.container, kind)
+        + missing_of(result.missing, kind)
+      == count * amount_of(needs, kind)
+  }
+
+  claim every barcode: Text {
+    @stock(barcode) + times_used(result, @aboard.cartons, barcode) == (old self).stock(barcode)
   }
 
   var present = List<Size>(), lacking = List<Missing>()

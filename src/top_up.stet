@@ -8,11 +8,14 @@ import ./advice {
 import ./allocation { Batch, Pile }
 import ./assembly { Assembly }
 import ./dock { Dock }
+import ./fitting
 import ./furniture { Carton, Count, Kind, Need, PackingList }
 import ./knapsack { Amount }
 import ./pieces
 import ./search { Budget }
 import ./shelves { Shelves, times_in }
+import ./space { Space }
+import ./stowage { Group, Hold, Stowage }
 
 // A listed carton that could be fetched. It has no container if it isn't loaded.
 pub data Spare { barcode: Text, container: Text? }
@@ -30,11 +33,31 @@ pub data Completion {
   missing: List<Missing>,
 }
 
-// `ready` is the most valuable set of pieces that listed cartons could complete, and `blocked` is
-// the rest of the shortfall. Each has its dearest pieces first, and no carton is named twice.
-pub data TopUp { ready: List<Completion>, blocked: List<Completion>, is_best: Bool }
+// The litres that these completions add to a container.
+pub fn litres_added(completions: [Completion], container: Text, space: Space) -> Int {
+  completions.sum(completion => if completion.container == container {
+    completion.missing.sum(missing => missing.count * space.volumes[missing.kind.code])
+  } else {
+    0
+  })
+}
 
-pub fn plan(assembly: Assembly, packing_list: PackingList, budget: Budget) -> TopUp {
+// `ready` is the most valuable set of pieces that listed cartons could complete, and `blocked` is
+// the rest of the shortfall, apart from the number for each line that's in `no_room`. Each has its
+// dearest pieces first, and no carton is named twice.
+pub data TopUp {
+  ready: List<Completion>,
+  blocked: List<Completion>,
+  no_room: List<Amount>,
+  is_best: Bool,
+}
+
+pub fn plan(
+  assembly: Assembly,
+  packing_list: PackingList,
+  budget: Budget,
+  space: Space? = none,
+) -> TopUp {
   // Loading what's missing completes the pieces that it's listed for.
   claim every completion in result.ready + result.blocked {
     makes_whole_pieces(completion, assembly)
@@ -52,10 +75,16 @@ pub fn plan(assembly: Assembly, packing_list: PackingList, budget: Budget) -> To
 
   // It's for exactly the pieces that the order lacks.
   claim every at, line in assembly.order {
-    assembly.shipped[at] + pieces_for(result.ready + result.blocked, at) == line.quantity
+    assembly.shipped[at] + pieces_for(result.ready + result.blocked, at) + result.no_room[at]
+      == line.quantity
+  }
+
+  claim if space is none {
+    every count in result.no_room { count == 0 }
   }
 
   var spares = Spares.new(assembly, packing_list)
+  if space is some(given) { return plan_within(given, assembly, edit spares, budget) }
 
   // Spare cartons can be moved, so they're all one pile.
   wants = pieces.unfilled_wants(assembly)
@@ -64,7 +93,44 @@ pub fn plan(assembly: Assembly, packing_list: PackingList, budget: Budget) -> To
 
   ready = spares.complete(assembly, ready_counts)
   blocked = spares.complete(assembly, blocked_counts)
-  TopUp { ready, blocked, is_best: chosen.is_best }
+  no_room = List.filled(assembly.order.size, Amount(0))
+  TopUp { ready, blocked, no_room, is_best: chosen.is_best }
+}
+
+fn plan_within(space: Space, assembly: Assembly, edit spares: Spares, budget: Budget) -> TopUp {
+  proved require spares.aboard.cartons == assembly.cartons
+  claim are_sound(result.ready + result.blocked, assembly, spares.dock.packing_list)
+  claim spares.gave_out(result.ready + result.blocked, old spares)
+  claim every at, line in assembly.order {
+    assembly.shipped[at] + pieces_for(result.ready + result.blocked, at) + result.no_room[at]
+      == line.quantity
+  }
+
+  var rooms = space.rooms(assembly.cartons), wants = pieces.unfilled_wants(assembly)
+  spares.containers.retain(name => rooms.has(name))
+  pile = spares.pile()
+  empty = Stowage.new(wants, spares.holds(rooms), pile, space.volumes)
+  chosen = fitting.most_valuable(empty, allocation.most_valuable(wants, [pile], budget))
+  ready = spares.complete_groups(assembly, chosen.plan.groups(), rooms.keys())
+
+  for completion in ready { wants[completion.line].limit -= completion.count }
+  for name in rooms.keys() { rooms[name] -= litres_added(ready, name, space) }
+  var rest = Stowage.new(wants, spares.holds(rooms), none, space.volumes)
+  rest.fill()
+  blocked = spares.complete_groups(assembly, rest.groups(), rooms.keys())
+  TopUp { ready, blocked, no_room: left_out(assembly, ready + blocked), is_best: chosen.is_best }
+}
+
+// For each line, how many of its missing pieces aren't in the completions.
+fn left_out(assembly: Assembly, completions: [Completion]) -> List<Amount> {
+  claim result.size == assembly.order.size
+  claim every at, line in assembly.order {
+    assembly.shipped[at] + pieces_for(completions, at) + result[at] == line.quantity
+  }
+
+  var counts = List.filled_by(assembly.order.size, line => Amount(assembly.shortfall(line)))
+  for completion in completions { counts[completion.line] -= completion.count }
+  counts
 }
 
 // For each line, how many of its missing pieces are in the batches, and how many aren't.
