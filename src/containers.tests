@@ -107,3 +107,163 @@ test "nothing goes into a sealed container, or comes out of one" with scenarios 
     expect run_command(command) == CommandResult { exit_code: 1, stdout }
   })
 }
+
+test "pieces go where the packing list meant their cartons to go" with scenarios {
+  rows = Rows {
+    order: "Bed,oak,3,200 Wardrobe,oak,1,600",
+    listed: """
+      H1,HEAD,oak,C1 R1,RAILS,oak,C1 P1,HW,,C1 H2,HEAD,oak,C2 H3,HEAD,oak,C2 R2,RAILS,oak,C2
+      R3,RAILS,oak,C2 P2,HW,,C2 P3,HW,,C2 B1,BODY,oak,C3 B2,BODY,oak,C3 D1,DOORS,oak,C3
+      P4,HW,,C3
+      """,
+    containers: "C1,28,no C2,28,no C3,67.5,no",
+    loaded: "H1,C1",
+  }
+
+  stdout = """
+    Complete: 0 of 4 ordered pieces, worth 0.00 of 1,200.00.
+    Needs attention: 4 missing pieces, 1 stranded carton.
+
+    Order
+      Piece            Price  Ordered  Complete  Short
+      Bed (oak)       200.00        3         0      3
+      Wardrobe (oak)  600.00        1         0      1
+
+    Space in cubic metres
+      Container  Sealed  Capacity  Loaded  To load
+      C1         no        28.000   0.300    0.105
+      C2         no        28.000   0.000    0.810
+      C3         no        67.500   0.000    1.055
+
+    Container C1: 0 complete pieces (1 carton loaded, 3 listed)
+      Stranded    Count  Barcodes
+      HEAD (oak)      1  H1
+
+    Container C2: 0 complete pieces (0 cartons loaded, 6 listed)
+
+    Container C3: 0 complete pieces (0 cartons loaded, 4 listed)
+
+    Load these to complete the most valuable pieces
+      Pieces               Worth  Container  Missing          Where they are
+      1 x Wardrobe (oak)  600.00  C3         2 x BODY (oak)   B1 B2 not loaded
+                                             1 x DOORS (oak)  D1 not loaded
+                                             1 x HW           P4 not loaded
+      1 x Bed (oak)       200.00  C1         1 x RAILS (oak)  R1 not loaded
+                                             1 x HW           P1 not loaded
+      2 x Bed (oak)       400.00  C2         2 x HEAD (oak)   H2 H3 not loaded
+                                             2 x RAILS (oak)  R2 R3 not loaded
+                                             2 x HW           P2 P3 not loaded
+
+    Differences from the packing list
+      Carton       Listed in  Now in      Barcodes
+      RAILS (oak)  C1         not loaded  R1
+      HW           C1         not loaded  P1
+      HEAD (oak)   C2         not loaded  H2 H3
+      RAILS (oak)  C2         not loaded  R2 R3
+      HW           C2         not loaded  P2 P3
+      BODY (oak)   C3         not loaded  B1 B2
+      DOORS (oak)  C3         not loaded  D1
+      HW           C3         not loaded  P4
+
+    """
+  with_files(rows, () => {
+    expect run_command(command) == CommandResult { exit_code: 1, stdout }
+  })
+}
+
+test "an exact fit is allowed, and a piece that's a litre over goes elsewhere" with scenarios {
+  rows = Rows {
+    order: "Bed,oak,1,200 Wardrobe,oak,1,600",
+    listed: """
+      B1,BODY,oak,C1 B2,BODY,oak,C1 D1,DOORS,oak,C1 P1,HW,,C1 H1,HEAD,oak,C2 R1,RAILS,oak,C2
+      P2,HW,,C2
+      """,
+    containers: "C1,1.055,no C2,0.404,no C3,1,no",
+    loaded: "B1,C1 B2,C1 P1,C1 H1,C2 R1,C2",
+  }
+
+  stdout = """
+    Complete: 0 of 2 ordered pieces, worth 0.00 of 800.00.
+    Needs attention: 2 missing pieces, 5 stranded cartons.
+
+    Order
+      Piece            Price  Ordered  Complete  Short
+      Bed (oak)       200.00        1         0      1
+      Wardrobe (oak)  600.00        1         0      1
+
+    Space in cubic metres
+      Container  Sealed  Capacity  Loaded  To load
+      C1         no         1.055   0.805    0.250
+      C2         no         0.404   0.400    0.000
+      C3         no         1.000   0.000    0.405
+
+    Container C1: 0 complete pieces (3 cartons loaded, 4 listed)
+      Stranded    Count  Barcodes
+      BODY (oak)      2  B1 B2
+      HW              1  P1
+
+    Container C2: 0 complete pieces (2 cartons loaded, 3 listed)
+      Stranded     Count  Barcodes
+      HEAD (oak)       1  H1
+      RAILS (oak)      1  R1
+
+    Load these to complete the most valuable pieces
+      Pieces               Worth  Container  Missing          Where they are
+      1 x Wardrobe (oak)  600.00  C1         1 x DOORS (oak)  D1 not loaded
+      1 x Bed (oak)       200.00  C3         1 x HEAD (oak)   H1 in C2
+                                             1 x RAILS (oak)  R1 in C2
+                                             1 x HW           P2 not loaded
+
+    Differences from the packing list
+      Carton       Listed in  Now in      Barcodes
+      DOORS (oak)  C1         not loaded  D1
+      HW           C2         not loaded  P2
+
+    """
+  with_files(rows, () => {
+    expect run_command(command) == CommandResult { exit_code: 1, stdout }
+  })
+}
+
+test "a sealed, overfull container changes no exit code" with scenarios {
+  rows = Rows {
+    order: "Bed,oak,1,200",
+    listed: "H1,HEAD,oak,C1 R1,RAILS,oak,C1 P1,HW,,C1",
+    containers: "C1,0.4,yes",
+    loaded: "H1,C1 R1,C1 P1,C1",
+  }
+
+  stdout = """
+    Complete: 1 of 1 ordered piece, worth 200.00 of 200.00.
+
+    Order
+      Piece       Price  Ordered  Complete  Short
+      Bed (oak)  200.00        1         1      0
+
+    Space in cubic metres
+      Container  Sealed  Capacity  Loaded  To load
+      C1         yes        0.400   0.405    0.000
+
+    Container C1: 1 complete piece (3 cartons loaded, 3 listed)
+      Complete   On order  Extra
+      Bed (oak)         1      0
+
+    """
+  with_files(rows, () => {
+    expect run_command(command) == CommandResult { exit_code: 0, stdout }
+  })
+}
+
+test "a container that holds a carton has to be in the file" with scenarios {
+  rows = Rows {
+    order: "Bed,oak,1,200",
+    listed: "H1,HEAD,oak,C1 R1,RAILS,oak,C1 P1,HW,,C1",
+    containers: "C1,28,no",
+    loaded: "H1,C1 R1,C1 P1,C7",
+  }
+
+  stderr = "whole-furniture: containers: container C7 holds a carton, but has no row\n"
+  with_files(rows, () => {
+    expect run_command(command) == CommandResult { exit_code: 2, stderr }
+  })
+}
