@@ -267,3 +267,162 @@ test "a container that holds a carton has to be in the file" with scenarios {
     expect run_command(command) == CommandResult { exit_code: 2, stderr }
   })
 }
+
+test "four cheap pieces that fit are loaded in place of a dear one" with scenarios {
+  rows = Rows {
+    order: "Bed,oak,4,200 Wardrobe,oak,1,600",
+    listed: """
+      H1,HEAD,oak,C1 H2,HEAD,oak,C1 H3,HEAD,oak,C1 H4,HEAD,oak,C1 R1,RAILS,oak,C1
+      R2,RAILS,oak,C1 R3,RAILS,oak,C1 R4,RAILS,oak,C1 P1,HW,,C1 P2,HW,,C1 P3,HW,,C1 P4,HW,,C1
+      B1,BODY,oak,C1 B2,BODY,oak,C1 D1,DOORS,oak,C1 P5,HW,,C1
+      """,
+    containers: "C1,2.275,no",
+    loaded: "H1,C1 H2,C1 H3,C1 H4,C1 P1,C1 P2,C1 P3,C1 P4,C1",
+  }
+
+  stdout = """
+    Complete: 0 of 5 ordered pieces, worth 0.00 of 1,400.00.
+    Needs attention: 5 missing pieces, 8 stranded cartons.
+
+    Order
+      Piece            Price  Ordered  Complete  Short
+      Bed (oak)       200.00        4         0      4
+      Wardrobe (oak)  600.00        1         0      1
+
+    Space in cubic metres
+      Container  Sealed  Capacity  Loaded  To load
+      C1         no         2.275   1.220    0.400
+
+    Container C1: 0 complete pieces (8 cartons loaded, 16 listed)
+      Stranded    Count  Barcodes
+      HEAD (oak)      4  H1 H2 H3 H4
+      HW              4  P1 P2 P3 P4
+
+    Load these to complete the most valuable pieces
+      Pieces          Worth  Container  Missing          Where they are
+      4 x Bed (oak)  800.00  C1         4 x RAILS (oak)  R1 R2 R3 R4 not loaded
+
+    No open container has room for these
+      Pieces               Worth
+      1 x Wardrobe (oak)  600.00
+
+    Differences from the packing list
+      Carton       Listed in  Now in      Barcodes
+      RAILS (oak)  C1         not loaded  R1 R2 R3 R4
+      BODY (oak)   C1         not loaded  B1 B2
+      DOORS (oak)  C1         not loaded  D1
+      HW           C1         not loaded  P5
+
+    """
+  with_files(rows, () => {
+    expect run_command(command) == CommandResult { exit_code: 1, stdout }
+  })
+}
+
+test "a dear piece goes elsewhere if that lets more be loaded" with scenarios {
+  rows = Rows {
+    order: "Bed,oak,3,200 Wardrobe,oak,1,600",
+    listed: """
+      H1,HEAD,oak,C1 H2,HEAD,oak,C1 H3,HEAD,oak,C1 R1,RAILS,oak,C1 R2,RAILS,oak,C1
+      R3,RAILS,oak,C1 P1,HW,,C1 P2,HW,,C1 P3,HW,,C1 B1,BODY,oak,C1 B2,BODY,oak,C1
+      D1,DOORS,oak,C1 P4,HW,,C1
+      """,
+    containers: "C1,1.97,no C2,1.055,no",
+    loaded: "H1,C1 H2,C1 H3,C1 P1,C1 P2,C1 P3,C1",
+  }
+
+  stdout = """
+    Complete: 0 of 4 ordered pieces, worth 0.00 of 1,200.00.
+    Needs attention: 4 missing pieces, 6 stranded cartons.
+
+    Order
+      Piece            Price  Ordered  Complete  Short
+      Bed (oak)       200.00        3         0      3
+      Wardrobe (oak)  600.00        1         0      1
+
+    Space in cubic metres
+      Container  Sealed  Capacity  Loaded  To load
+      C1         no         1.970   0.915    0.300
+      C2         no         1.055   0.000    1.055
+
+    Container C1: 0 complete pieces (6 cartons loaded, 13 listed)
+      Stranded    Count  Barcodes
+      HEAD (oak)      3  H1 H2 H3
+      HW              3  P1 P2 P3
+
+    Load these to complete the most valuable pieces
+      Pieces               Worth  Container  Missing          Where they are
+      1 x Wardrobe (oak)  600.00  C2         2 x BODY (oak)   B1 B2 not loaded
+                                             1 x DOORS (oak)  D1 not loaded
+                                             1 x HW           P4 not loaded
+      3 x Bed (oak)       600.00  C1         3 x RAILS (oak)  R1 R2 R3 not loaded
+
+    Differences from the packing list
+      Carton       Listed in  Now in      Barcodes
+      RAILS (oak)  C1         not loaded  R1 R2 R3
+      BODY (oak)   C1         not loaded  B1 B2
+      DOORS (oak)  C1         not loaded  D1
+      HW           C1         not loaded  P4
+
+    """
+  with_files(rows, () => {
+    expect run_command(command) == CommandResult { exit_code: 1, stdout }
+  })
+}
+
+test "an unknown carton takes room, and one that's to be moved frees none" with scenarios {
+  rows = Rows {
+    order: "Bed,oak,1,200 Wardrobe,oak,1,600",
+    listed: """
+      H1,HEAD,oak,C1 R1,RAILS,oak,C1 P1,HW,,C1 B1,BODY,oak,C2 B2,BODY,oak,C2 D1,DOORS,oak,C2
+      P2,HW,,C2
+      """,
+    containers: "C1,1,no C2,1.1,no",
+    loaded: "H1,C1 P1,C1 D1,C1 X9,C1 B1,C2 B2,C2 P2,C2",
+  }
+
+  stdout = """
+    Complete: 0 of 2 ordered pieces, worth 0.00 of 800.00.
+    Needs attention: 2 missing pieces, 7 stranded cartons.
+
+    Order
+      Piece            Price  Ordered  Complete  Short
+      Bed (oak)       200.00        1         0      1
+      Wardrobe (oak)  600.00        1         0      1
+
+    Space in cubic metres
+      Container  Sealed  Capacity  Loaded  To load
+      C1         no         1.000   0.955    0.000
+      C2         no         1.100   0.805    0.250
+
+    Container C1: 0 complete pieces (4 cartons loaded, 3 listed)
+      Stranded     Count  Barcodes
+      DOORS (oak)      1  D1
+      HEAD (oak)       1  H1
+      HW               1  P1
+      unknown          1  X9
+
+    Container C2: 0 complete pieces (3 cartons loaded, 4 listed)
+      Stranded    Count  Barcodes
+      BODY (oak)      2  B1 B2
+      HW              1  P2
+
+    Load these to complete the most valuable pieces
+      Pieces               Worth  Container  Missing          Where they are
+      1 x Wardrobe (oak)  600.00  C2         1 x DOORS (oak)  D1 in C1
+
+    No open container has room for these
+      Pieces          Worth
+      1 x Bed (oak)  200.00
+
+    Differences from the packing list
+      Carton       Listed in   Now in      Barcodes
+      unknown      not listed  C1          X9
+      RAILS (oak)  C1          not loaded  R1
+      DOORS (oak)  C2          C1          D1
+
+    """
+  with_files(rows, () => {
+    expect run_command(command) == CommandResult { exit_code: 1, stdout }
+  })
+}

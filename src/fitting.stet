@@ -1,5 +1,7 @@
 // Chooses the most valuable pieces that fit in the open containers, and where they go.
 import ./allocation { Allocation }
+import ./restow
+import ./search { Budget }
 import ./stowage { Stowage }
 
 // `is_best` is false if a more valuable plan wasn't ruled out.
@@ -7,11 +9,21 @@ pub data Choice { plan: Stowage, is_best: Bool }
 
 // `ideal` is what would be chosen if there were no limit on room. The plan leaves out no piece that
 // its unused cartons and room could complete.
-pub fn most_valuable(empty: Stowage, ideal: Allocation) -> Choice {
+pub fn most_valuable(empty: Stowage, ideal: Allocation, budget: Budget) -> Choice {
   by_line = Map.of(ideal.batches, batch => (batch.want, batch.count))
   counts = empty.pieces.map(piece => by_line.get(piece.line) else 0)
-  plan = by_rule(empty, counts)
-  Choice { plan, is_best: ideal.is_best and plan.value >= value_of(empty, counts) }
+  var plan = by_rule(empty, counts), steps_left = budget.steps
+  most = value_of(empty, counts)
+  if plan.value >= most { return Choice { plan, is_best: ideal.is_best } }
+
+  found = restow.best(
+    empty,
+    empty.holds(),
+    restow.Goal { above: plan.value, enough: most },
+    edit steps_left,
+  )
+  plan = found.plan else plan
+  Choice { plan, is_best: found.is_best or ideal.is_best and plan.value >= most }
 }
 
 fn value_of(plan: Stowage, counts: [Int]) -> Int {

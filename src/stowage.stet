@@ -162,6 +162,25 @@ pub fn Stowage.fill(edit self) {
   for piece in 0..@pieces.size { @place(piece, @lacking[piece]) }
 }
 
+// Adds as much of `target` as fits, where that has it, and then fills the room that's left.
+pub fn Stowage.near(self, target: Stowage) -> Stowage {
+  var plan = self
+  for at, piece in @pieces {
+    for hold, load in target.loads {
+      wanted = load.counts[at] - plan.loads[hold].counts[at]
+      if wanted > 0 {
+        plan.add(at, hold, plan.loads[hold].room_for(piece, min(wanted, plan.available(at))))
+      }
+    }
+  }
+
+  plan.fill()
+  plan
+}
+
+// About what a call of `near` should be charged to a search's budget.
+pub fn Stowage.steps_to_rebuild(self) -> Int { 1000 + 30 * @pieces.size * @loads.size }
+
 // Pieces for one line of the order, which all lack the same cartons in their hold.
 pub data Group { line: Size, hold: Size, count: Int }
 
