@@ -5,6 +5,7 @@
 // aboard, plus its room, and they fit if that's true of every set. There are too many sets to list,
 // so this solves the knapsack problem with a few, adds those that its answer breaks, and solves it
 // again.
+import random
 import ./knapsack { Item, Problem, Use }
 import ./search { Budget }
 import ./stowage { Stowage }
@@ -12,6 +13,9 @@ import ./stowage { Stowage }
 // What the first round may spend on its search, and what setting one up is charged, for each item.
 const search_steps_per_item = 50_000
 const setup_steps_per_item = 1000
+
+// What may be spent on solving a few holds afresh.
+const steps_per_round = 5_000_000
 
 // Only a plan that's worth more than `above` is wanted, and one that's worth `enough` will do.
 pub data Goal { above: Int, enough: Int }
@@ -47,6 +51,21 @@ pub fn best(base: Stowage, holds: [Size], goal: Goal, edit steps_left: Int) -> O
       allowance += min(allowance, steps_left - allowance)
     }
   }
+}
+
+// Improves a plan that the search couldn't finish, by solving a few holds afresh at a time. Most
+// rounds take out only some of their pieces, which is quicker, and disturbs the loading plan less.
+pub fn improved(take plan: Stowage, enough: Int, budget: Budget) -> Stowage {
+  var rng = random.new(0), steps_left = budget.steps
+  while steps_left > 0 and plan.value < enough {
+    holds = rng.sample(plan.holds(), rng.between(1, 3))
+    base = plan.without(holds, [1, 1, 2, 8, Int.max_value()][rng.below(5)])
+    var unspent = steps_per_round
+    plan = best(base, holds, Goal { above: plan.value, enough }, edit unspent).plan else plan
+    steps_left -= steps_per_round - unspent
+  }
+
+  plan
 }
 
 // `slots` has the piece and the hold for each of the problem's items.

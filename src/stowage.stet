@@ -186,7 +186,7 @@ pub data Group { line: Size, hold: Size, count: Int }
 
 // The pieces that have been placed, in the order in which the rule comes to them.
 pub fn Stowage.groups(self) -> List<Group> {
-  var replay = @emptied(@holds()), counts = Map<(Size, Size, Int), Int>()
+  var replay = @without(@holds(), Int.max_value()), counts = Map<(Size, Size, Int), Int>()
   for at, piece in @pieces {
     while replay.preferred(at, hold => replay.loads[hold].counts[at] < @loads[hold].counts[at])
         is some(hold) {
@@ -203,11 +203,11 @@ pub fn Stowage.groups(self) -> List<Group> {
   counts.map(((line, hold, _), count) => Group { line, hold, count })
 }
 
-// The same, but with no pieces in these holds.
-pub fn Stowage.emptied(self, holds: [Size]) -> Stowage {
+// The same, but with up to `most` of every piece taken out of each of these holds.
+pub fn Stowage.without(self, holds: [Size], most: Int) -> Stowage {
   var rest = self
   for hold in holds {
-    for piece, count in @loads[hold].counts { rest.add(piece, hold, -count) }
+    for piece, count in @loads[hold].counts { rest.add(piece, hold, -min(count, most)) }
   }
 
   rest

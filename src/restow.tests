@@ -1,0 +1,31 @@
+import ./allocation { Pile, Want }
+import ./furniture { Kind }
+import ./samples
+import ./space { Litres }
+import ./stowage { Hold }
+
+// Each of 20 holds has room for one wardrobe, or for the rails of four beds that lack nothing else.
+fn crowded() -> Stowage {
+  wants = [
+    Want { product: samples.product("bed", "oak"), value: 200, limit: 80 },
+    Want { product: samples.product("wardrobe", "oak"), value: 600, limit: 20 },
+  ]
+
+  aboard =
+    Pile.of_pairs([(Kind { code: "HEAD", finish: "oak" }, 4), (Kind { code: "HW", finish: "" }, 4)])
+  volumes = Map<Text, Litres>.of_pairs([("HEAD", 300), ("RAILS", 100), ("DOORS", 450), ("HW", 5)])
+  Stowage.new(wants, List.filled(20, Hold { room: 450, aboard, listed: Pile() }), none, volumes)
+}
+
+test "many holds are put right, all at once or a few at a time" {
+  var first = crowded(), steps_left = samples.plenty.steps
+  first.fill()
+  expect first.value == 20 * 600
+
+  goal = Goal { above: first.value, enough: Int.max_value() }
+  found = best(crowded(), first.holds(), goal, edit steps_left)
+  expect found.is_best and found.plan?.value == 80 * 200
+
+  plan = improved(first, 80 * 200, samples.plenty)
+  expect plan.value == 80 * 200 and plan.loads.all(load => load.room == 50)
+}
