@@ -1,6 +1,7 @@
 // These tests run the real main with --containers, and compare all that it prints.
-import server/scenarios { CommandResult, run_command, write_file }
+import server/scenarios { CommandResult, read_file, run_command, write_file }
 import ./main
+import ./printout
 
 const catalog = """
   model,carton,quantity,has_finish,volume
@@ -424,5 +425,37 @@ test "an unknown carton takes room, and one that's to be moved frees none" with 
     """
   with_files(rows, () => {
     expect run_command(command) == CommandResult { exit_code: 1, stdout }
+  })
+}
+
+// Such as "3 x Bed (oak) in C1", for each group of pieces under "Load these".
+fn placings() -> List<Text> {
+  stdout = run_command(command).stdout
+  shown = printout.read(stdout, read_file("out") else panic("the list was written"), false)
+  shown.table_under("Load these")
+    .filter(cells => cells.size == 5)
+    .map(cells => "{cells[0]} in {cells[2]}")
+}
+
+// C1 has room for the wardrobe or for the bed's rails, but not for both.
+fn rivals(bed_price: Int, other_containers: Str) -> Rows {
+  Rows {
+    order: "Bed,oak,1,{bed_price} Wardrobe,oak,1,600",
+    listed: "H1,HEAD,oak,C1 R1,RAILS,oak,C1 P1,HW,,C1 B1,BODY,oak,C1 B2,BODY,oak,C1 D1,DOORS,oak,C1 P2,HW,,C1"
+      + " B3,BODY,oak,C2 B4,BODY,oak,C2 B5,BODY,oak,C3 B6,BODY,oak,C3 P3,HW,,C3",
+    containers: "C1,1.36,no {other_containers}",
+    loaded: "H1,C1 P1,C1 B3,C2 B4,C2 B5,C3 B6,C3",
+  }
+}
+
+test "a piece that has to give way goes to the next best container" with scenarios {
+  with_files(rivals(200, each("C2,1.1,no C3,1.1,no", "C3,1.1,no C2,1.1,no")), () => {
+    expect placings() == ["1 x Wardrobe (oak) in C3", "1 x Bed (oak) in C1"]
+  })
+}
+
+test "no piece gives way to a free one" with scenarios {
+  with_files(rivals(0, "C2,1.1,no C3,1.1,no"), () => {
+    expect placings() == ["1 x Wardrobe (oak) in C1"]
   })
 }

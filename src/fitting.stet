@@ -1,5 +1,7 @@
 // Chooses the most valuable pieces that fit in the open containers, and where they go.
 import ./allocation { Allocation }
+import ./departures
+import ./furniture { OrderLine }
 import ./restow { Goal }
 import ./search { Budget }
 import ./stowage { Stowage }
@@ -9,15 +11,29 @@ pub data Choice { plan: Stowage, is_best: Bool }
 
 // `ideal` is what would be chosen if there were no limit on room. The plan leaves out no piece that
 // its unused cartons and room could complete.
-pub fn most_valuable(empty: Stowage, ideal: Allocation, budget: Budget) -> Choice {
+pub fn most_valuable(
+  empty: Stowage,
+  ideal: Allocation,
+  order: [OrderLine],
+  budget: Budget,
+) -> Choice {
   by_line = Map.of(ideal.batches, batch => (batch.want, batch.count))
   counts = empty.pieces.map(piece => by_line.get(piece.line) else 0)
-  first = by_rule(empty, counts)
-  most = value_of(empty, counts)
-  if first.value >= most { return Choice { plan: first, is_best: ideal.is_best } }
+  roomy = empty.with_counts(counts)
+  if roomy.counts() == counts { return Choice { plan: roomy, is_best: ideal.is_best } }
 
-  found = searched(empty, first, most, budget)
-  Choice { plan: found.plan, is_best: found.is_best or ideal.is_best and found.plan.value >= most }
+  // A free piece is no reason to depart from the rule, so the search leaves those out.
+  var priced = copy empty, most = 0
+  for at, piece in empty.pieces {
+    if order[piece.line].price == 0 { priced.close(at) } else { most += piece.value * counts[at] }
+  }
+
+  var first = priced.with_counts(counts)
+  first.fill()
+  found = searched(priced, first, most, budget)
+  plan = departures.settled(priced, found.plan, found.is_best, Budget { steps: budget.steps / 2 })
+  is_best = found.is_best or ideal.is_best and plan.value >= most
+  Choice { plan: empty.near(plan), is_best }
 }
 
 // If the search uses up its budget, more is spent on improving the first plan. That does about as
@@ -30,17 +46,4 @@ fn searched(empty: Stowage, first: Stowage, enough: Int, budget: Budget) -> Choi
 
   improved = restow.improved(first, enough, budget)
   Choice { plan: if improved.value >= plan.value { improved } else { plan }, is_best: false }
-}
-
-fn value_of(plan: Stowage, counts: [Int]) -> Int {
-  var value = 0
-  for at, piece in plan.pieces { value += piece.value * counts[at] }
-  value
-}
-
-// Places as many of these pieces as fit, and then any others.
-fn by_rule(take plan: Stowage, counts: [Int]) -> Stowage {
-  for piece, count in counts { plan.place(piece, count) }
-  plan.fill()
-  plan
 }

@@ -15,7 +15,7 @@ const search_steps_per_item = 50_000
 const setup_steps_per_item = 1000
 
 // What may be spent on solving a few holds afresh.
-const steps_per_round = 5_000_000
+pub const steps_per_round = 5_000_000
 
 // Only a plan that's worth more than `above` is wanted, and one that's worth `enough` will do.
 pub data Goal { above: Int, enough: Int }

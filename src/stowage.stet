@@ -94,7 +94,7 @@ pub fn Load.room_for(self, piece: Piece, most: Int) -> Int {
 fn Need.found_in(self, stock: [Int]) -> Int { stock[@kind].clamp(0, @count) }
 
 // The rule prefers the hold for which this is highest.
-fn Load.rank(self, piece: Piece) -> (Int, Int, Int) {
+pub fn Load.rank(self, piece: Piece) -> (Int, Int, Int) {
   (
     piece.needs.sum(need => if need.has_finish { need.found_in(@at_hand) } else { 0 }),
     piece.needs.sum(need => need.found_in(@at_hand)),
@@ -117,6 +117,11 @@ fn Load.alike(self, piece: Piece, most: Int) -> Int {
 pub fn Stowage.holds(self) -> List<Size> { List.filled_by(@loads.size, hold => Size(hold)) }
 
 pub fn Stowage.placed(self, piece: Size) -> Int { @loads.sum(load => load.counts[piece]) }
+
+pub fn Stowage.counts(self) -> List<Int> { List.filled_by(@pieces.size, piece => @placed(piece)) }
+
+// No more of this piece will be placed.
+pub fn Stowage.close(edit self, piece: Size) { @lacking[piece] = 0 }
 
 // How many more of a piece are wanted and have their cartons.
 pub fn Stowage.available(self, piece: Size) -> Int {
@@ -155,6 +160,13 @@ pub fn Stowage.place(edit self, piece: Size, most: Int) {
     @add(piece, hold, count)
     left -= count
   }
+}
+
+// Places up to this many of each piece by the rule.
+pub fn Stowage.with_counts(self, counts: [Int]) -> Stowage {
+  var plan = self
+  for piece, count in counts { plan.place(piece, count) }
+  plan
 }
 
 // Places all that the cartons and the room allow, by the rule.

@@ -110,7 +110,8 @@ fn plan_within(space: Space, assembly: Assembly, edit spares: Spares, budget: Bu
   spares.containers.retain(name => rooms.has(name))
   pile = spares.pile()
   empty = Stowage.new(wants, spares.holds(rooms), pile, space.volumes)
-  chosen = fitting.most_valuable(empty, allocation.most_valuable(wants, [pile], budget), budget)
+  ideal = allocation.most_valuable(wants, [pile], budget)
+  chosen = fitting.most_valuable(empty, ideal, assembly.order, budget)
   ready = spares.complete_groups(assembly, chosen.plan.groups(), rooms.keys())
 
   for completion in ready { wants[completion.line].limit -= completion.count }

@@ -1,0 +1,85 @@
+// The search puts pieces anywhere that they fit. This takes back the departures from the rule that
+// load no more worth.
+import ./restow { Goal }
+import ./search { Budget }
+import ./stowage { Stowage }
+
+// Goes through the pieces, dearest first, and fixes each in the hold that the rule likes best, of
+// those from which the plan's value can still be reached. The plan has to fit.
+//
+// Unless the problem `is_solvable` within a budget, only two holds are searched at a time.
+// Searching them all could scatter more pieces than there's time to bring back.
+pub fn settled(empty: Stowage, take plan: Stowage, is_solvable: Bool, budget: Budget) -> Stowage {
+  by_rule = empty.with_counts(plan.counts())
+  if by_rule.value >= plan.value { return by_rule }
+
+  var settling = Settling { fixed: empty, plan, is_solvable, steps_left: budget.steps }
+  for piece in 0..empty.pieces.size { settling.fix_all(piece) }
+  settling.fixed
+}
+
+// `plan` shows how to go on from the pieces that are `fixed`.
+type Settling { fixed: Stowage, plan: Stowage, is_solvable: Bool, steps_left: Int }
+
+fn Settling.is_planned(self, piece: Size, hold: Size) -> Bool {
+  @fixed.loads[hold].counts[piece] < @plan.loads[hold].counts[piece]
+}
+
+fn Settling.fix_all(edit self, piece: Size) {
+  var refused = Set<Size>()
+  while @fixed.placed(piece) < @plan.placed(piece) {
+    hold = @fixed.preferred(piece, hold => @is_planned(piece, hold) or not refused.has(hold))
+      else panic("the plan has room for the piece")
+    if @is_planned(piece, hold) or @replan(piece, hold) {
+      @fixed.add(piece, hold, 1)
+    } else {
+      _ = refused.add(hold)
+    }
+  }
+
+  @fixed.close(piece)
+}
+
+// Looks for a plan that's worth as much and has the next piece in this hold, and says if it found
+// one.
+fn Settling.replan(edit self, piece: Size, hold: Size) -> Bool {
+  has_room = @plan.loads[hold].room_for(@plan.pieces[piece], 1) == 1
+  if not has_room and @steps_left <= 0 { return false }
+
+  source = @plan.holds()
+      .filter(other => @is_planned(piece, other))
+      .min_by(other => @fixed.loads[other].rank(@plan.pieces[piece]))
+    else panic("the plan has the piece somewhere")
+  var base = copy @fixed, moved = copy @plan
+  base.add(piece, hold, 1)
+  moved.add(piece, source, -1)
+
+  // Whatever the piece pushes out may fit somewhere else.
+  @steps_left -= base.steps_to_rebuild()
+  var found = base.near(moved)
+  if found.value < @plan.value {
+    found = @search_from(base, [hold, source])
+      else (if @is_solvable { @search_from(base, base.holds()) } else { none })
+      else return false
+  }
+
+  @plan = found
+  true
+}
+
+// Looks for a way on from `base` that's worth as much as the plan, and differs only in these holds.
+fn Settling.search_from(edit self, take base: Stowage, holds: [Size]) -> Stowage? {
+  for hold, load in @plan.loads {
+    if holds.has(hold) { continue }
+    for piece, count in load.counts {
+      base.add(piece, hold, count - base.loads[hold].counts[piece])
+    }
+  }
+
+  share = if @is_solvable { @steps_left / 4 } else { min(@steps_left, restow.steps_per_round) }
+  goal = Goal { above: @plan.value - 1, enough: @plan.value }
+  var unspent = share
+  found = restow.best(base, holds, goal, edit unspent)
+  @steps_left -= share - unspent
+  found.plan
+}
