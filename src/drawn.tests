@@ -17,7 +17,16 @@ pub data Line { model: Text, finish: Text, quantity: Int, cents: Int }
 // is blank if it isn't on the packing list.
 pub data Carton { barcode: Text, code: Text, finish: Text, listed_in: Text, now_in: Text }
 
-pub data Yard { parts: List<Part>, order: List<Line>, cartons: List<Carton> }
+pub data Container { name: Text, litres: Int, is_sealed: Bool }
+
+// If there are `containers`, their file is given too. `volumes` has the litres for each code.
+pub data Yard {
+  parts: List<Part>,
+  order: List<Line>,
+  cartons: List<Carton>,
+  containers: List<Container> = [],
+  volumes: Map<Text, Int> = Map(),
+}
 
 fn has_finish(code: Str) -> Bool { not code.starts_with("HW") }
 
@@ -73,6 +82,34 @@ pub fn yard(seed: Int) -> Yard {
   drawn
 }
 
+// One of those, partly loaded into containers that may be sealed, overfull, tight or roomy.
+pub fn cramped_yard(seed: Int) -> Yard {
+  var rng = random.new(seed + 1_000_000), drawn = yard(seed)
+  for part in drawn.parts {
+    drawn.volumes[part.code] = [1, 100, 100, 200, 300][rng.below(5)]
+  }
+
+  unloaded = [0.0, 0.3, 0.7][rng.below(3)]
+  for edit carton in drawn.cartons {
+    if rng.chance(unloaded) { carton.now_in = "" }
+  }
+
+  for container in rng.sample(["C0", "C1", "C2", "C3"], 4) {
+    room = if rng.chance(0.05) { 50_000 } else { 100 * rng.between(-1, 8) + rng.below(3) }
+    litres = max(drawn.litres_in(container) + room, 1)
+    drawn.containers.push(Container { name: container, litres, is_sealed: rng.chance(0.2) })
+  }
+
+  drawn
+}
+
+pub fn Yard.litres_in(self, container: Str) -> Int {
+  largest = @volumes.values().max() else panic("there's a model")
+  @cartons
+    .filter(carton => carton.now_in == container)
+    .sum(carton => @volumes.get(carton.code) else largest)
+}
+
 // Thirty containers that hold exactly the order. Six models share five codes, so that the cartons
 // in a container can be put together in many ways.
 pub fn flawless_yard(seed: Int) -> Yard {
@@ -104,12 +141,34 @@ fn file(header: Str, rows: [Text]) -> File {
   File { name: "drawn", text: "{header}\n{rows.join("\n")}" }
 }
 
+fn cubic_metres(litres: Int) -> Text { "{litres / 1000}.{(litres % 1000).zero_pad(3)}" }
+
+fn yes_or_no(is_so: Bool) -> Str {
+  if is_so { "yes" } else { "no" }
+}
+
 pub fn Yard.files(self) -> inputs.Files {
+  var files = @basic_files()
+  if @containers.is_empty() { return files }
+
+  lines = files.catalog.text.lines()
+  files.catalog = file(
+    "{lines[0]},volume",
+    List.filled_by(@parts.size, at => "{lines[at + 1]},{cubic_metres(@volumes[@parts[at].code])}"),
+  )
+  files.containers = file(
+    "container,capacity,sealed",
+    @containers.map(it => "{it.name},{cubic_metres(it.litres)},{yes_or_no(it.is_sealed)}"),
+  )
+  files
+}
+
+fn Yard.basic_files(self) -> inputs.Files {
   inputs.Files {
     catalog: file(
       "model,carton,quantity,has_finish",
       @parts.map(
-        part => "{part.model},{part.code},{part.count},{if has_finish(part.code) { "yes" } else { "no" }}"
+        part => "{part.model},{part.code},{part.count},{yes_or_no(has_finish(part.code))}"
       ),
     ),
     order: file(

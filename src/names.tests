@@ -25,13 +25,16 @@ fn counts(shown: Printout) -> List<Text> {
 }
 
 test "retyping every name in every file changes no count and no exit code" {
+  has_containers = each(false, true)
   for seed in 0..500 {
-    var files = drawn.yard(seed).files(), rng = random.new(seed)
+    yard = if has_containers { drawn.cramped_yard(seed) } else { drawn.yard(seed) }
+    var files = yard.files(), rng = random.new(seed)
     plain = drawn.run_files(files)
     retype_names(edit files.catalog, edit rng)
     retype_names(edit files.order, edit rng)
     retype_names(edit files.packing_list, edit rng)
     for edit file in files.scans { retype_names(edit file, edit rng) }
+    if edit files.containers is some(file) { retype_names(edit file, edit rng) }
 
     retyped = drawn.run_files(files)
     expect counts(retyped) == counts(plain) and retyped.exits_with_0 == plain.exits_with_0

@@ -314,3 +314,79 @@ test "on any budget, the search is said to have stopped early only if something 
     expect attention.contains("missing piece") or attention.contains("extra piece")
   }
 }
+
+const space_title = "Space in cubic metres"
+const no_room_title = "No open container has room"
+
+fn without_advice(take shown: Printout) -> Printout {
+  titles = [space_title, ready_title, blocked_title, no_room_title]
+  shown.sections.retain(section => not titles.any(title => section.title.starts_with(title)))
+  shown
+}
+
+test "the containers' file changes nothing but the advice" {
+  for seed in 0..500 {
+    yard = drawn.cramped_yard(seed)
+    expect without_advice(yard.run()) == without_advice(Yard { ..yard, containers: [] }.run())
+  }
+}
+
+// The litres that have come into a container, with no credit for what has left it.
+fn litres_brought(container: Str, before: Yard, take after: Yard) -> Int {
+  after.cartons.retain(carton => not before.cartons.has(carton))
+  after.litres_in(container)
+}
+
+test "the advice breaks no seal, and overloads nothing even if every load comes before any unload" {
+  budget = each(samples.plenty, Budget { steps: 0 }, Budget { steps: 100_000 })
+  for seed in 0..1000 {
+    yard = drawn.cramped_yard(seed)
+    shown = yard.run(budget)
+    ready = advice_under(shown, ready_title)
+    all = ready + advice_under(shown, blocked_title)
+    expect all.all(advice => yard.containers.any(container => container.name == advice.container))
+
+    topped_up = followed(ready, shown, yard, "")
+    finished = followed(all.reversed(), shown, yard, "")
+    expect topped_up.cartons.size == yard.cartons.size
+    for at, container in yard.containers {
+      loaded = yard.litres_in(container.name)
+      brought = litres_brought(container.name, yard, finished)
+      expect brought == 0 or loaded + brought <= container.litres
+      if container.is_sealed {
+        expect brought == 0 and finished.litres_in(container.name) == loaded
+      }
+
+      cells = shown.table_under(space_title)[at]
+      expect cells[0] == container.name and (cells[1] == "yes") == container.is_sealed
+      expect cells[2..].map(cell => number(cell))
+        == [container.litres, loaded, litres_brought(container.name, yard, topped_up)]
+    }
+  }
+}
+
+test "every missing piece is in one table, and needs a carton found only if none is spare" {
+  budget = each(samples.plenty, Budget { steps: 0 })
+  for seed in 0..500 {
+    shown = drawn.cramped_yard(seed).run(budget)
+    var short = List<Text>(), advised = List<Text>()
+    for cells in shown.table_under("Order") { short.grow_by(number(cells[4]), cells[0]) }
+
+    blocked = advice_under(shown, blocked_title)
+    expect blocked.all(
+      advice => advice.missing.any(((_, places)) => places.ends_with("to be found"))
+    )
+    for advice in advice_under(shown, ready_title) + blocked {
+      advised.grow_by(advice.count, advice.product)
+    }
+
+    var prices = List<Int>()
+    for cells in shown.table_under(no_room_title) {
+      (count, product) = counted(cells[0])
+      advised.grow_by(count, product)
+      prices.push(number(cells[1]) / count)
+    }
+
+    expect advised.sorted() == short.sorted() and prices.reversed().is_sorted()
+  }
+}
