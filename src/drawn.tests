@@ -103,6 +103,34 @@ pub fn cramped_yard(seed: Int) -> Yard {
   drawn
 }
 
+// A few pieces, with all their cartons listed and many equal prices, that compete for room.
+pub fn contested_yard(seed: Int) -> Yard {
+  var rng = random.new(seed), drawn = Yard { parts: [], order: [], cartons: [] }
+  for at in 0..4 {
+    model = "Model {at}"
+    for code in rng.sample(["HEAD", "RAILS", "DOORS"], rng.between(1, 2)) + ["HW1"] {
+      drawn.parts.push(Part { model, code, count: 1 })
+      drawn.volumes[code] = rng.between(1, 4)
+    }
+
+    cents = [0, 100, 100, 100, 200, 200, 300][rng.below(7)]
+    line = Line { model, finish: "sồi", quantity: [1, 1, 2][rng.below(3)], cents }
+    drawn.order.push(line)
+    for _ in 0..line.quantity { drawn.pack(line, "C{rng.below(3)}") }
+  }
+
+  for edit carton in drawn.cartons {
+    if rng.chance(0.6) { carton.now_in = "" }
+  }
+
+  for container in ["C0", "C1", "C2"] {
+    litres = drawn.litres_in(container) + rng.between(1, 9)
+    drawn.containers.push(Container { name: container, litres, is_sealed: false })
+  }
+
+  drawn
+}
+
 pub fn Yard.litres_in(self, container: Str) -> Int {
   largest = @volumes.values().max() else panic("there's a model")
   @cartons
