@@ -4,6 +4,39 @@ import ./restow { Goal }
 import ./search { Budget }
 import ./stowage { Stowage }
 
+// Another set of pieces may be worth as much and need no departure. This tries each set in turn,
+// for as long as the budget lasts, and returns the most valuable that's worth at least `least`.
+pub fn by_rule_alone(take plan: Stowage, least: Int, budget: Budget) -> Stowage? {
+  var best: Stowage? = none, to_beat = least - 1, steps_left = budget.steps
+  var placed = List<(Size, Size)>(), next = 0
+  while steps_left > 0 {
+    steps_left -= 20 * plan.pieces.size
+    var ceiling = plan.value
+    for piece in next..plan.pieces.size {
+      ceiling += plan.pieces[piece].value * plan.available(piece)
+    }
+
+    if ceiling <= to_beat {
+      (piece, hold) = placed.pop() else break
+      plan.add(piece, hold, -1)
+      next = piece + 1
+    } else if next == plan.pieces.size {
+      (best, to_beat) = (plan, plan.value)
+    } else {
+      steps_left -= 100 * plan.loads.size
+      while plan.available(next) > 0 and plan.preferred(next, _ => true) is some(hold) {
+        steps_left -= 100 * plan.loads.size
+        plan.add(next, hold, 1)
+        placed.push((next, hold))
+      }
+
+      next += 1
+    }
+  }
+
+  best
+}
+
 // Goes through the pieces, dearest first, and fixes each in the hold that the rule likes best, of
 // those from which the plan's value can still be reached. The plan has to fit.
 //

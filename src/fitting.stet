@@ -31,7 +31,8 @@ pub fn most_valuable(
   var first = priced.with_counts(counts)
   first.fill()
   found = searched(priced, first, most, budget)
-  plan = departures.settled(priced, found.plan, found.is_best, Budget { steps: budget.steps / 2 })
+  plan = departures.by_rule_alone(empty, found.plan.value, Budget { steps: budget.steps / 50 })
+    else departures.settled(priced, found.plan, found.is_best, Budget { steps: budget.steps / 2 })
   is_best = found.is_best or ideal.is_best and plan.value >= most
   Choice { plan: empty.near(plan), is_best }
 }

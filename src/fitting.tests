@@ -201,7 +201,10 @@ test "the most valuable pieces that fit are loaded, and depart from the rule onl
 
     prices = placed.map(placing => site.yard.order[placing.0].cents)
     expect advice.is_best and prices.sum() == site.best(missing, true).0
-    if count_departures(site, placed, missing) > 0 { departing += 1 }
+    (worth_by_rule, free_by_rule) = site.best(missing, false)
+    departs = count_departures(site, placed, missing) > 0
+    expect departs == (prices.sum() > worth_by_rule)
+    if departs { departing += 1 } else { expect prices.count(cents => cents == 0) == free_by_rule }
   }
 
   expect departing >= 50
