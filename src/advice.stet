@@ -2,6 +2,7 @@
 import ./assembly { Assembly }
 import ./furniture { Carton, Kind, PackingList, Product }
 import ./shelves { times_in }
+import ./space { Space }
 import ./top_up { Completion, Missing, Spare }
 
 // How many cartons of this kind one piece takes.
@@ -104,4 +105,35 @@ pub spec fn is_shipped(assembly: Assembly, at: Int) -> Bool {
 
 pub spec fn pieces_for(completions: [Completion], line: Int) -> Int {
   completions.sum(completion => if completion.line == line { completion.count } else { 0 })
+}
+
+// Nothing goes into a sealed container, or comes out of one.
+pub spec fn breaks_no_seal(completions: [Completion], space: Space) -> Bool {
+  every completion in completions {
+    completion.container is some(target)
+      and space.is_open(target)
+      and every missing in completion.missing {
+        every spare in missing.spares {
+          if spare.container is some(source) { space.is_open(source) }
+        }
+      }
+  }
+}
+
+pub spec fn litres_brought(completions: [Completion], name: Text, space: Space) -> Int {
+  completions.sum(completion => if completion.container == name {
+    completion.missing.sum(missing => missing.count * space.litres_of(missing.kind.code))
+  } else {
+    0
+  })
+}
+
+// A container that gets anything can take all that it gets, before any carton has left it. So the
+// advice can be followed in part, and in any order.
+pub spec fn overloads_nothing(completions: [Completion], cartons: [Carton], space: Space) -> Bool {
+  every name, container in space.containers {
+    litres_brought(completions, name, space) == 0
+      or space.litres_aboard(cartons, name) + litres_brought(completions, name, space)
+        <= container.capacity
+  }
 }

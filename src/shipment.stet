@@ -1,5 +1,8 @@
 // Joins the scans to the packing list and the order.
-import ./advice { has_real_spares, makes_whole_pieces, pieces_for, times_advised, times_shipped }
+import ./advice {
+  breaks_no_seal, has_real_spares, makes_whole_pieces, overloads_nothing, pieces_for, times_advised,
+  times_shipped,
+}
 import ./assembly { Assembly }
 import ./doubt_rules { lists_open_doubts }
 import ./furniture { Carton, PackingList }
@@ -86,6 +89,11 @@ pub fn work_out(given: Inputs, budget: Budget) -> Shipment {
     times_advised(completions, result.assembly.cartons, barcode)
         + times_shipped(result.assembly, barcode)
       <= 1
+  }
+
+  claim if given.space is some(space) {
+    breaks_no_seal(completions, space)
+      and overloads_nothing(completions, result.assembly.cartons, space)
   }
 
   cartons = loaded_cartons(given.packing_list, loading.replay(given.scans))

@@ -2,8 +2,9 @@
 part spares
 
 import ./advice {
-  can_be_fetched, has_real_spares, is_shipped, makes_whole_pieces, missing_of, needed, pieces_for,
-  present_of, times_advised, times_fetched, times_shipped, times_used,
+  breaks_no_seal, can_be_fetched, has_real_spares, is_shipped, litres_brought, makes_whole_pieces,
+  missing_of, needed, overloads_nothing, pieces_for, present_of, times_advised, times_fetched,
+  times_shipped, times_used,
 }
 import ./allocation { Batch, Pile }
 import ./assembly { Assembly }
@@ -34,12 +35,37 @@ pub data Completion {
 }
 
 // The litres that these completions add to a container.
-pub fn litres_added(completions: [Completion], container: Text, space: Space) -> Int {
+pub fn litres_added(completions: [Completion], container: Text, space: Space) -> Amount {
+  claim result == litres_brought(completions, container, space)
+
   completions.sum(completion => if completion.container == container {
     completion.missing.sum(missing => missing.count * space.volumes[missing.kind.code])
   } else {
     0
   })
+}
+
+// The plan comes from a search, so it's checked against the containers before anyone sees it.
+fn is_safe(completions: [Completion], cartons: [Carton], space: Space) -> Bool {
+  claim if result {
+    breaks_no_seal(completions, space) and overloads_nothing(completions, cartons, space)
+  }
+
+  rooms = space.rooms(cartons)
+  completions.all(completion => completion.touches_only(rooms))
+    and space.containers.all(
+      (name, _) => litres_added(completions, name, space) <= (rooms.get(name) else 0)
+    )
+}
+
+fn Completion.touches_only(self, rooms: Map<Text, Amount>) -> Bool {
+  @container is some(target)
+    and rooms.has(target)
+    and @missing.all(
+      missing => missing.spares.all(
+        spare => spare.container is not some(source) or rooms.has(source)
+      )
+    )
 }
 
 // `ready` is the most valuable set of pieces that listed cartons could complete, and `blocked` is
@@ -74,6 +100,7 @@ pub fn plan(
   }
 
   // It's for exactly the pieces that the order lacks.
+  claim result.no_room.size == assembly.order.size
   claim every at, line in assembly.order {
     assembly.shipped[at] + pieces_for(result.ready + result.blocked, at) + result.no_room[at]
       == line.quantity
@@ -81,6 +108,11 @@ pub fn plan(
 
   claim if space is none {
     every count in result.no_room { count == 0 }
+  }
+
+  claim if space is some(given) {
+    breaks_no_seal(result.ready + result.blocked, given)
+      and overloads_nothing(result.ready + result.blocked, assembly.cartons, given)
   }
 
   var spares = Spares.new(assembly, packing_list)
@@ -100,7 +132,10 @@ pub fn plan(
 fn plan_within(space: Space, assembly: Assembly, edit spares: Spares, budget: Budget) -> TopUp {
   proved require spares.aboard.cartons == assembly.cartons
   claim are_sound(result.ready + result.blocked, assembly, spares.dock.packing_list)
+  claim breaks_no_seal(result.ready + result.blocked, space)
+  claim overloads_nothing(result.ready + result.blocked, assembly.cartons, space)
   claim spares.gave_out(result.ready + result.blocked, old spares)
+  claim result.no_room.size == assembly.order.size
   claim every at, line in assembly.order {
     assembly.shipped[at] + pieces_for(result.ready + result.blocked, at) + result.no_room[at]
       == line.quantity
@@ -119,7 +154,10 @@ fn plan_within(space: Space, assembly: Assembly, edit spares: Spares, budget: Bu
   var rest = Stowage.new(wants, spares.holds(rooms), none, space.volumes)
   rest.fill()
   blocked = spares.complete_groups(assembly, rest.groups(), rooms.keys())
-  TopUp { ready, blocked, no_room: left_out(assembly, ready + blocked), is_best: chosen.is_best }
+
+  all = ready + blocked
+  if not is_safe(all, assembly.cartons, space) { panic("the advice respects seals and room") }
+  TopUp { ready, blocked, no_room: left_out(assembly, all), is_best: chosen.is_best }
 }
 
 // For each line, how many of its missing pieces aren't in the completions.

@@ -1,6 +1,7 @@
 import random
 import ./furniture { Carton, Listing, OrderLine }
 import ./samples { assembled, cartons, line, plenty }
+import ./space { Container }
 
 fn packing_list_of(listed: [Carton]) -> PackingList {
   Map.of(
@@ -137,5 +138,39 @@ test "the advice fills the order exactly, uses no carton twice, and makes the mo
     }
 
     expect counts == order.map(ordered => Int(ordered.quantity))
+  }
+}
+
+test "the check refuses advice that breaks a seal, names no container or adds a litre too much" {
+  space = Space {
+    containers: Map.of_pairs([
+      ("open", Container { capacity: 15, is_sealed: false }),
+      ("small", Container { capacity: 9, is_sealed: false }),
+      ("sealed", Container { capacity: 99, is_sealed: true }),
+    ]),
+    volumes: Map.of_pairs([("HW", 5)]),
+  }
+
+  moves: List<(Text?, Text?, Bool)> = [
+    ("small", "open", true),
+    (none, "open", true),
+    ("sealed", "open", false),
+    (none, "sealed", false),
+    (none, "small", false),
+    (none, none, false),
+  ]
+
+  for (source, target, is_allowed) in moves {
+    spare = Spare { barcode: "P", container: source }
+    missing = Missing { kind: Kind { code: "HW", finish: "" }, count: 1, spares: [spare] }
+    completion = Completion {
+      line: 0,
+      count: 1,
+      container: target,
+      present: [],
+      missing: [missing],
+    }
+
+    expect is_safe([completion, completion], cartons("open/HW"), space) == is_allowed
   }
 }
