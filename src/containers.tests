@@ -459,3 +459,32 @@ test "no piece gives way to a free one" with scenarios {
     expect placings() == ["1 x Wardrobe (oak) in C1"]
   })
 }
+
+test "the largest prices and quantities don't overflow when room is short" with scenarios {
+  (order, has_no_room) = each(
+    ("Bed,oak,1,46116860184273879.03 Wardrobe,oak,1,46116860184273879.04", "1 x Bed"),
+    ("Bed,oak,3074457345618258602,0.03", "3,074,457,345,618,258,599 x Bed"),
+    ("Tower,,1,1 Bed,oak,1,2", "1 x Tower"),
+  )
+
+  with_files(Rows { ..rivals(0, "C2,1,yes C3,1,yes"), order }, () => {
+    write_file("catalog", "{catalog}\nTower,HW,{Int.max_value() - 3},no,0.005")
+    (_, rest) = run_command(command).stdout.cut_text("No open container has room for these")
+    expect rest is some(text) and text.contains(has_no_room)
+  })
+}
+
+test "damaged volumes and containers are reported or read, and never crash the program" (
+  position: u16,
+  new_byte: u8?,
+) with scenarios {
+  with_files(rivals(200, "C2,1.1,no C3,1.1,yes"), () => {
+    name = each("catalog", "list", "containers", "scans")
+    var contents = scenarios.read_file_bytes(name) else panic("it's one of the inputs")
+    at = Int(position) % contents.size
+    if new_byte is some(byte) { contents[at] = byte } else { contents.truncate(at) }
+    write_file(name, contents)
+    ran = run_command(command)
+    expect ran.exit_code <= 2 and ran.stdout.is_empty() == (ran.exit_code == 2)
+  })
+}
