@@ -4,48 +4,74 @@ import ./advice { is_on_dock }
 import ./allocation { Pile }
 import ./furniture { Carton, Kind, PackingList }
 
-// Each barcode is in two queues. Taking it from one leaves it in the other, but no longer `free`.
+// The queues have positions in `barcodes`. A carton may be in two queues, so one that's taken
+// leaves none in its place.
 pub type Dock {
-  queues: Map<(Text?, Kind), Deque<Text>>,
-  free: Set<Text>,
+  barcodes: List<Text?>,
+  queues: Map<(Text?, Kind), Deque<Size>>,
   pub readonly cartons: ProofOnly<List<Carton>>,
   pub readonly packing_list: ProofOnly<PackingList>,
 }
   claim every key, queue in @queues {
-    every barcode in queue { is_on_dock(barcode, key.1, @cartons, @packing_list) }
+    every at in queue {
+      is_taken_or_waiting(@barcodes, at, key.1, @cartons, @packing_list)
+    }
   }
 
-pub spec fn Dock.stock(self, barcode: Text) -> Int {
-  if @free.has(barcode) { 1 } else { 0 }
+spec fn is_taken_or_waiting(
+  barcodes: [Text?],
+  at: Size,
+  kind: Kind,
+  cartons: [Carton],
+  packing_list: PackingList,
+) -> Bool {
+  at < barcodes.size
+    and if barcodes[at] is some(barcode) {
+      is_on_dock(barcode, kind, cartons, packing_list)
+    } else {
+      true
+    }
 }
 
-pub fn Dock.new(cartons: [Carton], packing_list: PackingList) -> Dock {
-  claim result.cartons == cartons and identical(result.packing_list, packing_list)
-  claim every carton in cartons { result.stock(carton.barcode) == 0 }
+pub spec fn Dock.stock(self, barcode: Text) -> Int { @barcodes.count(other => other == barcode) }
 
-  var loaded = Set<Text>(), free = Set<Text>(), queues = Map<(Text?, Kind), Deque<Text>>()
+// Unless it `is_by_container`, which takes longer, no carton counts as listed for a container.
+pub fn Dock.new(cartons: [Carton], packing_list: PackingList, is_by_container: Bool) -> Dock {
+  claim result.cartons == cartons and identical(result.packing_list, packing_list)
+  claim every barcode: Text {
+    result.stock(barcode) <= if cartons.any(carton => carton.barcode == barcode) { 0 } else { 1 }
+  }
+
+  var loaded = Set<Text>(), barcodes = List<Text?>(), queues = Map<(Text?, Kind), Deque<Size>>()
   for carton in cartons { _ = loaded.add(carton.barcode) }
   prove every carton in cartons { loaded.has(carton.barcode) }
   for barcode, listing in packing_list {
     invariant every key, queue in queues {
-      every other in queue { is_on_dock(other, key.1, cartons, packing_list) }
+      every at in queue {
+        is_taken_or_waiting(barcodes, at, key.1, cartons, packing_list)
+      }
     }
 
-    invariant every other in free { not loaded.has(other) }
+    invariant every other: Text {
+      barcodes.count(it => it == other) <= if loaded.has(other) or _rest.has(other) { 0 } else { 1 }
+    }
 
     if loaded.has(barcode) { continue }
-    _ = free.add(barcode)
-    queues.get_or_insert((none, listing.kind), Deque()).push_back(barcode)
-    queues.get_or_insert((listing.container, listing.kind), Deque()).push_back(barcode)
+    queues.get_or_insert((none, listing.kind), Deque()).push_back(barcodes.size)
+    if is_by_container {
+      queues.get_or_insert((listing.container, listing.kind), Deque()).push_back(barcodes.size)
+    }
+
+    barcodes.push(barcode)
   }
 
-  Dock { queues, free, cartons: proof_only(cartons), packing_list: proof_only(packing_list) }
+  Dock { barcodes, queues, cartons: proof_only(cartons), packing_list: proof_only(packing_list) }
 }
 
 pub fn Dock.pile(self, listed_for: Text?) -> Pile {
   var pile = Pile()
   for (container, kind), queue in @queues {
-    if container == listed_for { pile[kind] = queue.count(barcode => @free.has(barcode)) }
+    if container == listed_for { pile[kind] = queue.count(at => @barcodes[at] is not none) }
   }
 
   pile
@@ -62,8 +88,8 @@ pub fn Dock.take_up_to(edit self, listed_for: Text?, kind: Kind, count: Int) -> 
 
   var taken = List<Text>()
   edit queue = @queues.get((listed_for, kind)) else return []
-  while taken.size < count and queue.pop_front() is some(barcode) {
-    if @free.swap_remove(barcode) { taken.push(barcode) }
+  while taken.size < count and queue.pop_front() is some(at) {
+    if @barcodes[at].take() is some(barcode) { taken.push(barcode) }
   }
 
   taken

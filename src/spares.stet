@@ -31,7 +31,7 @@ spec fn are_sound(
   }
 }
 
-fn Spares.new(assembly: Assembly, packing_list: PackingList) -> Spares {
+fn Spares.new(assembly: Assembly, packing_list: PackingList, is_by_container: Bool) -> Spares {
   claim result.is_from(assembly.cartons, packing_list)
   claim every barcode: Text {
     if assembly.cartons.count(carton => carton.barcode == barcode) <= 1 {
@@ -40,7 +40,11 @@ fn Spares.new(assembly: Assembly, packing_list: PackingList) -> Spares {
   }
 
   aboard = Shelves.new(assembly.cartons, not_shipped(assembly))
-  Spares { aboard, containers: aboard.containers(), dock: Dock.new(assembly.cartons, packing_list) }
+  Spares {
+    aboard,
+    containers: aboard.containers(),
+    dock: Dock.new(assembly.cartons, packing_list, is_by_container),
+  }
 }
 
 // The loaded cartons that no ordered piece has.

@@ -115,7 +115,7 @@ pub fn plan(
       and overloads_nothing(result.ready + result.blocked, assembly.cartons, given)
   }
 
-  var spares = Spares.new(assembly, packing_list)
+  var spares = Spares.new(assembly, packing_list, is_by_container: space is not none)
   if space is some(given) { return plan_within(given, assembly, edit spares, budget) }
 
   // Spare cartons can be moved, so they're all one pile.
