@@ -97,7 +97,9 @@
 - Dearest first, and in the order's own order at one price, each piece goes to the open container, of
   those with room for what it would add, that has most of its cartons with a finish at hand. Ties go to
   most cartons at hand, then most aboard, then the first in the file.
-- "Load these" departs from that only to load more worth, so never for the sake of a free piece.
+- "Load these" departs from that only to load more worth, so never for the sake of a free piece. If it
+  has to depart, the dearest pieces keep the best containers that they can, and free pieces go in last,
+  in the order's order, even if others would be more numerous.
 - A piece takes its cartons at hand, those aboard first. Once all of its table's pieces have theirs,
   the rest come from those that aren't loaded, and then from other open containers.
 - The other missing pieces are then placed by the same rule, with no departures, in the room that's

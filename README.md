@@ -31,6 +31,7 @@ The inputs are CSV in UTF-8, with a header row. Columns can be in any order, and
 | `--catalog` | `model,carton,quantity,has_finish` | One piece of this model takes this many cartons with this code. `has_finish` is `yes`, or `no` for something like a hardware pack. |
 | `--order` | `model,finish,quantity,price` | The buyer wants this many, at this price each, as in `240` or `275.50`. |
 | `--packing-list` | `barcode,carton,finish,container` | This one carton has this code and finish, and is meant for this container. |
+| `--containers`, optional | `container,capacity,sealed` | This container holds this many cubic metres. `sealed` is `yes` or `no`. |
 | scans, in one or more files | `time,barcode,container,action` | At a time such as `2027-01-07 14:30:05`, the carton was put in (`load`) or taken off (`unload`). |
 
 Names and barcodes match whatever their case, the kind or number of spaces between their words, and
@@ -57,6 +58,30 @@ still complete, but some that it calls missing may really be aboard. Each of a r
 gets about 5 seconds, or N with `--effort N`. One that stops early gets up to as long again to improve
 its answer, a few containers at a time.
 
+## Seals, space and the loading plan
+With `--containers`, the advice leaves sealed containers alone, adds only what there's room for, and
+sends each piece where most of its cartons are aboard or listed. NOTES.md has the exact rules. The
+catalog then needs a `volume` column, for one carton. Volumes and capacities are cubic metres, from
+0.001 to 1000, with at most three decimals.
+
+    Space in cubic metres
+      Container  Sealed  Capacity  Loaded  To load
+      C1         yes       28.000   0.650    0.000
+      C3         no        28.000   0.000    0.405
+
+"To load" is what "Load these" adds. Missing pieces that fit nowhere are listed under "No open
+container has room for these".
+
+Space that the advice would free isn't room, so that the advice can be followed in any order. A piece
+may therefore be said to have no room, though it would fit once a carton has been moved out. Run the
+command again after the moves. Room is only a volume, and says nothing of shape or weight.
+
+With room to spare, the option adds little time: 11,000 cartons, half loaded into 20 containers, take
+about 0.03 seconds, unless one of the three searches above is slow. When room is short there's a fourth
+search, which often stops early, even with a few containers. With improving its answer, it gets up to
+two and a half times `--effort`. Part of that goes on taking back departures from the placing rule that
+load no more worth. If that part runs out, some may remain, and there's no warning of those.
+
 ## How sure it is
 **Proved,** for runs that finish. No proof says that a run can't stop at a failed check.
 - **Reading the scans.** Each row that's found in a file becomes one scan, and they're put in time
@@ -69,9 +94,10 @@ its answer, a few containers at a time.
   row has the carton's container, code, finish and listed container, its piece's number and model,
   and the right one of the four statuses. Writing the rows as CSV is only tested.
 - **The missing cartons.** With cartons that are already in the container, they make exactly the
-  pieces that they're listed for, and those are exactly what the order lacks. Each barcode that's
-  named is of the right kind, and is where the advice says. No carton is relied on twice, or taken
-  from an ordered piece. Printing the advice is only tested.
+  pieces that they're listed for. Those and any that are said to have no room are exactly what the
+  order lacks, and without `--containers` none is said to. Each barcode that's named is of the right
+  kind, and is where the advice says. No carton is relied on twice, or taken from an ordered piece.
+  Printing the advice is only tested.
 - **Doubtful scans.** A carton has a doubt if it's counted although its last scan was an unload, or
   if any scan that ties with its last would have moved it. So does one that was scanned off a container
   while it wasn't loaded, other than by a double beep, if its only scans since are loads into that
@@ -86,12 +112,21 @@ its answer, a few containers at a time.
 - No carton is in two pieces, or twice in one.
 - No line of the order is counted as getting more than its quantity, or a different product.
 
+**Checked on every run with `--containers`.** It's proved that no advice can skip these checks.
+- Each piece to be loaded has an open container, and no carton is fetched from a sealed one.
+- A container that gets anything can take all that both tables bring it, on top of everything aboard.
+
 **Only tested:**
 - That the pieces are the most valuable choice, and that none can be made from the stranded cartons.
   The tests compare this with trying every choice, on small shipments. On twelve larger ones that
   were loaded exactly to the order, a search that stops early has to find 99% of the pieces.
 - That the pieces under "Load these" are the most valuable that listed cartons could complete, and
   need no carton that has to be found.
+- With `--containers`, that those are the most valuable pieces that fit, that they depart from the
+  placing rule only for more worth, which cartons they take, and that a piece is said to have no room
+  only if it has none. The tests compare this with a slow model on thousands of small shipments, and
+  follow the printed advice on 1,000.
+- That `--containers` changes no count, no exit code and nothing in the corrected list.
 - The report's text. On 1,000 drawn shipments, each with its own catalog, its totals, containers,
   stranded barcodes and differences are compared with the corrected list. The advice is then followed
   as it's printed, and a second run has to find at least the promised worth, and then the whole order.
@@ -99,5 +134,5 @@ its answer, a few containers at a time.
 - Matching names. On 500 drawn shipments, retyping every name changes no count and no exit code. Every
   pair of Vietnamese vowels is tried with every tone, and only the moved marks of "oa", "oe" and "uy"
   match.
-- Reading the catalog, the order and the packing list, saving the list, and reading it back
-  as a packing list.
+- Reading the catalog, the order, the packing list and the containers, saving the list, and reading it
+  back as a packing list.
