@@ -1,9 +1,10 @@
 # Notes
 
 ## Open questions about the spec
-- **Should a sealed container's pieces be counted first?** If a sealed container and an open one each
-  hold a bed, and one bed is ordered, the sealed one's may be called extra. The open one's cartons are
-  then not spare. Counting it the other way would change the corrected list, which rule 12 forbids.
+- **What should become of a damaged carton that's still aboard?** The ticket on damaged cartons leaves
+  them off the corrected list, but SPEC.md and rule 4 put every loaded carton on it. So until it's scanned
+  off, it keeps its row, with the status `damaged`, and takes up room (rule 10). Its container holds more
+  than the order, so it also counts as loaded and stranded, and the exit code is 1. Should that be 0?
 
 ## Rules that must always hold
 1. A piece counts only when all of its cartons are in one container and their finishes match.
@@ -23,6 +24,9 @@
     container, and never loads one beyond its capacity.
 11. Every missing piece is in exactly one of the advice's tables.
 12. For accepted input, `--containers` changes no count, no exit code and nothing in the corrected list.
+13. No piece that's counted or advised relies on a damaged carton.
+14. Every damaged carton is under "Written off as damaged" exactly once.
+15. For accepted input with no damaged carton, the `damaged` column changes no answer.
 
 ## Other rules that a user would notice
 - Names, which are models, carton codes, finishes, containers and barcodes, match whatever their case,
@@ -84,7 +88,23 @@
 - Other codes get no ', even those such as MAR12 or DEC-01 that a spreadsheet may turn into dates.
 - In the report's lists, a barcode that has a space, a comma or a quote is put in quotes.
 
+### Damaged cartons
+- A `damaged` cell is `yes` or `no`, in any case, and one that looks blank means no. Anything else is
+  refused, as is a second such column. The rest of a damaged carton's row is checked like any other, so
+  with `--containers` its container needs a row.
+- A damaged carton isn't at hand for any container. What the sound ones can't supply is "to be found".
+- Wherever it is, it's left out of the differences and of its container's count of listed cartons. The
+  container keeps its section even if that count is then 0.
+- "Written off as damaged" comes between the differences and the doubtful scans, with a row for each code
+  and finish. Rows and barcodes follow the order of the damaged cartons on the packing list.
+- Writing off needs no attention in itself, so it isn't in the summary and doesn't change the exit code.
+  A damaged carton's scans are doubted like any other's.
+- The corrected list has no `damaged` column. If it's to be the next run's packing list, any damaged
+  carton on it has to be marked again.
+
 ### With `--containers`
+- A sealed container's pieces aren't counted first. If a sealed container and an open one each hold a
+  bed, and one is ordered, the sealed one's may be called extra. The open one's cartons are then not spare.
 - The input is refused for a bad cell, two volumes for one carton code, a container that's given twice,
   or a missing one that's on the packing list or holds a carton. One that was only scanned, and is now
   empty, may be left out. Other files' spellings of a container win.
