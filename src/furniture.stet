@@ -38,7 +38,7 @@ pub fn Product.needs(self) -> List<Need> {
 pub data OrderLine { product: Product, quantity: Count, price: Price }
 
 // What the packing list says about a carton. `container` is blank if none was chosen for it.
-pub data Listing { kind: Kind, container: Text }
+pub data Listing { kind: Kind, container: Text, is_damaged: Bool = false }
 
 // The listings by barcode.
 pub type PackingList = Map<Text, Listing>

@@ -4,6 +4,7 @@ import ./furniture {
   Catalog, Count, Kind, Listing, Money, OrderLine, PackingList, Part, Price, Product,
 }
 import ./loading { Action, Scan, is_in_time_order }
+import ./names
 import ./overlap
 import ./sheet { File, Sheet, Spellings }
 import ./space { Container, CubicMetres, Litres, Space }
@@ -140,6 +141,11 @@ fn read_order(file: File, catalog: Catalog, edit spellings: Spellings) -> List<O
   order
 }
 
+fn read_is_damaged(rows: Sheet) -> Bool {
+  if not rows.has_column("damaged") or names.is_blank(rows.cell("damaged")) { return false }
+  read_yes_or_no(rows, "damaged")
+}
+
 // A carton that no model uses, such as a box of samples, may have a finish or not.
 fn read_packing_list(file: File, catalog: Catalog, edit spellings: Spellings) -> PackingList {
   var has_finish_by_code = Map<Text, Bool>()
@@ -147,7 +153,7 @@ fn read_packing_list(file: File, catalog: Catalog, edit spellings: Spellings) ->
     for part in parts { has_finish_by_code[part.code] = part.has_finish }
   }
 
-  var rows = sheet.open(file, ["barcode", "carton", "finish", "container"])
+  var rows = sheet.open(file, ["barcode", "carton", "finish", "container"], optional: ["damaged"])
   var packing_list = PackingList()
   while rows.next() {
     barcode = rows.name("barcode", edit spellings)
@@ -160,7 +166,8 @@ fn read_packing_list(file: File, catalog: Catalog, edit spellings: Spellings) ->
     }
 
     container = rows.name_or_blank("container", edit spellings)
-    packing_list[barcode] = Listing { kind: Kind { code, finish }, container }
+    is_damaged = read_is_damaged(rows)
+    packing_list[barcode] = Listing { kind: Kind { code, finish }, container, is_damaged }
   }
 
   packing_list

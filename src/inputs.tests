@@ -90,6 +90,29 @@ test "a wrong row in the packing list is refused" {
   expect read_rows(packing_list: "a1,HEAD,oak,C1\n{row}") fails Mistake { source: "p:3", .. }
 }
 
+fn damage_in(rows: Str, heading: Str = "damaged") -> List<Bool> {
+  var spellings = Spellings.new()
+  file = File { name: "p", text: "barcode,carton,finish,container,{heading}\n{rows}" }
+  read_packing_list(file, read_rows().catalog, edit spellings).map((_, it) => it.is_damaged)
+}
+
+test "a carton is damaged only if its cell says yes, in any case" {
+  rows = "A,HW,,,yes\nB,HW,,, YES \nC,HW,,,No\nD,HW,,,\nE,HW,,,\u{a0}\u{200b}"
+  expect damage_in(rows, each("damaged", " Damaged")) == [true, true, false, false, false]
+  expect damage_in(rows, "note") == [false, false, false, false, false]
+}
+
+test "anything else under damaged is refused, as is a second such column" {
+  cell = each("crushed", "y", "1", "true")
+  expect damage_in("A,HW,,,{cell}") fails Mistake { source: "p:2", .. }
+  expect damage_in("A,HW,,,no,yes", "damaged,Damaged") fails Mistake { source: "p:1", .. }
+}
+
+test "the rest of a damaged carton's row is still checked" {
+  row = each("A1,HEAD,oak,C2", "a2,HEAD,,C1", "a2,HW,oak,C1", "a2,,oak,C1", ",HW,,C1")
+  expect damage_in("a1,HEAD,oak,C1,yes\n{row},yes") fails Mistake { source: "p:3", .. }
+}
+
 fn read_space(
   containers: Str?,
   catalog: Str = "Bed,HW,1,no,0.005",

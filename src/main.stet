@@ -13,7 +13,7 @@ import ./shipment
 data Options {
   catalog: cli.File,       // CSV of model, carton, quantity, has_finish
   order: cli.File,         // CSV of model, finish, quantity, price
-  packing_list: cli.File,  // CSV of barcode, carton, finish, container
+  packing_list: cli.File,  // CSV of barcode, carton, finish, container, and optionally damaged
   containers: cli.File?,   // CSV of container, capacity, sealed; the catalog then needs volume
   out: cli.File,           // where to write the corrected packing list
   effort: Effort = 5,      // about how many seconds each search may take

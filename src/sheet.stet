@@ -18,12 +18,12 @@ pub fn Spellings.new() -> Spellings { Spellings { first: Map() } }
 pub type Sheet { file_name: Str, reader: csv.Reader, positions: Map<Text, Size>, width: Size }
 
 // The file may have other columns too, with any names, and they may be in any order.
-pub fn open(file: File, columns: [Str]) -> Sheet {
-  open_with(file, columns, csv.guess_separator(file.text)) catch mistake {
+pub fn open(file: File, columns: [Str], optional: [Str] = []) -> Sheet {
+  open_with(file, columns, optional, csv.guess_separator(file.text)) catch mistake {
     // A cell of several lines can mislead the guess, so any separator that finds the columns will
     // do.
     for separator in separators {
-      return open_with(file, columns, separator) catch _ { continue }
+      return open_with(file, columns, optional, separator) catch _ { continue }
     }
 
     fail mistake
@@ -32,7 +32,7 @@ pub fn open(file: File, columns: [Str]) -> Sheet {
 
 const separators: List<csv.Separator> = [',', ';', '\t', '|']
 
-fn open_with(file: File, columns: [Str], separator: csv.Separator) -> Sheet {
+fn open_with(file: File, columns: [Str], optional: [Str], separator: csv.Separator) -> Sheet {
   reader = csv.reader(file.text, separator)
   var rows = Sheet { file_name: file.name, reader, positions: Map(), width: 0 }
   headings: List<Text> = if rows.skip_to_content() {
@@ -42,8 +42,9 @@ fn open_with(file: File, columns: [Str], separator: csv.Separator) -> Sheet {
   }
 
   rows.width = headings.size
-  for column in columns {
+  for column in columns + optional {
     at = headings.find_where(heading => heading == column) else {
+      if optional.has(column) { continue }
       message = "the first row has no column \"{column}\" (it needs {columns.join(", ")})"
       fail Mistake { source: file.name, message }
     }
@@ -84,7 +85,9 @@ pub fn Sheet.source(self) -> Text { "{@file_name}:{@reader.line}" }
 
 pub fn Sheet.mistake(self, message: Str) -> Mistake { Mistake { source: @source(), message } }
 
-// `column` has to be one of those that `open` was given.
+pub fn Sheet.has_column(self, column: Str) -> Bool { @positions.has(column) }
+
+// `column` has to be one of those that `open` was given, and found.
 pub fn Sheet.cell(self, column: Str) -> Str { unicode.trim(@reader.row[@positions[column]]) }
 
 pub fn Sheet.wrong_cell(self, column: Str, expected: Str) -> Mistake {
