@@ -29,6 +29,7 @@ pub fn text(shipment: Shipment, packing_list: PackingList, space: Space?) -> Tex
       ),
       no_room_section(shipment),
       differences_section(assembly, packing_list),
+      written_off_section(packing_list),
       doubts_section(shipment.doubts),
     ]
 
@@ -149,9 +150,9 @@ data Contents {
 fn container_sections(assembly: Assembly, packing_list: PackingList) -> List<Text> {
   var containers = Map<Text, Contents>()
   for _, listing in packing_list {
-    if not listing.container.is_empty() {
-      containers.get_or_insert(listing.container, Contents {}).listed += 1
-    }
+    if listing.container.is_empty() { continue }
+    edit contents = containers.get_or_insert(listing.container, Contents {})
+    if not listing.is_damaged { contents.listed += 1 }
   }
 
   for at, carton in assembly.cartons {
@@ -248,6 +249,7 @@ fn differences_section(assembly: Assembly, packing_list: PackingList) -> Text {
   }
 
   for barcode, listing in packing_list {
+    if listing.is_damaged { continue }
     position = positions.get(barcode)
     if position is some(container)
         and (listing.container.is_empty() or listing.container == container) {
@@ -261,6 +263,25 @@ fn differences_section(assembly: Assembly, packing_list: PackingList) -> Text {
 
   rows = groups.map((cells, barcodes) => cells + [barcode_list(barcodes)])
   section("Differences from the packing list", ["Carton", "Listed in", "Now in", "Barcodes"], rows)
+}
+
+// The barcodes of each kind's damaged cartons.
+fn written_off(packing_list: PackingList) -> Map<Kind, List<Text>> {
+  var by_kind = Map<Kind, List<Text>>()
+  for barcode, listing in packing_list {
+    if listing.is_damaged { by_kind.get_or_insert(listing.kind, []).push(barcode) }
+  }
+
+  by_kind
+}
+
+fn written_off_section(packing_list: PackingList) -> Text {
+  var rows = List<List<Text>>()
+  for kind, barcodes in written_off(packing_list) {
+    rows.push([kind_name(kind), barcodes.size.with_commas(), barcode_list(barcodes)])
+  }
+
+  section("Written off as damaged", ["Carton", "Count", "Barcodes"], rows, [:left, :right])
 }
 
 fn explanation(found: DoubtfulScan) -> Text {
