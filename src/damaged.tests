@@ -104,3 +104,212 @@ test "a wrong cell under damaged is refused, as is a damaged barcode that's used
     expect read_file("out.csv") is none
   })
 }
+
+test "a crushed carton that was taken off isn't loaded again" with scenarios {
+  rows = Rows {
+    order: "Bed,oak,1,200",
+    listed: "H1,HEAD,oak,C1,yes\nR1,RAILS,oak,C1,no\nP1,HW,,C1,no\nH2,HEAD,oak,,no",
+    scans: """
+      2027-01-07 08:00:00,H1,C1,load
+      2027-01-07 08:01:00,R1,C1,load
+      2027-01-07 08:02:00,P1,C1,load
+      2027-01-07 08:03:00,H1,C1,unload
+      """,
+  }
+
+  stdout = """
+    Complete: 0 of 1 ordered piece, worth 0.00 of 200.00.
+    Needs attention: 1 missing piece, 2 stranded cartons.
+
+    Order
+      Piece       Price  Ordered  Complete  Short
+      Bed (oak)  200.00        1         0      1
+
+    Container C1: 0 complete pieces (2 cartons loaded, 2 listed)
+      Stranded     Count  Barcodes
+      HW               1  P1
+      RAILS (oak)      1  R1
+
+    Load these to complete the most valuable pieces
+      Pieces          Worth  Container  Missing         Where they are
+      1 x Bed (oak)  200.00  C1         1 x HEAD (oak)  H2 not loaded
+
+    Differences from the packing list
+      Carton      Listed in  Now in      Barcodes
+      HEAD (oak)  any        not loaded  H2
+
+    Written off as damaged
+      Carton      Count  Barcodes
+      HEAD (oak)      1  H1
+
+    """
+  with_files(rows, () => {
+    expect run_command(command) == CommandResult { exit_code: 1, stdout }
+  })
+}
+
+test "the sound cartons go to the dearest piece, whichever one's was damaged" with scenarios {
+  rows = Rows {
+    order: "Bed,oak,1,200\nWardrobe,oak,1,600",
+    listed: """
+      H1,HEAD,oak,C1,
+      R1,RAILS,oak,C1,
+      P1,HW,,C1,
+      B1,BODY,oak,C2,
+      B2,BODY,oak,C2,
+      D1,DOORS,oak,C2,
+      P2,HW,,C2,yes
+      """,
+    scans: """
+      2027-01-07 08:00:00,H1,C1,load
+      2027-01-07 08:01:00,R1,C1,load
+      2027-01-07 08:02:00,B1,C2,load
+      2027-01-07 08:03:00,B2,C2,load
+      2027-01-07 08:04:00,D1,C2,load
+      """,
+  }
+
+  stdout = """
+    Complete: 0 of 2 ordered pieces, worth 0.00 of 800.00.
+    Needs attention: 2 missing pieces, 5 stranded cartons.
+
+    Order
+      Piece            Price  Ordered  Complete  Short
+      Bed (oak)       200.00        1         0      1
+      Wardrobe (oak)  600.00        1         0      1
+
+    Container C1: 0 complete pieces (2 cartons loaded, 3 listed)
+      Stranded     Count  Barcodes
+      HEAD (oak)       1  H1
+      RAILS (oak)      1  R1
+
+    Container C2: 0 complete pieces (3 cartons loaded, 3 listed)
+      Stranded     Count  Barcodes
+      BODY (oak)       2  B1 B2
+      DOORS (oak)      1  D1
+
+    Load these to complete the most valuable pieces
+      Pieces               Worth  Container  Missing  Where they are
+      1 x Wardrobe (oak)  600.00  C2         1 x HW   P1 not loaded
+
+    These pieces need cartons that the packing list can't supply
+      Pieces          Worth  Container  Missing  Where they are
+      1 x Bed (oak)  200.00  C1         1 x HW   1 to be found
+
+    Differences from the packing list
+      Carton  Listed in  Now in      Barcodes
+      HW      C1         not loaded  P1
+
+    Written off as damaged
+      Carton  Count  Barcodes
+      HW          1  P2
+
+    """
+  with_files(rows, () => {
+    expect run_command(command) == CommandResult { exit_code: 1, stdout }
+  })
+}
+
+test "a damaged carton isn't at hand for its container, which still has a section and a row"
+    with scenarios {
+  rows = Rows {
+    order: "Bed,oak,1,200",
+    listed: """
+      H1,HEAD,oak,C1,yes
+      R1,RAILS,oak,C1,yes
+      H2,HEAD,oak,C2,
+      R2,RAILS,oak,,
+      P1,HW,,,
+      """,
+    scans: "",
+  }
+
+  stdout = """
+    Complete: 0 of 1 ordered piece, worth 0.00 of 200.00.
+    Needs attention: 1 missing piece.
+
+    Order
+      Piece       Price  Ordered  Complete  Short
+      Bed (oak)  200.00        1         0      1
+
+    Space in cubic metres
+      Container  Sealed  Capacity  Loaded  To load
+      C1         no        28.000   0.000    0.000
+      C2         no        28.000   0.000    0.405
+
+    Container C1: 0 complete pieces (0 cartons loaded, 0 listed)
+
+    Container C2: 0 complete pieces (0 cartons loaded, 1 listed)
+
+    Load these to complete the most valuable pieces
+      Pieces          Worth  Container  Missing          Where they are
+      1 x Bed (oak)  200.00  C2         1 x HEAD (oak)   H2 not loaded
+                                        1 x RAILS (oak)  R2 not loaded
+                                        1 x HW           P1 not loaded
+
+    Differences from the packing list
+      Carton       Listed in  Now in      Barcodes
+      HEAD (oak)   C2         not loaded  H2
+      RAILS (oak)  any        not loaded  R2
+      HW           any        not loaded  P1
+
+    Written off as damaged
+      Carton       Count  Barcodes
+      HEAD (oak)       1  H1
+      RAILS (oak)      1  R1
+
+    """
+  with_files(rows, () => {
+    write_file("containers.csv", "container,capacity,sealed\nC1,28,no\nC2,28,no")
+    expect run_command("{command} --containers containers.csv")
+      == CommandResult { exit_code: 1, stdout }
+
+    write_file("containers.csv", "container,capacity,sealed\nC2,28,no")
+    stderr =
+      "whole-furniture: containers.csv: container C1 is on the packing list, but has no row\n"
+    expect run_command("{command} --containers containers.csv")
+      == CommandResult { exit_code: 2, stderr }
+  })
+}
+
+test "a damaged carton's scans are still doubted, and another has to be found" with scenarios {
+  rows = Rows {
+    order: "Bed,oak,1,200",
+    listed: "H1,HEAD,oak,C1,yes\nR1,RAILS,oak,C1,\nP1,HW,,C1,",
+    scans: "2027-01-07 08:00:00,R1,C1,load\n2027-01-07 08:01:00,H1,C1,unload",
+  }
+
+  stdout = """
+    Complete: 0 of 1 ordered piece, worth 0.00 of 200.00.
+    Needs attention: 1 missing piece, 1 stranded carton, 1 doubtful scan.
+
+    Order
+      Piece       Price  Ordered  Complete  Short
+      Bed (oak)  200.00        1         0      1
+
+    Container C1: 0 complete pieces (1 carton loaded, 2 listed)
+      Stranded     Count  Barcodes
+      RAILS (oak)      1  R1
+
+    These pieces need cartons that the packing list can't supply
+      Pieces          Worth  Container  Missing         Where they are
+      1 x Bed (oak)  200.00  C1         1 x HEAD (oak)  1 to be found
+                                        1 x HW          P1 not loaded
+
+    Differences from the packing list
+      Carton  Listed in  Now in      Barcodes
+      HW      C1         not loaded  P1
+
+    Written off as damaged
+      Carton      Count  Barcodes
+      HEAD (oak)      1  H1
+
+    Doubtful scans
+      Barcode  Scan         Problem
+      H1       scans.csv:3  scanned off C1, but it wasn't loaded
+
+    """
+  with_files(rows, () => {
+    expect run_command(command) == CommandResult { exit_code: 1, stdout }
+  })
+}

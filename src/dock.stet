@@ -1,5 +1,5 @@
-// The listed cartons that aren't loaded. They're asked for by the container that they're listed
-// for, or by none if any will do, and come in the packing list's order.
+// The listed cartons that aren't loaded or damaged. They're asked for by the container that they're
+// listed for, or by none if any will do, and come in the packing list's order.
 import ./advice { is_on_dock }
 import ./allocation { Pile }
 import ./furniture { Carton, Kind, PackingList }
@@ -56,7 +56,7 @@ pub fn Dock.new(cartons: [Carton], packing_list: PackingList, is_by_container: B
       barcodes.count(it => it == other) <= if loaded.has(other) or _rest.has(other) { 0 } else { 1 }
     }
 
-    if loaded.has(barcode) { continue }
+    if listing.is_damaged or loaded.has(barcode) { continue }
     queues.get_or_insert((none, listing.kind), Deque()).push_back(barcodes.size)
     if is_by_container {
       queues.get_or_insert((listing.container, listing.kind), Deque()).push_back(barcodes.size)
