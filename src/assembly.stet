@@ -61,6 +61,7 @@ pub fn Assembly.new(take order: List<OrderLine>, take cartons: List<Carton>) -> 
 
 pub fn Assembly.add(edit self, take piece: Piece) {
   require piece.is_whole(@cartons)
+  require piece.cartons.all(at => not @cartons[at].is_damaged())
   require if piece.line is some(line) {
     piece.product == @order[line].product and @shipped[line] < @order[line].quantity
   }

@@ -9,11 +9,16 @@ fn wardrobe(cartons: [Size], line: Size? = none) -> Piece {
 }
 
 // `add` refuses a piece by panicking, since only a bug could offer it a wrong one.
-fn accepts(pieces: [Piece]) -> Bool {
+fn accepts(pieces: [Piece], damaged: [Size] = []) -> Bool {
+  var cartons = samples.cartons(loaded)
+  for at in damaged {
+    if edit cartons[at].listing is some(listing) { listing.is_damaged = true }
+  }
+
   tasks.isolated(() => {
     var assembly = Assembly.new(
       [samples.line("wardrobe", "oak", 1, 500), samples.line("wardrobe", "ash", 1, 500)],
-      samples.cartons(loaded),
+      cartons,
     )
     for piece in pieces { assembly.add(piece) }
     true
@@ -34,6 +39,12 @@ test "a piece is refused unless it's whole" {
   expect not accepts([wardrobe([4, 1, 2])])     // The doors are ash.
   expect not accepts([wardrobe([0, 1, 2, 5])])  // The headboard doesn't belong.
   expect not accepts([wardrobe([0, 1, 2, 7])])  // There's a pack too many.
+}
+
+test "a piece with a damaged carton is refused" {
+  sim.allow_panics(1)
+  expect not accepts([wardrobe([0, 1, 2])], damaged: [2])
+  expect accepts([wardrobe([0, 1, 7])], damaged: [2])
 }
 
 test "a carton can't be used twice" {

@@ -4,8 +4,8 @@ import ./assembly { Assembly }
 import ./furniture { Kind }
 
 // A carton is in an ordered piece, in an extra one, or in none. It's unknown if its barcode isn't
-// on the packing list.
-pub type Status = ordered | extra | stranded | unknown
+// on the packing list. A damaged one is in no piece, but has a row for as long as it's aboard.
+pub type Status = ordered | extra | stranded | unknown | damaged
 
 // `piece` counts from 1, and is the same for all the cartons of one piece. The texts are blank
 // where they don't apply.
@@ -33,6 +33,7 @@ fn row_for(assembly: Assembly, at: Size) -> Row {
 
   listing = carton.listing else return row
   row = Row { ..row, kind: listing.kind, status: :stranded, listed_container: listing.container }
+  if listing.is_damaged { return Row { ..row, status: :damaged } }
   number = assembly.piece_of[at] else return row
   piece = assembly.pieces[number]
   status: Status = if piece.line is none { :extra } else { :ordered }
@@ -49,6 +50,7 @@ pub fn rows(assembly: Assembly) -> List<Row> {
   claim every at, carton in assembly.cartons {
     if carton.listing is some(listing) {
       result[at].status is not :unknown
+        and (result[at].status is :damaged) == listing.is_damaged
         and result[at].kind == listing.kind
         and result[at].listed_container == listing.container
     } else {
@@ -68,7 +70,7 @@ pub fn rows(assembly: Assembly) -> List<Row> {
     } else {
       result[at].piece is none
         and result[at].model == ""
-        and result[at].status is :stranded | :unknown
+        and result[at].status is :stranded | :unknown | :damaged
     }
   }
 

@@ -313,3 +313,62 @@ test "a damaged carton's scans are still doubted, and another has to be found" w
     expect run_command(command) == CommandResult { exit_code: 1, stdout }
   })
 }
+
+// Takes loads such as "H1,C1 R1,C2".
+fn loads(words: Str) -> Text {
+  words.words().map(word => "2027-01-07 08:00,{word},load\n").join("")
+}
+
+test "a damaged carton stays on the corrected list, and stranded, until it's scanned off"
+    with scenarios {
+  rows = Rows {
+    order: "Bed,oak,1,200",
+    listed: "H1,HEAD,oak,C1,yes\nH2,HEAD,oak,,\nR1,RAILS,oak,C1,\nP1,HW,,C1,",
+    scans: loads("H1,C1 H2,C1 R1,C1 P1,C1"),
+  }
+
+  stdout = """
+    Complete: 1 of 1 ordered piece, worth 200.00 of 200.00.
+    Needs attention: 1 stranded carton.
+
+    Order
+      Piece       Price  Ordered  Complete  Short
+      Bed (oak)  200.00        1         1      0
+
+    Container C1: 1 complete piece (4 cartons loaded, 2 listed)
+      Complete   On order  Extra
+      Bed (oak)         1      0
+      Stranded    Count  Barcodes
+      HEAD (oak)      1  H1
+
+    Written off as damaged
+      Carton      Count  Barcodes
+      HEAD (oak)      1  H1
+
+    """
+  with_files(rows, () => {
+    expect run_command(command) == CommandResult { exit_code: 1, stdout }
+    before = corrected_lines()
+    expect before[1..3] == ["C1,H1,HEAD,oak,damaged,,,C1", "C1,H2,HEAD,oak,ordered,1,Bed,"]
+
+    write_file("later.csv", "time,barcode,container,action\n2027-01-07 09:00,H1,C1,unload")
+    expect run_command("{command} later.csv").exit_code == 0
+    expect corrected_lines()[1..] == before[2..]
+  })
+}
+
+test "a damaged carton that's still aboard takes up the room for its replacement" with scenarios {
+  rows = Rows {
+    order: "Bed,oak,1,200",
+    listed: "H1,HEAD,oak,C1,yes\nH2,HEAD,oak,,\nR1,RAILS,oak,C1,\nP1,HW,,C1,",
+    scans: loads("H1,C1 R1,C1 P1,C1"),
+  }
+
+  (capacity, fits) = each(("0.704", false), ("0.705", true))
+  with_files(rows, () => {
+    write_file("containers.csv", "container,capacity,sealed\nC1,{capacity},no")
+    shown = run_command("{command} --containers containers.csv").stdout
+    expect shown.contains("1 x HEAD (oak)  H2 not loaded") == fits
+    expect shown.contains("No open container has room") != fits
+  })
+}

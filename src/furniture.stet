@@ -50,6 +50,8 @@ pub fn Carton.is_of_kind(self, kind: Kind) -> Bool {
   @listing is some(listing) and listing.kind == kind
 }
 
+pub fn Carton.is_damaged(self) -> Bool { @listing is some(listing) and listing.is_damaged }
+
 pub fn Carton.is_where_listed(self) -> Bool {
   @listing is some(listing) and listing.container == @container
 }

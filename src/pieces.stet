@@ -44,6 +44,7 @@ fn extra_wants(assembly: Assembly, catalog: Catalog) -> List<Want> {
   var finishes_by_code = Map<Text, Set<Text>>(), wants = List<Want>()
   for at in assembly.stranded().sorted_by(at => assembly.cartons[at].sort_key()) {
     listing = assembly.cartons[at].listing else continue
+    if listing.is_damaged { continue }
     _ = finishes_by_code.get_or_insert(listing.kind.code, Set()).add(listing.kind.finish)
   }
 

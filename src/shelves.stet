@@ -36,7 +36,7 @@ pub spec fn Shelves.stock(self, barcode: Text) -> Int {
   @by_container.values().sum(by_kind => stock_in(@cartons, by_kind, barcode))
 }
 
-// Shelves the `free` cartons, apart from any whose kind isn't known. Those that are in the
+// Shelves the `free` cartons, apart from any that are unknown or damaged. Those that are in the
 // container that the packing list gave them are taken first, so that a misloaded one is what's left
 // over.
 pub fn Shelves.new(cartons: [Carton], free: [Size]) -> Shelves {
@@ -52,6 +52,7 @@ pub fn Shelves.new(cartons: [Carton], free: [Size]) -> Shelves {
     }
 
     listing = cartons[at].listing else continue
+    if listing.is_damaged { continue }
     shelves.put(cartons[at].container, listing.kind, at)
   }
 
