@@ -15,7 +15,14 @@ pub data Line { model: Text, finish: Text, quantity: Int, cents: Int }
 
 // `listed_in` is blank if no container was chosen, and `now_in` if the carton isn't loaded. `code`
 // is blank if it isn't on the packing list.
-pub data Carton { barcode: Text, code: Text, finish: Text, listed_in: Text, now_in: Text }
+pub data Carton {
+  barcode: Text,
+  code: Text,
+  finish: Text,
+  listed_in: Text,
+  now_in: Text,
+  is_damaged: Bool = false,
+}
 
 pub data Container { name: Text, litres: Int, is_sealed: Bool }
 
@@ -131,6 +138,13 @@ pub fn contested_yard(seed: Int) -> Yard {
   drawn
 }
 
+// Damages about this share of the listed cartons, whether or not they're loaded.
+pub fn Yard.with_damage(take self, share: F64, seed: Int) -> Yard {
+  var rng = random.new(seed + 2_000_000)
+  for edit carton in @cartons { carton.is_damaged = carton.code != "" and rng.chance(share) }
+  self
+}
+
 pub fn Yard.litres_in(self, container: Str) -> Int {
   largest = @volumes.values().max() else panic("there's a model")
   @cartons
@@ -206,10 +220,12 @@ fn Yard.basic_files(self) -> inputs.Files {
       ),
     ),
     packing_list: file(
-      "barcode,carton,finish,container",
+      "barcode,carton,finish,container,damaged",
       @cartons
         .filter(carton => carton.code != "")
-        .map(carton => "{carton.barcode},{carton.code},{carton.finish},{carton.listed_in}"),
+        .map(
+          carton => "{carton.barcode},{carton.code},{carton.finish},{carton.listed_in},{yes_or_no(carton.is_damaged)}"
+        ),
     ),
     scans: [
       file(

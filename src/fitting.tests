@@ -29,7 +29,9 @@ fn advised(yard: Yard, budget: Budget) -> (Site, TopUp) {
     it => (it.name, it.litres - yard.litres_in(it.name)),
   )
   cartons = yard.cartons.filter(
-    it => not shipped.has(it.barcode) and (it.now_in == "" or rooms.has(it.now_in))
+    it => not it.is_damaged
+      and not shipped.has(it.barcode)
+      and (it.now_in == "" or rooms.has(it.now_in))
   )
   (Site { yard: Frozen.of(yard), cartons, rooms }, found.top_up)
 }
@@ -146,8 +148,9 @@ fn Site.follow(edit self, completions: [Completion]) {
 test "pieces take their cartons at hand, and the rest can't be completed and go by the rule" {
   set_time_limit(120s)
   budget = each(samples.plenty, Budget { steps: 0 }, Budget { steps: 100_000 })
+  damage = each(0.0, 0.15)
   for seed in 0..1000 {
-    (start, advice) = advised(either_yard(seed), budget)
+    (start, advice) = advised(either_yard(seed).with_damage(damage, seed), budget)
     var site = start, expected = List<(Int, Text)>()
     site.follow(advice.ready)
     pieces = site.dearest_first(left_out(advice))
@@ -192,9 +195,10 @@ fn count_departures(
 
 test "the most valuable pieces that fit are loaded, and depart from the rule only for more worth" {
   set_time_limit(120s)
+  damage = each(0.0, 0.15)
   var departing = 0
   for seed in 0..4000 {
-    (site, advice) = advised(either_yard(seed), samples.plenty)
+    (site, advice) = advised(either_yard(seed).with_damage(damage, seed), samples.plenty)
     placed = placings(advice.ready)
     missing = site.dearest_first(placed.map(placing => placing.0) + left_out(advice))
     if missing.size > 7 { continue }

@@ -39,6 +39,20 @@ fn check_rows(shown: Printout, yard: Yard) {
       .sorted()
 }
 
+fn check_damaged(shown: Printout, yard: Yard) {
+  damaged = yard.cartons.filter(carton => carton.is_damaged)
+  for row in shown.rows {
+    is_damaged = damaged.any(carton => carton.barcode == row.barcode)
+    expect (row.status == "damaged") == is_damaged
+    if is_damaged { expect row.piece is none }
+  }
+
+  expect shown.table_under("Written off").map(cells => cells[..2] + barcodes_in(cells[2]))
+    == damaged
+      .group_by(carton => name(carton.code, carton.finish))
+      .map((kind, same) => [kind, "{same.size}"] + same.map(carton => carton.barcode))
+}
+
 fn check_containers(shown: Printout, yard: Yard) {
   names = Set.of(yard.cartons.flat_map(carton => [carton.listed_in, carton.now_in]))
     .keys()
@@ -49,7 +63,7 @@ fn check_containers(shown: Printout, yard: Yard) {
   for at, container in names {
     rows = shown.rows.filter(row => row.container == container)
     pieces = pieces_on(rows, yard)
-    listed = yard.cartons.count(carton => carton.listed_in == container)
+    listed = yard.cartons.count(carton => carton.listed_in == container and not carton.is_damaged)
     cartons = "{rows.size.with_noun("carton")} loaded, {listed} listed"
     expect sections[at].title
       == "Container {container}: {pieces.size.with_noun("complete piece")} ({cartons})"
@@ -82,6 +96,7 @@ fn kind_on(row: Row) -> Text {
 fn check_differences(shown: Printout, yard: Yard) {
   var expected = List<Text>()
   for row in shown.rows {
+    if row.status == "damaged" { continue }
     if row.status == "unknown" {
       expected.push("{row.barcode}|unknown|not listed|{row.container}")
     } else if row.listed_container != "" and row.listed_container != row.container {
@@ -89,7 +104,7 @@ fn check_differences(shown: Printout, yard: Yard) {
     }
   }
 
-  for carton in yard.cartons {
+  for carton in yard.cartons.filter(carton => not carton.is_damaged) {
     if carton.code == "" or shown.rows.any(row => row.barcode == carton.barcode) { continue }
     listed_in: Str = if carton.listed_in == "" { "any" } else { carton.listed_in }
     expected.push("{carton.barcode}|{name(carton.code, carton.finish)}|{listed_in}|not loaded")
@@ -143,10 +158,12 @@ fn check_attention(shown: Printout, yard: Yard) {
 }
 
 test "the report agrees with the corrected list, and that with the cartons" {
+  damage = each(0.0, 0.15)
   for seed in 0..1000 {
-    yard = drawn.yard(seed)
+    yard = drawn.yard(seed).with_damage(damage, seed)
     shown = yard.run()
     check_rows(shown, yard)
+    check_damaged(shown, yard)
     check_containers(shown, yard)
     check_differences(shown, yard)
     check_order(shown, yard)
@@ -196,6 +213,7 @@ fn follow(advice: Advice, container: Str, edit yard: Yard, edit settled: Set<Tex
       for at in cartons_in(phrase, kind, edit yard) {
         edit carton = yard.cartons[at]
         expect name(carton.code, carton.finish) == kind and carton.now_in != container
+        expect not carton.is_damaged
         expect settled.add(carton.barcode)
         carton.now_in = container
       }
@@ -233,9 +251,11 @@ fn cartons_in(phrase: Str, kind: Str, edit yard: Yard) -> List<Size> {
   })
 }
 
-// Whether the containers have the cartons for all of these pieces at once.
+// Whether the containers have sound cartons for all of these pieces at once.
 fn holds(yard: Yard, pieces: [Piece]) -> Bool {
-  var left = yard.cartons.map(carton => (carton.now_in, carton.code, carton.finish))
+  var left = yard.cartons
+    .filter(carton => not carton.is_damaged)
+    .map(carton => (carton.now_in, carton.code, carton.finish))
   for piece in pieces {
     line = yard.order.first_where(line => name(line.model, line.finish) == piece.product)
       else return false
@@ -265,8 +285,9 @@ fn followed(steps: [Advice], shown: Printout, take yard: Yard, any_container: St
 
 test "any one piece of advice can be followed alone, even if the search stopped early" {
   budget = each(samples.plenty, Budget { steps: 0 })
+  damage = each(0.0, 0.15)
   for seed in 0..500 {
-    yard = drawn.yard(seed)
+    yard = drawn.yard(seed).with_damage(damage, seed)
     shown = yard.run(budget)
     for advice in advice_under(shown, ready_title) + advice_under(shown, blocked_title) {
       _ = followed([advice], shown, yard, "C0")
@@ -276,8 +297,9 @@ test "any one piece of advice can be followed alone, even if the search stopped 
 
 test "a second run finds the worth that the advice promised, and then the whole order" {
   any_container = each("C0", "C9")
+  damage = each(0.0, 0.15)
   for seed in 0..1000 {
-    yard = drawn.yard(seed)
+    yard = drawn.yard(seed).with_damage(damage, seed)
     shown = yard.run()
     ready = advice_under(shown, ready_title)
     topped_up = followed(ready, shown, yard, any_container)
@@ -325,8 +347,9 @@ fn without_advice(take shown: Printout) -> Printout {
 }
 
 test "the containers' file changes nothing but the advice" {
+  damage = each(0.0, 0.15)
   for seed in 0..500 {
-    yard = drawn.cramped_yard(seed)
+    yard = drawn.cramped_yard(seed).with_damage(damage, seed)
     expect without_advice(yard.run()) == without_advice(Yard { ..yard, containers: [] }.run())
   }
 }
@@ -339,8 +362,9 @@ fn litres_brought(container: Str, before: Yard, take after: Yard) -> Int {
 
 test "the advice breaks no seal, and overloads nothing even if every load comes before any unload" {
   budget = each(samples.plenty, Budget { steps: 0 }, Budget { steps: 100_000 })
+  damage = each(0.0, 0.15)
   for seed in 0..1000 {
-    yard = drawn.cramped_yard(seed)
+    yard = drawn.cramped_yard(seed).with_damage(damage, seed)
     shown = yard.run(budget)
     ready = advice_under(shown, ready_title)
     all = ready + advice_under(shown, blocked_title)
@@ -388,5 +412,28 @@ test "every missing piece is in one table, and needs a carton found only if none
     }
 
     expect advised.sorted() == short.sorted() and prices.reversed().is_sorted()
+  }
+}
+
+// A container may be on the packing list only for its damaged cartons.
+fn without_write_offs(take shown: Printout) -> Printout {
+  shown.sections.retain(
+    section => section.title != "Written off as damaged"
+      and not section.title.ends_with("(0 cartons loaded, 0 listed)")
+  )
+  shown
+}
+
+test "writing off cartons that aren't loaded gives the same answers as deleting their rows" {
+  has_containers = each(false, true)
+  for seed in 0..500 {
+    intact = if has_containers { drawn.cramped_yard(seed) } else { drawn.yard(seed) }
+    var yard = intact.with_damage(0.15, seed)
+    for edit carton in yard.cartons {
+      if carton.is_damaged { carton.now_in = "" }
+    }
+
+    deleted = Yard { ..yard, cartons: yard.cartons.filter(carton => not carton.is_damaged) }
+    expect without_write_offs(yard.run()) == without_write_offs(deleted.run())
   }
 }
