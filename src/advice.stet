@@ -22,6 +22,7 @@ pub spec fn present_of(cartons: [Carton], present: [Size], container: Text?, kin
     at => at < cartons.size
       and cartons[at].container == container
       and cartons[at].listing?.kind == kind
+      and not cartons[at].is_damaged()
   )
 }
 
@@ -29,7 +30,7 @@ pub spec fn missing_of(missing: [Missing], kind: Kind) -> Int {
   missing.sum(entry => if entry.kind == kind { entry.count } else { 0 })
 }
 
-// What's in the container and what's missing add up to exactly the pieces' cartons.
+// The container's undamaged cartons and what's missing add up to exactly the pieces' cartons.
 pub spec fn makes_whole_pieces(completion: Completion, assembly: Assembly) -> Bool {
   completion.line < assembly.order.size and completion.count >= 1 and every kind: Kind {
     present_of(assembly.cartons, completion.present, completion.container, kind)
@@ -38,7 +39,7 @@ pub spec fn makes_whole_pieces(completion: Completion, assembly: Assembly) -> Bo
   }
 }
 
-// The spare is of this kind, and is where it's said to be.
+// The spare is of this kind, isn't damaged, and is where it's said to be.
 pub spec fn can_be_fetched(
   spare: Spare,
   kind: Kind,
@@ -50,6 +51,7 @@ pub spec fn can_be_fetched(
       carton => carton.barcode == spare.barcode
         and carton.container == container
         and carton.listing?.kind == kind
+        and not carton.is_damaged()
     )
   } else {
     is_on_dock(spare.barcode, kind, cartons, packing_list)
@@ -62,7 +64,10 @@ pub spec fn is_on_dock(
   cartons: [Carton],
   packing_list: PackingList,
 ) -> Bool {
-  packing_list.get(barcode)?.kind == kind and cartons.all(carton => carton.barcode != barcode)
+  packing_list.get(barcode) is some(listing)
+    and listing.kind == kind
+    and not listing.is_damaged
+    and cartons.all(carton => carton.barcode != barcode)
 }
 
 pub spec fn has_real_spares(

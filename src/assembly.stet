@@ -29,6 +29,11 @@ pub type Assembly {
   claim @piece_of.size == @cartons.size and @shipped.size == @order.size
   claim every piece in @pieces { piece.is_whole(@cartons) }
 
+  // A damaged carton is in no piece.
+  claim every at, owner in @piece_of {
+    if @cartons[at].is_damaged() { owner is none }
+  }
+
   // A carton is in only one piece, and only once.
   claim every number, piece in @pieces {
     every at in piece.cartons { at < @piece_of.size and @piece_of[at] == number }

@@ -2,7 +2,7 @@
 import printf
 import unicode { Align }
 import ./assembly { Assembly }
-import ./furniture { Kind, Money, OrderLine, PackingList, Product }
+import ./furniture { Kind, Listing, Money, OrderLine, PackingList, Product }
 import ./loading { DoubtfulScan }
 import ./shipment { Shipment }
 import ./space { CubicMetres, Space }
@@ -265,10 +265,41 @@ fn differences_section(assembly: Assembly, packing_list: PackingList) -> Text {
   section("Differences from the packing list", ["Carton", "Listed in", "Now in", "Barcodes"], rows)
 }
 
+spec fn is_damaged_of(kind: Kind, listing: Listing?) -> Bool {
+  listing is some(known) and known.is_damaged and known.kind == kind
+}
+
 // The barcodes of each kind's damaged cartons.
 fn written_off(packing_list: PackingList) -> Map<Kind, List<Text>> {
+  // A damaged carton is there once, under its own kind, and no other carton is.
+  claim every _, listing in packing_list {
+    if listing.is_damaged { result.has(listing.kind) }
+  }
+
+  claim every kind, barcodes in result {
+    every barcode: Text {
+      barcodes.count_of(barcode)
+        == if is_damaged_of(kind, packing_list.get(barcode)) { 1 } else { 0 }
+    }
+  }
+
   var by_kind = Map<Kind, List<Text>>()
   for barcode, listing in packing_list {
+    invariant every other, it in packing_list {
+      if it.is_damaged and not _rest.has(other) { by_kind.has(it.kind) }
+    }
+
+    invariant every kind, barcodes in by_kind {
+      every other: Text {
+        barcodes.count_of(other)
+          == if is_damaged_of(kind, packing_list.get(other)) and not _rest.has(other) {
+            1
+          } else {
+            0
+          }
+      }
+    }
+
     if listing.is_damaged { by_kind.get_or_insert(listing.kind, []).push(barcode) }
   }
 

@@ -15,7 +15,10 @@ pub type Shelves {
   }
 
 pub spec fn belongs(cartons: [Carton], at: Size, container: Text, kind: Kind) -> Bool {
-  at < cartons.size and cartons[at].container == container and cartons[at].listing?.kind == kind
+  at < cartons.size
+    and cartons[at].container == container
+    and cartons[at].listing?.kind == kind
+    and not cartons[at].is_damaged()
 }
 
 // How many of the `chosen` cartons have this barcode.

@@ -91,6 +91,20 @@ pub fn work_out(given: Inputs, budget: Budget) -> Shipment {
       <= 1
   }
 
+  // What the packing list calls damaged is never counted in a piece, or fetched for one. Nor does
+  // the advice count on it where it lies, since `makes_whole_pieces` leaves it out.
+  claim every piece in result.assembly.pieces {
+    every at in piece.cartons {
+      given.packing_list.get(result.assembly.cartons[at].barcode)?.is_damaged != true
+    }
+  }
+
+  claim every completion in completions {
+    every missing in completion.missing {
+      every spare in missing.spares { given.packing_list.get(spare.barcode)?.is_damaged != true }
+    }
+  }
+
   claim if given.space is some(space) {
     breaks_no_seal(completions, space)
       and overloads_nothing(completions, result.assembly.cartons, space)
