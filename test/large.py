@@ -124,3 +124,22 @@ for line in advice.splitlines():
 write("moves.csv", "time barcode container action", moves)
 total = sum(ordered.values())
 assert run("moves.csv").stdout.startswith(f"Complete: {total:,} of {total:,} ")
+
+# A twentieth of the cartons are then written off, wherever they are.
+damaged = {barcode for barcode in listed if rng.random() < 0.05}
+write(
+    "list.csv",
+    "barcode carton finish container damaged",
+    [(key, *row, "yes" if key in damaged else "") for key, row in listed.items()],
+)
+ran = run()
+assert ran.returncode == 1 and ran.stderr == "", ran.stderr
+advice, written_off = ran.stdout[ran.stdout.index("Load these") :].split("Written off as damaged")
+assert damaged.isdisjoint(re.findall(r"V\d+", advice))
+assert sorted(re.findall(r"V\d+", written_off)) == sorted(damaged)
+
+with open("out.csv", newline="", encoding="utf-8-sig") as file:
+    rows = list(csv.DictReader(file))
+assert sorted(row["barcode"] for row in rows) == sorted(aboard)
+assert {row["barcode"] for row in rows if row["status"] == "damaged"} == damaged & aboard.keys()
+assert damaged.isdisjoint(row["barcode"] for row in rows if row["piece"])
