@@ -30,7 +30,7 @@ The inputs are CSV in UTF-8, with a header row. Columns can be in any order, and
 |-|-|-|
 | `--catalog` | `model,carton,quantity,has_finish` | One piece of this model takes this many cartons with this code. `has_finish` is `yes`, or `no` for something like a hardware pack. |
 | `--order` | `model,finish,quantity,price` | The buyer wants this many, at this price each, as in `240` or `275.50`. |
-| `--packing-list` | `barcode,carton,finish,container` | This one carton has this code and finish, and is meant for this container. |
+| `--packing-list` | `barcode,carton,finish,container`, and optionally `damaged` | This one carton has this code and finish, and is meant for this container. `damaged` is `yes`, or else `no` or blank. |
 | `--containers`, optional | `container,capacity,sealed` | This container holds this many cubic metres. `sealed` is `yes` or `no`. |
 | scans, in one or more files | `time,barcode,container,action` | At a time such as `2027-01-07 14:30:05`, the carton was put in (`load`) or taken off (`unload`). |
 
@@ -47,8 +47,8 @@ consistent story, as they do if the early unload looks like a second beep of a p
 missed if the scan that follows the early unload is a load into another container.
 
 The corrected list has a row for each loaded carton. The cartons of one piece share a `piece`
-number. `status` is `ordered`, `extra` (in a complete piece beyond the order), `stranded`, or
-`unknown` (the barcode isn't on the packing list).
+number. `status` is `ordered`, `extra` (in a complete piece beyond the order), `stranded`,
+`unknown` (the barcode isn't on the packing list), or `damaged` (written off, but still aboard).
 
 When cartons fit several pieces, a search finds their most valuable use. That usually takes
 milliseconds, and a whole run of 110,000 cartons in 200 containers takes about a second. The search
@@ -57,6 +57,19 @@ the order is exceeded or has several lines for a product. The report then says s
 still complete, but some that it calls missing may really be aboard. Each of a run's three searches
 gets about 5 seconds, or N with `--effort N`. One that stops early gets up to as long again to improve
 its answer, a few containers at a time.
+
+## Damaged cartons
+To write a carton off, put `yes` in its `damaged` cell on the packing list. It then completes no piece,
+and the advice uses a sound carton instead, or says that one is to be found. It's left out of the
+differences and of its container's count of listed cartons, and goes in a table of its own:
+
+    Written off as damaged
+      Carton       Count  Barcodes
+      RAILS (oak)      2  R2 R1
+
+Once it's off the container, it needs no attention and isn't on the corrected list. While the scans
+say that it's aboard, it takes up room and is reported as stranded, so the exit code is 1. It also has
+a row on the corrected list, and has to be marked again if that becomes the next run's packing list.
 
 ## Seals, space and the loading plan
 With `--containers`, the advice leaves sealed containers alone, adds only what there's room for, and
@@ -92,12 +105,15 @@ load no more worth. If that part runs out, some may remain, and there's no warni
   scanners' clocks, and a wrong clock may raise no doubt.
 - **The corrected list.** Every loaded carton has exactly one row, and no other carton has one. The
   row has the carton's container, code, finish and listed container, its piece's number and model,
-  and the right one of the four statuses. Writing the rows as CSV is only tested.
+  and the right one of the five statuses. Writing the rows as CSV is only tested.
 - **The missing cartons.** With cartons that are already in the container, they make exactly the
   pieces that they're listed for. Those and any that are said to have no room are exactly what the
   order lacks, and without `--containers` none is said to. Each barcode that's named is of the right
   kind, and is where the advice says. No carton is relied on twice, or taken from an ordered piece.
   Printing the advice is only tested.
+- **Damaged cartons.** The advice never fetches one, or counts on one that's aboard. Each is written
+  off exactly once, under its own code and finish, and no sound carton is. Reading the `damaged`
+  column, and ordering and printing the table, are only tested.
 - **Doubtful scans.** A carton has a doubt if it's counted although its last scan was an unload, or
   if any scan that ties with its last would have moved it. So does one that was scanned off a container
   while it wasn't loaded, other than by a double beep, if its only scans since are loads into that
@@ -109,7 +125,7 @@ load no more worth. If that part runs out, some may remain, and there's no warni
 
 **Checked on every run,** as each piece is counted. It's proved that no piece can skip these checks.
 - A piece has all of its cartons, in one container and with matching finishes.
-- No carton is in two pieces, or twice in one.
+- No carton is in two pieces, or twice in one, and no damaged carton is in any.
 - No line of the order is counted as getting more than its quantity, or a different product.
 
 **Checked on every run with `--containers`.** It's proved that no advice can skip these checks.
@@ -130,6 +146,9 @@ load no more worth. If that part runs out, some may remain, and there's no warni
 - The report's text. On 1,000 drawn shipments, each with its own catalog, its totals, containers,
   stranded barcodes and differences are compared with the corrected list. The advice is then followed
   as it's printed, and a second run has to find at least the promised worth, and then the whole order.
+- That writing off cartons that aren't loaded gives the same counts, advice, corrected list and exit
+  code as deleting their rows, on 1,000 drawn shipments. The tests of the report's text and against the
+  slow model of `--containers` also run with damaged cartons, loaded or not.
 - That excerpts of a scan file, given with it in any order, change no count and no doubt.
 - Matching names. On 500 drawn shipments, retyping every name changes no count and no exit code. Every
   pair of Vietnamese vowels is tried with every tone, and only the moved marks of "oa", "oe" and "uy"
