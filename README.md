@@ -96,32 +96,37 @@ two and a half times `--effort`. Part of that goes on taking back departures fro
 load no more worth. If that part runs out, some may remain, and there's no warning of those.
 
 ## How sure it is
+Finding the files' rows and columns, reading their cells, matching names, printing the report and
+writing the CSV are only tested. The proofs and checks below go by what was read. So if the `damaged`
+heading is misspelled, or has an invisible character, its cartons count as sound, with no warning.
+
 **Proved,** for runs that finish. No proof says that a run can't stop at a failed check.
-- **Reading the scans.** Each row that's found in a file becomes one scan, and they're put in time
-  order, with ties in the order given. A scan is left out only if the same scan is kept from another
-  file. Finding the rows, reading their cells, and finding all such copies are only tested.
+- **The scans.** Each row becomes one scan. They're put in time order, with ties in the order given.
+  A scan is left out only if the same scan is kept from another file. That all such copies are found
+  is only tested.
 - **Where the cartons are.** Each is in the container that it was last loaded into, unless it was
   then scanned off that container. It's one carton, however often it was scanned. "Last" goes by the
   scanners' clocks, and a wrong clock may raise no doubt.
 - **The corrected list.** Every loaded carton has exactly one row, and no other carton has one. The
   row has the carton's container, code, finish and listed container, its piece's number and model,
-  and the right one of the five statuses. Writing the rows as CSV is only tested.
-- **The missing cartons.** With cartons that are already in the container, they make exactly the
-  pieces that they're listed for. Those and any that are said to have no room are exactly what the
-  order lacks, and without `--containers` none is said to. Each barcode that's named is of the right
-  kind, and is where the advice says. No carton is relied on twice, or taken from an ordered piece.
-  Printing the advice is only tested.
+  and the right one of the five statuses.
+- **The advice.** Every ordered piece that wasn't counted is either in the advice or, with
+  `--containers`, said to have no room. The cartons listed for a piece complete it, together with
+  those already in its container. Each barcode that's named is of the right kind, and is where the
+  advice says. No carton is relied on twice, or taken from an ordered piece. It isn't proved that "to
+  be found" and "no room" are said only when they have to be.
 - **Damaged cartons.** The advice never fetches one, or counts on one that's aboard. Each is written
-  off exactly once, under its own code and finish, and no sound carton is. Reading the `damaged`
-  column, and ordering and printing the table, are only tested.
-- **Doubtful scans.** A carton has a doubt if it's counted although its last scan was an unload, or
-  if any scan that ties with its last would have moved it. So does one that was scanned off a container
-  while it wasn't loaded, other than by a double beep, if its only scans since are loads into that
-  container. It has none if it was only loaded from the dock and taken off its own container, at
-  different times, with or without double beeps.
-  src/doubt_rules.stet has the exact rule. Printing the doubts is only tested.
-- **The exit code.** Once the input has been read, a run that doesn't exit with 3 gives 0 if the
-  counted pieces are exactly the order, nothing is stranded and no scan is in doubt, and 1 otherwise.
+  off exactly once, under its own code and finish, and no sound carton is written off.
+- **Doubtful scans.** A scan that repeats a carton's previous one is a second beep, however much later
+  it comes. src/doubt_rules.stet has the exact rule, from which these follow:
+  - A carton is in doubt if it counts as aboard although its last scan was an unload.
+  - It's in doubt if another scan with the same time as its last would have moved it.
+  - It's in doubt if it was scanned off a container while it wasn't loaded, and has since only been
+    loaded into that container, unless that unload was a second beep.
+  - It isn't in doubt if it was only loaded from the dock and taken off the container that it was in,
+    at different times, with or without second beeps.
+- **The exit code.** Unless the input is refused or the output can't be written, it's 0 if the counted
+  pieces are exactly the order, nothing is stranded and no scan is in doubt, and otherwise 1.
 
 **Checked on every run,** as each piece is counted. It's proved that no piece can skip these checks.
 - A piece has all of its cartons, in one container and with matching finishes.
@@ -130,7 +135,9 @@ load no more worth. If that part runs out, some may remain, and there's no warni
 
 **Checked on every run with `--containers`.** It's proved that no advice can skip these checks.
 - Each piece to be loaded has an open container, and no carton is fetched from a sealed one.
-- A container that gets anything can take all that both tables bring it, on top of everything aboard.
+- Each container has room for all that the advice adds to it, including the cartons to be found. That
+  goes by the catalog's volumes. A carton aboard whose barcode or code is unknown counts as the
+  catalog's largest, so a larger one can still lead to an overload.
 
 **Only tested:**
 - That the pieces are the most valuable choice, and that none can be made from the stranded cartons.
