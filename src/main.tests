@@ -131,6 +131,22 @@ test "an input is never overwritten" with scenarios {
   })
 }
 
+fn not_replaced(name: Str) -> CommandResult {
+  stderr =
+    "whole-furniture: {name}: --out would overwrite this file, which isn't a corrected list\n"
+  CommandResult { exit_code: 2, stderr }
+}
+
+test "forgetting the name after --out doesn't lose a scan file" with scenarios {
+  with_scans("B,C1,load", () => {
+    door = scan_file("A,C1,load")
+    write_file("door.csv", door)
+    ran = run_command(command.replace("--out out", "--out door.csv"))
+    expect read_file("door.csv") == door
+    expect ran == not_replaced("door.csv")
+  })
+}
+
 test "a list that can't be written is an error" with scenarios {
   with_scans("A,C1,load", () => {
     expect run_command(command.replace("--out out", "--out absent/out")).exit_code == 3
