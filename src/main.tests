@@ -1,5 +1,6 @@
 // These tests run the real main on a simulated machine.
 import csv
+import random
 import server/scenarios { CommandResult, check_all_or_nothing, read_file, run_command, write_file }
 
 const catalog = """
@@ -145,6 +146,58 @@ test "forgetting the name after --out doesn't lose a scan file" with scenarios {
     expect read_file("door.csv") == door
     expect ran == not_replaced("door.csv")
   })
+}
+
+const list_header = "container,barcode,carton,finish,status,piece,model,listed_container"
+
+// A file with most or all of the list's columns, as a spreadsheet might save it, and whether its
+// header has them all.
+fn drawn_file(edit rng: random.Rng) -> (Text, Bool) {
+  var headings = list_header.split(',').map(column => "{column}")
+  headings.retain(_ => rng.chance(0.92))
+  has_all = headings.size == 8
+  headings += rng.sample(["time", "action", "damaged", "Damage notes", "pieces", ""], rng.below(3))
+  rng.shuffle(edit headings)
+  for edit heading in headings {
+    heading = [heading, heading.upper_ascii(), " {heading} ", "\"{heading}\""][rng.below(4)]
+  }
+
+  // Under a title, those headings are just a row of some other file.
+  has_title = rng.chance(0.1)
+  separator = [",", ";", "\t", "|"][rng.below(4)]
+  var lines: List<Text> = [headings.join(separator)]
+  if has_title { lines.insert(0, "Notes") }
+  lines.grow_by(rng.below(3), headings.map(_ => "Sồi").join(separator))
+  mark = if rng.chance(0.5) { "\u{feff}" } else { "" }
+  (mark + lines.join(["\n", "\r\n"][rng.below(2)]), has_all and not has_title)
+}
+
+fn check_replacing(contents: [u8], may_go: Bool) {
+  write_file("out", contents)
+  ran = run_command(command)
+  if may_go {
+    expect ran.exit_code == 0 and corrected_rows()[1..].map(row => row[1]) == ["A", "B"]
+  } else {
+    expect scenarios.read_file_bytes("out") == contents
+    expect ran.exit_code == 2 and ran.stdout == ""
+    expect ran.stderr.replace("\"", "").starts_with("whole-furniture: out: ")
+  }
+}
+
+test "a file is replaced if its header has the corrected list's columns, and otherwise kept"
+    with scenarios {
+  with_scans("A,C1,load B,C1,load", () => {
+    for seed in 0..300 {
+      var rng = random.new(seed)
+      (text, is_list) = drawn_file(edit rng)
+      check_replacing(text, may_go: is_list)
+    }
+  })
+}
+
+test "a file of any other bytes is replaced only if it's empty" (contents: List<u8>)
+    with scenarios {
+  with_scans("A,C1,load B,C1,load", () => check_replacing(contents, may_go: contents.is_empty()))
 }
 
 test "a list that can't be written is an error" with scenarios {
