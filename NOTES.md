@@ -27,6 +27,7 @@
 13. No piece that's counted or advised relies on a damaged carton.
 14. Every damaged carton is under "Written off as damaged" exactly once.
 15. For accepted input with no damaged carton, the `damaged` column changes no answer.
+16. A run replaces a file only if it's empty or is a corrected list.
 
 ## Other rules that a user would notice
 - Names, which are models, carton codes, finishes, containers and barcodes, match whatever their case,
@@ -61,6 +62,8 @@
 - The input is refused, and nothing is written, if two listed barcodes match, the order names a model
   that isn't in the catalog, a finish is missing or is given where the catalog has none, or `--out`
   is one of the inputs. So is a price with three decimals, since 12.500 may mean 12,500.
+- For `--out`, a file is empty only if it has no bytes. A list can't be read, and so is kept, if any of
+  it isn't UTF-8, or it has one of its eight columns twice. Its rows aren't otherwise looked at.
 - When shared cartons run short, they go to the pieces that are worth the most on the order, even if
   cheaper pieces would be more numerous. The search for those may stop early, with a warning.
 - The order may have several lines for one product, and a price may be 0. Between choices of equal

@@ -50,6 +50,10 @@ The corrected list has a row for each loaded carton. The cartons of one piece sh
 number. `status` is `ordered`, `extra` (in a complete piece beyond the order), `stranded`,
 `unknown` (the barcode isn't on the packing list), or `damaged` (written off, but still aboard).
 
+`--out` only replaces a file that's empty, or whose header has all eight of the corrected list's columns,
+as it still does once a spreadsheet has saved it again in UTF-8. Any other file, or one that can't be
+read, is left alone, and the run is refused. Standard output, pipes and devices are simply written to.
+
 When cartons fit several pieces, a search finds their most valuable use. That usually takes
 milliseconds, and a whole run of 110,000 cartons in 200 containers takes about a second. The search
 may stop early if many models have no carton of their own, or if there are dozens of containers and

@@ -2,6 +2,7 @@
 import csv
 import ./assembly { Assembly }
 import ./furniture { Kind }
+import ./sheet
 
 // A carton is in an ordered piece, in an extra one, or in none. It's unknown if its barcode isn't
 // on the packing list. A damaged one is in no piece, but has a row for as long as it's aboard.
@@ -77,12 +78,21 @@ pub fn rows(assembly: Assembly) -> List<Row> {
   List.filled_by(assembly.cartons.size, at => row_for(assembly, at))
 }
 
+const columns: List<Str> = [
+  "container", "barcode", "carton", "finish", "status", "piece", "model", "listed_container",
+]
+
+// A list is known by its header, even once a spreadsheet has saved it again.
+pub fn is_one(file: sheet.File) -> Bool {
+  _ = sheet.open(file, columns) catch _ { return false }
+  true
+}
+
 // The list is for a spreadsheet, which needs the byte-order mark to show Vietnamese letters.
 pub fn csv_text(assembly: Assembly) -> Text {
-  var writer = csv.Writer.for_people(',', List.filled(8, csv.ColumnFormat.words))
-  writer.write_row([
-    "container", "barcode", "carton", "finish", "status", "piece", "model", "listed_container",
-  ])
+  var writer = csv.Writer.for_people(',', List.filled(columns.size, csv.ColumnFormat.words))
+  for column in columns { writer.write_cell(column) }
+  writer.end_row()
   for row in rows(assembly) {
     piece = if row.piece is some(number) { "{number}" } else { "" }
     writer.write_row([

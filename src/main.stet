@@ -1,5 +1,6 @@
 // The command line and the files. No other module uses a port.
 import cli
+import file_details
 import io
 import system
 import ./corrected_list
@@ -35,6 +36,25 @@ fn load_file(file: cli.File) -> sheet.File {
   sheet.File { name: file.text(), text: io.read_text(file.path()) }
 }
 
+const stream_names: List<Str> = [
+  "/dev/stdout", "/dev/fd/1", "/proc/self/fd/1", "/dev/stderr", "/dev/fd/2", "/proc/self/fd/2",
+]
+
+// A standard stream is only added to, though it looks like any file that it's redirected to.
+fn is_standard_stream(path: Path) -> Bool {
+  if stream_names.has(path.display()) { return true }
+  target = file_details.link_target(path) catch _ { return false }
+  stream_names.has(target.utf8_lossy())
+}
+
+// Whether writing the corrected list here would lose nothing but an earlier one.
+fn may_write_to(out: cli.File) -> Bool {
+  found = io.stat(out.path()) else return true
+  if found.kind is not :file or found.size == 0 or is_standard_stream(out.path()) { return true }
+  existing = load_file(out) catch io.Error { reason: :not_utf8, .. } { return false }
+  corrected_list.is_one(existing)
+}
+
 fn read_inputs(options: Options) -> inputs.Inputs {
   var files = [options.catalog, options.order, options.packing_list] + options.scans
   if options.containers is some(file) { files.push(file) }
@@ -44,13 +64,20 @@ fn read_inputs(options: Options) -> inputs.Inputs {
     }
   }
 
-  inputs.read(inputs.Files {
+  given = inputs.read(inputs.Files {
     catalog: load_file(options.catalog),
     order: load_file(options.order),
     packing_list: load_file(options.packing_list),
     scans: options.scans.map(file => load_file(file)),
     containers: options.containers.map(file => load_file(file)),
   })
+
+  if not may_write_to(options.out) {
+    message = "--out would overwrite this file, which isn't a corrected list"
+    fail sheet.Mistake { source: options.out.text(), message }
+  }
+
+  given
 }
 
 fn complain(exit_code: u8, message: Str) -> u8 {

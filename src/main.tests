@@ -179,8 +179,7 @@ fn check_replacing(contents: [u8], may_go: Bool) {
     expect ran.exit_code == 0 and corrected_rows()[1..].map(row => row[1]) == ["A", "B"]
   } else {
     expect scenarios.read_file_bytes("out") == contents
-    expect ran.exit_code == 2 and ran.stdout == ""
-    expect ran.stderr.replace("\"", "").starts_with("whole-furniture: out: ")
+    expect ran == not_replaced("out")
   }
 }
 
@@ -200,6 +199,30 @@ test "a file of any other bytes is replaced only if it's empty" (contents: List<
   with_scans("A,C1,load B,C1,load", () => check_replacing(contents, may_go: contents.is_empty()))
 }
 
+test "a file that only looks empty is kept, as is a list that can't be read" with scenarios {
+  with_scans("A,C1,load B,C1,load", () => {
+    for text in ["\n", "\u{feff}", "{list_header},\"note", "{list_header},Status"] {
+      check_replacing(text, may_go: false)
+    }
+
+    check_replacing(concat(["{list_header}\n", [0xff]]), may_go: false)
+    check_replacing("{list_header}\na \"broken row", may_go: true)
+    check_replacing("", may_go: true)
+  })
+}
+
+test "a list that a spreadsheet has saved again is replaced" with scenarios {
+  with_scans("", () => {
+    header = list_header.replace(",", ";")
+    write_file("out", "\u{feff}{header};note\r\nC1;V1;HEAD;oak;stranded;;;C1;seen\r\n")
+    scan = "2027-01-07 08:01,V2,C1,load,\"wet, wiped,\ndried, fine\""
+    write_file("dock.csv", "time,barcode,container,action,note\n{scan}\n")
+    expect run_oak_bed([], "{command} dock.csv")
+      == CommandResult { exit_code: 0, stdout: oak_bed_report }
+    expect corrected_rows()[1..].map(row => row[4]) == ["ordered", "ordered"]
+  })
+}
+
 test "a list that can't be written is an error" with scenarios {
   with_scans("A,C1,load", () => {
     expect run_command(command.replace("--out out", "--out absent/out")).exit_code == 3
@@ -208,8 +231,9 @@ test "a list that can't be written is an error" with scenarios {
 
 test "whatever fails, the list is the old one or the new one" with scenarios {
   with_scans("A,C1,load B,C1,load", () => {
-    write_file("out", "earlier")
+    write_file("out", "{list_header}\nC1,A,HEAD,Sồi,stranded,,,C1\n")
     check_all_or_nothing(command)
+    expect corrected_rows()[1..].map(row => row[1]) == ["A", "B"]
   })
 }
 
