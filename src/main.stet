@@ -32,6 +32,20 @@ const exit_needs_attention: u8 = 1
 const exit_bad_input: u8 = 2
 const exit_lost_output: u8 = 3
 
+// When this run looked, `path` had nothing to lose but an earlier corrected list.
+spec fn was_free_to_write(path: Path) -> Bool {
+  (any io.stat(looked_at) returned found {
+    looked_at == path and (found is not some(file) or file.kind is not :file or file.size == 0)
+  })
+    or (any io.read_text(read, _) returned text {
+      read == path and any corrected_list.is_one(file) returned true { file.text == text }
+    })
+    or is_standard_stream(path) returned true
+}
+
+claim before io.save_or_print(out, _) { out is some(path) and was_free_to_write(path) }
+claim never uses files except [files.read, io.save_or_print]
+
 fn load_file(file: cli.File) -> sheet.File {
   sheet.File { name: file.text(), text: io.read_text(file.path()) }
 }
