@@ -372,3 +372,68 @@ test "a damaged carton that's still aboard takes up the room for its replacement
     expect shown.contains("No open container has room") != fits
   })
 }
+
+// One bed is ordered, and takes just a headboard and a hardware pack. `list` has its own header.
+fn with_plain_bed(list: Str, scans: Str, scene: fn()) {
+  with_files(Rows { order: "Bed,oak,1,240", listed: "", scans }, () => {
+    parts = "Bed,HEAD,1,yes,0.4\nBed,HW,1,no,0.01"
+    write_file("catalog.csv", "model,carton,quantity,has_finish,volume\n{parts}")
+    write_file("list.csv", list)
+    scene()
+  })
+}
+
+test "invisible characters don't hide the damaged column, or any other" with scenarios {
+  list = """
+    barcode,carton,finish,container,\u{feff}Damaged\u{200b},Damage notes
+    H1,HEAD,oak,C1,yes,crushed
+    H2,HEAD,oak,C1,,
+    P1,HW,,C1,no,scuffed
+    """
+  stdout = """
+    Complete: 0 of 1 ordered piece, worth 0.00 of 240.00.
+    Needs attention: 1 missing piece, 1 stranded carton.
+
+    Order
+      Piece       Price  Ordered  Complete  Short
+      Bed (oak)  240.00        1         0      1
+
+    Container C1: 0 complete pieces (1 carton loaded, 2 listed)
+      Stranded  Count  Barcodes
+      HW            1  P1
+
+    Load these to complete the most valuable pieces
+      Pieces          Worth  Container  Missing         Where they are
+      1 x Bed (oak)  240.00  C1         1 x HEAD (oak)  H2 not loaded
+
+    Differences from the packing list
+      Carton      Listed in  Now in      Barcodes
+      HEAD (oak)  C1         not loaded  H2
+
+    Written off as damaged
+      Carton      Count  Barcodes
+      HEAD (oak)      1  H1
+
+    """
+  with_plain_bed(list, "", () => {
+    scans = "{loads("H1,C1 P1,C1")}2027-01-07 08:02,H1,C1,unload"
+    write_file("scans.csv", "time,bar\u{2060}code,container,action\n{scans}")
+    expect run_command(command) == CommandResult { exit_code: 1, stdout }
+  })
+}
+
+test "a crushed headboard makes no bed, though its heading is slightly off" with scenarios {
+  (heading, exit_code) = each(("damaged\u{200b}", 1), ("Damaged?", 2))
+  list = "barcode,carton,finish,container,{heading}\nH1,HEAD,oak,C1,yes\nP1,HW,,C1,"
+  with_plain_bed(list, loads("H1,C1 P1,C1"), () => {
+    ran = run_command(command)
+    expect ran.exit_code == exit_code
+    if exit_code == 1 {
+      expect ran.stdout.starts_with("Complete: 0 of 1 ")
+    } else {
+      expect ran.stdout == "" and read_file("out.csv") is none
+      expect ran.stderr
+        == "whole-furniture: list.csv:1: there's a column \"Damaged?\", but none called \"damaged\"\n"
+    }
+  })
+}
