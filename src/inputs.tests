@@ -1,3 +1,4 @@
+import random
 import ./sheet { Mistake }
 
 fn scans_of(bodies: [Str]) -> List<Scan> {
@@ -106,6 +107,35 @@ test "anything else under damaged is refused, as is a second such column" {
   cell = each("crushed", "y", "1", "true")
   expect damage_in("A,HW,,,{cell}") fails Mistake { source: "p:2", .. }
   expect damage_in("A,HW,,,no,yes", "damaged,Damaged") fails Mistake { source: "p:1", .. }
+}
+
+// A heading that a person would read as being about damage.
+fn damage_heading(edit rng: random.Rng) -> Text {
+  marks = [" ", "?", "-", "_", ".", "1", "\u{200b}", "\u{200e}", "\u{ad}", "\u{feff}", "✓"]
+  words = ["damaged", "damage", "damages", "is damaged", "hỏng (damaged)"][rng.below(5)]
+  var heading = ""
+  for letter in words.chars {
+    heading.add(if rng.chance(0.5) { "{letter}".upper_ascii() } else { "{letter}" })
+    if rng.chance(0.15) { heading.add(marks[rng.below(marks.size)]) }
+  }
+
+  heading
+}
+
+test "a yes under any heading about damage writes the carton off, or the heading is refused" {
+  for seed in 0..1000 {
+    var rng = random.new(seed)
+    heading = damage_heading(edit rng)
+    found = damage_in("A,HW,,,yes", heading) catch mistake {
+      expect mistake.source == "p:1" and mistake.message.contains("\"{heading}\"")
+
+      // Beside the real column, it's only a note.
+      expect damage_in("A,HW,,,yes,no\nB,HW,,,no,yes", "{heading},damaged") == [false, true]
+      continue
+    }
+
+    expect found == [true]
+  }
 }
 
 test "the rest of a damaged carton's row is still checked" {

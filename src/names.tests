@@ -40,3 +40,22 @@ test "retyping every name in every file changes no count and no exit code" {
     expect counts(retyped) == counts(plain) and retyped.exits_with_0 == plain.exits_with_0
   }
 }
+
+fn retype_headings(edit file: File, edit rng: random.Rng) {
+  (header, some(rows)) = file.text.cut('\n') else panic("the header ends")
+  file.text =
+    "{header.split(',').map(heading => typist.retyped(heading, edit rng)).join(",")}\n{rows}"
+}
+
+test "retyping every heading in every file changes no answer" {
+  for seed in 0..300 {
+    var files = drawn.cramped_yard(seed).with_damage(0.15, seed).files(), rng = random.new(seed)
+    plain = drawn.run_files(files)
+    retype_headings(edit files.catalog, edit rng)
+    retype_headings(edit files.order, edit rng)
+    retype_headings(edit files.packing_list, edit rng)
+    for edit file in files.scans { retype_headings(edit file, edit rng) }
+    if edit files.containers is some(file) { retype_headings(edit file, edit rng) }
+    expect drawn.run_files(files) == plain
+  }
+}
