@@ -36,7 +36,7 @@ The inputs are CSV in UTF-8, with a header row. Columns can be in any order, and
 
 Names and barcodes match whatever their case, the kind or number of spaces between their words, and
 the way that an accent was typed, as in "hòe" and "hoè". Five invisible characters, such as the
-zero-width space, are ignored. NOTES.md has the exact rules.
+zero-width space, are ignored, in headings too. NOTES.md has the exact rules.
 
 Scan files may overlap, as two exports from one scanner do.
 
@@ -75,6 +75,10 @@ Once it's off the container, it needs no attention and isn't on the corrected li
 say that it's aboard, it takes up room and is reported as stranded, so the exit code is 1. It also has
 a row on the corrected list, and has to be marked again if that becomes the next run's packing list.
 
+A packing list with no `damaged` column is refused if a heading's letters contain "damage", as those of
+`Damaged?` do. Beside a real `damaged` column, such a heading is ignored. Other words, such as `broken`,
+and misspellings, such as `damged`, go unnoticed, and their cartons count as sound.
+
 ## Seals, space and the loading plan
 With `--containers`, the advice leaves sealed containers alone, adds only what there's room for, and
 sends each piece where most of its cartons are aboard or listed. NOTES.md has the exact rules. The
@@ -101,8 +105,7 @@ load no more worth. If that part runs out, some may remain, and there's no warni
 
 ## How sure it is
 Finding the files' rows and columns, reading their cells, matching names, printing the report and
-writing the CSV are only tested. The proofs and checks below go by what was read. So if the `damaged`
-heading is misspelled, or has an invisible character, its cartons count as sound, with no warning.
+writing the CSV are only tested. The proofs and checks below go by what was read.
 
 **Proved,** for runs that finish. No proof says that a run can't stop at a failed check.
 - **The scans.** Each row becomes one scan. They're put in time order, with ties in the order given.
@@ -164,5 +167,7 @@ heading is misspelled, or has an invisible character, its cartons count as sound
 - Matching names. On 500 drawn shipments, retyping every name changes no count and no exit code. Every
   pair of Vietnamese vowels is tried with every tone, and only the moved marks of "oa", "oe" and "uy"
   match.
+- Matching headings. On 300 drawn shipments, retyping every heading changes no answer. Each of 1,000
+  drawn headings about damage either writes its carton off or is refused.
 - Reading the catalog, the order, the packing list and the containers, saving the list, and reading it
   back as a packing list.

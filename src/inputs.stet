@@ -141,6 +141,13 @@ fn read_order(file: File, catalog: Catalog, edit spellings: Spellings) -> List<O
   order
 }
 
+// If a misspelled `damaged` column were ignored, its cartons would count as sound.
+fn check_damaged_heading(rows: Sheet) {
+  if rows.has_column("damaged") { return }
+  heading = rows.headings.first_where(heading => names.mentions(heading, "damage")) else return
+  fail rows.mistake("there's a column \"{heading}\", but none called \"damaged\"")
+}
+
 fn read_is_damaged(rows: Sheet) -> Bool {
   if not rows.has_column("damaged") or names.is_blank(rows.cell("damaged")) { return false }
   read_yes_or_no(rows, "damaged")
@@ -154,6 +161,7 @@ fn read_packing_list(file: File, catalog: Catalog, edit spellings: Spellings) ->
   }
 
   var rows = sheet.open(file, ["barcode", "carton", "finish", "container"], optional: ["damaged"])
+  check_damaged_heading(rows)
   var packing_list = PackingList()
   while rows.next() {
     barcode = rows.name("barcode", edit spellings)

@@ -6,7 +6,7 @@ fn is_invisible(c: Char) -> Bool { c is '\u{200b}'..='\u{200d}' | '\u{2060}' | '
 
 pub fn is_blank(cell: Str) -> Bool { cell.chars.all(c => c.is_space() or is_invisible(c)) }
 
-fn visible(cell: Str) -> Text {
+pub fn visible(cell: Str) -> Text {
   if cell.is_ascii() { cell } else { unicode.split_where(cell, is_invisible).join("") }
 }
 
@@ -36,4 +36,9 @@ pub fn key(cell: Str) -> Text {
   }
 
   folded
+}
+
+// Whether the cell's letters, taken alone, contain this lower-case word.
+pub fn mentions(cell: Str, word: Str) -> Bool {
+  unicode.split_where(key(cell), c => not unicode.is_letter(c)).join("").contains(word)
 }

@@ -14,8 +14,13 @@ pub type Spellings { first: Map<(Text, Text), Text> }
 
 pub fn Spellings.new() -> Spellings { Spellings { first: Map() } }
 
-// A cursor over a file's rows. `positions` says which of a row's `width` cells each column is.
-pub type Sheet { file_name: Str, reader: csv.Reader, positions: Map<Text, Size>, width: Size }
+// A cursor over a file's rows. `headings` are as typed, and `positions` says which each column is.
+pub type Sheet {
+  file_name: Str,
+  reader: csv.Reader,
+  pub readonly headings: List<Text>,
+  positions: Map<Text, Size>,
+}
 
 // The file may have other columns too, with any names, and they may be in any order.
 pub fn open(file: File, columns: [Str], optional: [Str] = []) -> Sheet {
@@ -34,14 +39,10 @@ const separators: List<csv.Separator> = [',', ';', '\t', '|']
 
 fn open_with(file: File, columns: [Str], optional: [Str], separator: csv.Separator) -> Sheet {
   reader = csv.reader(file.text, separator)
-  var rows = Sheet { file_name: file.name, reader, positions: Map(), width: 0 }
-  headings: List<Text> = if rows.skip_to_content() {
-    rows.reader.row.map(cell => unicode.name_key(cell))
-  } else {
-    []
-  }
+  var rows = Sheet { file_name: file.name, reader, headings: [], positions: Map() }
+  if rows.skip_to_content() { rows.headings = rows.reader.row }
 
-  rows.width = headings.size
+  headings = rows.headings.map(heading => unicode.name_key(names.visible(heading)))
   for column in columns + optional {
     at = headings.find_where(heading => heading == column) else {
       if optional.has(column) { continue }
@@ -74,7 +75,7 @@ fn Sheet.skip_to_content(edit self) -> Bool {
 // Moves to the next row of data, or returns false at the end.
 pub fn Sheet.next(edit self) -> Bool {
   if not @skip_to_content() { return false }
-  if @reader.row.size != @width {
+  if @reader.row.size != @headings.size {
     fail @mistake("a row has a different number of cells than the header")
   }
 
