@@ -437,3 +437,43 @@ test "a crushed headboard makes no bed, though its heading is slightly off" with
     }
   })
 }
+
+test "reusing the corrected list keeps a write-off" with scenarios {
+  list = "barcode,carton,finish,container,damaged\nH1,HEAD,oak,C1,yes\nP1,HW,,C1,"
+  with_plain_bed(list, loads("H1,C1 P1,C1"), () => {
+    first = run_command(command)
+    expect first.exit_code == 1 and first.stdout.starts_with("Complete: 0 of 1 ")
+
+    write_file("list.csv", read_file("out.csv") else panic("the list was written"))
+    expect run_command(command) == first
+  })
+}
+
+test "either a status or a damaged cell writes a carton off" with scenarios {
+  list = """
+    barcode,carton,finish,container,Status,damaged
+    H1,HEAD,oak,C1,DAMAGED,no
+    H2,HEAD,oak,C1,ordered,yes
+    H3,HEAD,oak,C1,not damaged,
+    P1,HW,,C1,,
+    """
+  stdout = """
+    Complete: 1 of 1 ordered piece, worth 240.00 of 240.00.
+
+    Order
+      Piece       Price  Ordered  Complete  Short
+      Bed (oak)  240.00        1         1      0
+
+    Container C1: 1 complete piece (2 cartons loaded, 2 listed)
+      Complete   On order  Extra
+      Bed (oak)         1      0
+
+    Written off as damaged
+      Carton      Count  Barcodes
+      HEAD (oak)      2  H1 H2
+
+    """
+  with_plain_bed(list, loads("H3,C1 P1,C1"), () => {
+    expect run_command(command) == CommandResult { exit_code: 0, stdout }
+  })
+}
