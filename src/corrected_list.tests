@@ -1,8 +1,10 @@
 import random
+import ./drawn
 import ./inputs
 import ./samples
 import ./sheet { File }
 import ./shipment
+import ./typist
 
 // Made of what a spreadsheet would run or change, of the marks that prevent it, and of gaps.
 fn awkward_name(edit rng: random.Rng) -> Text {
@@ -41,5 +43,25 @@ test "whatever the names, the corrected list reads back as the packing list that
     first = inputs.read(files)
     files.packing_list.text = csv_text(shipment.work_out(first, samples.plenty).assembly)
     expect inputs.read(files) == first
+  }
+}
+
+// A corrected list that's been made ready for reuse, by someone who also retypes its statuses.
+fn without_unknown_cartons(list: Str, edit rng: random.Rng) -> Text {
+  var lines = csv.rows(list, ',').filter(cells => cells[4] != "unknown")
+  for edit cells in lines { cells[4] = typist.retyped(cells[4], edit rng) }
+  lines.map(cells => cells.join(",")).join("\n")
+}
+
+test "a reused list says of each loaded carton what the packing list did, write-offs and all" {
+  for seed in 0..500 {
+    var files = drawn.yard(seed).with_damage(0.15, seed).files(), rng = random.new(seed)
+    assembly = shipment.work_out(inputs.read(files), samples.plenty).assembly
+    files.packing_list.text = without_unknown_cartons(csv_text(assembly), edit rng)
+    reused = inputs.read(files).packing_list
+    for carton in assembly.cartons {
+      expect reused.get(carton.barcode)?.kind == carton.listing?.kind
+      expect reused.get(carton.barcode)?.is_damaged == carton.listing?.is_damaged
+    }
   }
 }
