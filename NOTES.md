@@ -28,6 +28,7 @@
 14. Every damaged carton is under "Written off as damaged" exactly once.
 15. For accepted input with no damaged carton, the `damaged` column changes no answer.
 16. A run replaces a file only if it's empty or is a corrected list.
+17. A carton that's damaged on the corrected list is still written off when that list is reused.
 
 ## Other rules that a user would notice
 - Names, which are models, carton codes, finishes, containers and barcodes, match whatever their case,
@@ -95,6 +96,8 @@
 - A `damaged` cell is `yes` or `no`, in any case, and one that looks blank means no. Anything else is
   refused, as is a second such column. The rest of a damaged carton's row is checked like any other, so
   with `--containers` its container needs a row.
+- If a carton's `status` is `damaged`, its `damaged` cell isn't read, so even `crushed` is accepted there.
+  A second `status` column is refused.
 - A damaged carton isn't at hand for any container. What the sound ones can't supply is "to be found".
 - Wherever it is, it's left out of the differences and of its container's count of listed cartons. The
   container keeps its section even if that count is then 0.
@@ -102,8 +105,6 @@
   and finish. Rows and barcodes follow the order of the damaged cartons on the packing list.
 - Writing off needs no attention in itself, so it isn't in the summary and doesn't change the exit code.
   A damaged carton's scans are doubted like any other's.
-- The corrected list has no `damaged` column. If it's to be the next run's packing list, any damaged
-  carton on it has to be marked again.
 
 ### With `--containers`
 - A sealed container's pieces aren't counted first. If a sealed container and an open one each hold a

@@ -30,7 +30,7 @@ The inputs are CSV in UTF-8, with a header row. Columns can be in any order, and
 |-|-|-|
 | `--catalog` | `model,carton,quantity,has_finish` | One piece of this model takes this many cartons with this code. `has_finish` is `yes`, or `no` for something like a hardware pack. |
 | `--order` | `model,finish,quantity,price` | The buyer wants this many, at this price each, as in `240` or `275.50`. |
-| `--packing-list` | `barcode,carton,finish,container`, and optionally `damaged` | This one carton has this code and finish, and is meant for this container. `damaged` is `yes`, or else `no` or blank. |
+| `--packing-list` | `barcode,carton,finish,container`, and optionally `damaged` and `status` | This one carton has this code and finish, and is meant for this container. `damaged` is `yes`, or else `no` or blank. The only `status` that matters is `damaged`. |
 | `--containers`, optional | `container,capacity,sealed` | This container holds this many cubic metres. `sealed` is `yes` or `no`. |
 | scans, in one or more files | `time,barcode,container,action` | At a time such as `2027-01-07 14:30:05`, the carton was put in (`load`) or taken off (`unload`). |
 
@@ -49,6 +49,10 @@ missed if the scan that follows the early unload is a load into another containe
 The corrected list has a row for each loaded carton. The cartons of one piece share a `piece`
 number. `status` is `ordered`, `extra` (in a complete piece beyond the order), `stranded`,
 `unknown` (the barcode isn't on the packing list), or `damaged` (written off, but still aboard).
+
+The corrected list can be the next run's packing list, and keeps its write-offs. **But it knows nothing
+of cartons that weren't loaded,** sound or damaged. The advice then says that they're to be found, and
+they're `unknown` if they're loaded later. So keep to the full packing list until loading is over.
 
 `--out` only replaces a file that's empty, or whose header has all eight of the corrected list's columns,
 as it still does once a spreadsheet has saved it again in UTF-8. Any other file, or one that can't be
@@ -73,7 +77,8 @@ differences and of its container's count of listed cartons, and goes in a table 
 
 Once it's off the container, it needs no attention and isn't on the corrected list. While the scans
 say that it's aboard, it takes up room and is reported as stranded, so the exit code is 1. It also has
-a row on the corrected list, and has to be marked again if that becomes the next run's packing list.
+a row on the corrected list, with the status `damaged`. On any packing list, that status writes a carton
+off, whatever its `damaged` cell says.
 
 A packing list with no `damaged` column is refused if a heading's letters contain "damage", as those of
 `Damaged?` do. Beside a real `damaged` column, such a heading is ignored. Other words, such as `broken`,
@@ -170,4 +175,4 @@ writing the CSV are only tested. The proofs and checks below go by what was read
 - Matching headings. On 300 drawn shipments, retyping every heading changes no answer. Each of 1,000
   drawn headings about damage either writes its carton off or is refused.
 - Reading the catalog, the order, the packing list and the containers, saving the list, and reading it
-  back as a packing list.
+  back as a packing list. On 500 drawn shipments, that keeps each loaded carton's write-off.

@@ -148,7 +148,9 @@ fn check_damaged_heading(rows: Sheet) {
   fail rows.mistake("there's a column \"{heading}\", but none called \"damaged\"")
 }
 
+// A corrected list, which may come back as the packing list, has its write-offs under `status`.
 fn read_is_damaged(rows: Sheet) -> Bool {
+  if rows.has_column("status") and names.key(rows.cell("status")) == "damaged" { return true }
   if not rows.has_column("damaged") or names.is_blank(rows.cell("damaged")) { return false }
   read_yes_or_no(rows, "damaged")
 }
@@ -160,7 +162,8 @@ fn read_packing_list(file: File, catalog: Catalog, edit spellings: Spellings) ->
     for part in parts { has_finish_by_code[part.code] = part.has_finish }
   }
 
-  var rows = sheet.open(file, ["barcode", "carton", "finish", "container"], optional: ["damaged"])
+  var rows =
+    sheet.open(file, ["barcode", "carton", "finish", "container"], optional: ["damaged", "status"])
   check_damaged_heading(rows)
   var packing_list = PackingList()
   while rows.next() {

@@ -109,6 +109,22 @@ test "anything else under damaged is refused, as is a second such column" {
   expect damage_in("A,HW,,,no,yes", "damaged,Damaged") fails Mistake { source: "p:1", .. }
 }
 
+test "a status of damaged writes a carton off, whatever its damaged cell says" {
+  expect damage_in("A,HW,,,Damaged,{each("yes", "no", "", "crushed")}", "status,damaged") == [true]
+}
+
+test "any other status changes nothing" {
+  status = each("", "ordered", "not damaged", "damage", "dam aged", "yes")
+  expect damage_in("A,HW,,,{status}", "status") == [false]
+  expect damage_in("A,HW,,,{status},no\nB,HW,,,{status},yes", "status,damaged") == [false, true]
+  expect damage_in("A,HW,,,{status},crushed", "status,damaged") fails Mistake { source: "p:2", .. }
+}
+
+test "a status column can't be given twice, and doesn't excuse a misspelled damaged column" {
+  headings = each("status,Status", "status,sta\u{200b}tus", "status,Damaged?")
+  expect damage_in("A,HW,,,ordered,", headings) fails Mistake { source: "p:1", .. }
+}
+
 // A heading that a person would read as being about damage.
 fn damage_heading(edit rng: random.Rng) -> Text {
   marks = [" ", "?", "-", "_", ".", "1", "\u{200b}", "\u{200e}", "\u{ad}", "\u{feff}", "✓"]
