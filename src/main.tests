@@ -431,6 +431,21 @@ test "an early unload is settled by scanning off and on again, or by a load else
   })
 }
 
+test "ditto marks in a notes column don't swallow an unload" with scenarios {
+  scans = """
+    time,barcode,container,action,note
+    2027-01-07 08:00,A,C1,load,wet
+    2027-01-07 08:01,B,C1,load,"
+    2027-01-07 09:00,A,C1,unload,"
+    """
+  with_scans("", () => {
+    write_file("scans", scans)
+    stderr = "whole-furniture: scans:3: a cell may have swallowed another row, so look for a stray \" or a ditto mark\n"
+    expect run_command(command) == CommandResult { exit_code: 2, stderr }
+    expect read_file("out") is none
+  })
+}
+
 fn two_complete(piece: Str, container: Str) -> CommandResult {
   width = piece.char_count()
   stdout = """
