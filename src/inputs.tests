@@ -32,6 +32,46 @@ test "a scan that can't be read is refused" {
   expect scans_of([row]) fails Mistake { source: "s:2", .. }
 }
 
+fn scans_in(lines: [List<Text>], separator: Str, line_end: Str = "\n") -> List<Scan> {
+  var spellings = Spellings.new()
+  text = lines.map(cells => cells.join(separator)).join(line_end)
+  read_scans([File { name: "s", text }], edit spellings)
+}
+
+// The cells of a header and a few scans, with up to two more columns, in any order.
+fn drawn_scan_lines(edit rng: random.Rng) -> List<List<Text>> {
+  var columns: List<(Text, Text)> = [
+    ("time", "2027-01-07 08:00"),
+    ("barcode", "A"),
+    ("container", "C1"),
+    ("action", "load"),
+  ]
+  columns.grow_by(rng.below(3), ("note", "wet"))
+  rng.shuffle(edit columns)
+  [columns.map(column => column.0)]
+    + List.filled(rng.between(2, 6), columns.map(column => column.1))
+}
+
+test "wherever a column has ditto marks, every line is a scan or the file is refused" {
+  separator = each(",", ";", "\t", "|")
+  line_end = each("\n", "\r\n")
+  for seed in 0..500 {
+    var rng = random.new(seed)
+    var lines = drawn_scan_lines(edit rng)
+    column = rng.below(lines[0].size)
+    for edit cells in lines {
+      if rng.chance(0.3) { cells[column] = "\"" }
+    }
+
+    scans = scans_in(lines, separator, line_end) catch _ {
+      expect lines.any(cells => cells.has("\""))
+      continue
+    }
+
+    expect scans.size == lines.size - 1
+  }
+}
+
 const bed_catalog = "Bed,HEAD,1,yes\nBed,HW,2,no\nFrame,STEEL,1,no"
 
 fn read_rows(catalog: Str = bed_catalog, order: Str = "", packing_list: Str = "") -> Inputs {
