@@ -65,6 +65,7 @@
   is one of the inputs. So is a price with three decimals, since 12.500 may mean 12,500.
 - For `--out`, a file is empty only if it has no bytes. A list can't be read, and so is kept, if any of
   it isn't UTF-8, or it has one of its eight columns twice. Its rows aren't otherwise looked at.
+- A scan file's header is checked for a swallowed row too. The line given is where the cell's row begins.
 - When shared cartons run short, they go to the pieces that are worth the most on the order, even if
   cheaper pieces would be more numerous. The search for those may stop early, with a warning.
 - The order may have several lines for one product, and a price may be 0. Between choices of equal

@@ -40,6 +40,11 @@ zero-width space, are ignored, in headings too. NOTES.md has the exact rules.
 
 Scan files may overlap, as two exports from one scanner do.
 
+In CSV, two lone `"`, such as ditto marks, make one cell of all that's between them. So a scan file is
+refused if a cell has both a line break and enough of the file's separators for a whole row, which is one
+fewer than its columns. Other cells may have several lines. The other files aren't checked for this, so
+ditto marks there can still hide a row, with no warning.
+
 If a carton is scanned off a container before it's loaded there, it counts as aboard, and the report
 warns that a clock may be wrong. Scanning it off and on again settles that, once any time in the
 future has been corrected in its file. A wrong clock goes unnoticed if the scans still tell a
@@ -169,6 +174,7 @@ writing the CSV are only tested. The proofs and checks below go by what was read
   code as deleting their rows, on 1,000 drawn shipments. The tests of the report's text and against the
   slow model of `--containers` also run with damaged cartons, loaded or not.
 - That excerpts of a scan file, given with it in any order, change no count and no doubt.
+- That ditto marks in a column of a scan file lose no scan without a refusal, on 4,000 drawn files.
 - Matching names. On 500 drawn shipments, retyping every name changes no count and no exit code. Every
   pair of Vietnamese vowels is tried with every tone, and only the moved marks of "oa", "oe" and "uy"
   match.

@@ -284,6 +284,7 @@ fn read_scans(files: [File], edit spellings: Spellings) -> List<Scan> {
     invariant has_read(done, scans) and sheet.open.calls.size == done
 
     var rows = sheet.open(file, ["time", "barcode", "container", "action"])
+    rows.refuse_swallowed_rows()
     while rows.next() {
       invariant has_read(done, scans)
 

@@ -72,6 +72,23 @@ test "wherever a column has ditto marks, every line is a scan or the file is ref
   }
 }
 
+test "a scan's note is refused only if it has a line break and a whole row's separators" {
+  separator = each(",", ";", "\t", "|")
+  inside = each(",", ";", "\t", "|")
+  count = each(3, 4, 5)
+  line_break = each("", "\n", "\r\n", "\r")
+  lines: List<List<Text>> = [
+    ["time", "barcode", "container", "action", "note"],
+    ["2027-01-07 08:00", "A", "C1", "load", "\"{line_break}{inside.repeat(count)}\""],
+  ]
+
+  if inside == separator and count >= 4 and line_break != "" {
+    expect scans_in(lines, separator) fails Mistake { source: "s:2", .. }
+  } else {
+    expect scans_in(lines, separator).size == 1
+  }
+}
+
 const bed_catalog = "Bed,HEAD,1,yes\nBed,HW,2,no\nFrame,STEEL,1,no"
 
 fn read_rows(catalog: Str = bed_catalog, order: Str = "", packing_list: Str = "") -> Inputs {
@@ -100,6 +117,12 @@ test "names are matched across files, however they're typed" {
     == Listing { kind: Kind { code: "HEAD", finish: "Oak" }, container: "C1" }
   expect found.packing_list.get("2")
     == Listing { kind: Kind { code: "Samples", finish: "" }, container: "" }
+}
+
+test "a cell of the other files may have line breaks and any number of separators" {
+  name = "\"a,b,c,\nd,e,f\""
+  found = read_rows("{name},{name},1,no", "{name},,1,240", "A,{name},,C1")
+  expect found.order.size == 1 and found.packing_list.size == 1
 }
 
 test "a wrong row in the catalog is refused" {

@@ -18,8 +18,10 @@ pub fn Spellings.new() -> Spellings { Spellings { first: Map() } }
 pub type Sheet {
   file_name: Str,
   reader: csv.Reader,
+  separator: csv.Separator,
   pub readonly headings: List<Text>,
   positions: Map<Text, Size>,
+  refuses_swallowed_rows: Bool = false,
 }
 
 // The file may have other columns too, with any names, and they may be in any order.
@@ -39,7 +41,7 @@ const separators: List<csv.Separator> = [',', ';', '\t', '|']
 
 fn open_with(file: File, columns: [Str], optional: [Str], separator: csv.Separator) -> Sheet {
   reader = csv.reader(file.text, separator)
-  var rows = Sheet { file_name: file.name, reader, headings: [], positions: Map() }
+  var rows = Sheet { file_name: file.name, reader, separator, headings: [], positions: Map() }
   if rows.skip_to_content() { rows.headings = rows.reader.row }
 
   headings = rows.headings.map(heading => unicode.name_key(names.visible(heading)))
@@ -60,6 +62,22 @@ fn open_with(file: File, columns: [Str], optional: [Str], separator: csv.Separat
   rows
 }
 
+// Two lone quotes, such as ditto marks, make one cell of everything between them. After this call,
+// a cell that could hold a whole row is a mistake, in the current row or any later one.
+pub fn Sheet.refuse_swallowed_rows(edit self) {
+  @refuses_swallowed_rows = true
+  @check_for_swallowed_row()
+}
+
+fn Sheet.check_for_swallowed_row(self) {
+  for cell in @reader.row {
+    has_line_break = cell.has('\n') or cell.has('\r')
+    if has_line_break and cell.bytes.count(byte => byte == @separator) >= @headings.size - 1 {
+      fail @mistake("a cell may have swallowed another row, so look for a stray \" or a ditto mark")
+    }
+  }
+}
+
 // Moves to the next row that has anything in it, or returns false at the end.
 fn Sheet.skip_to_content(edit self) -> Bool {
   loop {
@@ -68,6 +86,7 @@ fn Sheet.skip_to_content(edit self) -> Bool {
     }
 
     if not has_row { return false }
+    if @refuses_swallowed_rows { @check_for_swallowed_row() }
     if @reader.row.any(cell => not names.is_blank(cell)) { return true }
   }
 }
