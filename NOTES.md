@@ -1,10 +1,7 @@
 # Notes
 
 ## Open questions about the spec
-- **What should become of a damaged carton that's still aboard?** The ticket on damaged cartons leaves
-  them off the corrected list, but SPEC.md and rule 4 put every loaded carton on it. So until it's scanned
-  off, it keeps its row, with the status `damaged`, and takes up room (rule 10). Its container holds more
-  than the order, so it also counts as loaded and stranded, and the exit code is 1. Should that be 0?
+None.
 
 ## Rules that must always hold
 1. A piece counts only when all of its cartons are in one container and their finishes match.
@@ -29,6 +26,8 @@
 15. For accepted input with no damaged carton, the `damaged` column changes no answer.
 16. A run replaces a file only if it's empty or is a corrected list.
 17. A carton that's damaged on the corrected list is still written off when that list is reused.
+18. A damaged carton that's aboard keeps its row on the corrected list, takes up room, counts as
+    stranded and gives exit 1.
 
 ## Other rules that a user would notice
 - Names, which are models, carton codes, finishes, containers and barcodes, match whatever their case,
