@@ -477,3 +477,115 @@ test "either a status or a damaged cell writes a carton off" with scenarios {
     expect run_command(command) == CommandResult { exit_code: 0, stdout }
   })
 }
+
+test "the report says that a damaged carton is still aboard" with scenarios {
+  list = """
+    \u{feff}container,barcode,carton,finish,status,piece,model,listed_container
+    C1,H1,HEAD,oak,damaged,,,C1
+    C1,P1,HW,,stranded,,,C1
+    """
+  stdout = """
+    Complete: 0 of 1 ordered piece, worth 0.00 of 240.00.
+    Needs attention: 1 missing piece, 2 stranded cartons (1 damaged).
+
+    Order
+      Piece       Price  Ordered  Complete  Short
+      Bed (oak)  240.00        1         0      1
+
+    Container C1: 0 complete pieces (2 cartons loaded, 1 listed)
+      Stranded    Count  Barcodes
+      HEAD (oak)      1  H1
+      HW              1  P1
+
+    These pieces need cartons that the packing list can't supply
+      Pieces          Worth  Container  Missing         Where they are
+      1 x Bed (oak)  240.00  C1         1 x HEAD (oak)  1 to be found
+
+    Written off as damaged
+      Carton      Count  Barcodes
+      HEAD (oak)      1  H1
+
+    Damaged cartons still aboard
+      Container  Carton      Barcodes
+      C1         HEAD (oak)  H1
+
+    """
+  with_plain_bed(list, loads("H1,C1 P1,C1"), () => {
+    expect run_command(command) == CommandResult { exit_code: 1, stdout }
+  })
+}
+
+test "damaged cartons are shown where they are now, sealed or not, in the list's order"
+    with scenarios {
+  list = """
+    barcode,carton,finish,container,damaged
+    P9,HW,,C1,yes
+    H4,HEAD,oak,C1,yes
+    P2,HW,,C1,yes
+    H1,HEAD,oak,C1,yes
+    H 3,HEAD,oak,C2,yes
+    H2,HEAD,oak,C1,
+    P1,HW,,C1,
+    """
+  scans = """
+    2027-01-07 08:00,H1,C1,load
+    2027-01-07 08:01,P1,C1,load
+    2027-01-07 08:02,P2,C1,load
+    2027-01-07 08:03,H 3,C2,load
+    2027-01-07 08:04,H4,C1,load
+    2027-01-07 08:05,H4,C2,load
+    2027-01-07 08:06,P9,C1,load
+    2027-01-07 08:07,P9,C1,unload
+    """
+  stdout = """
+    Complete: 0 of 1 ordered piece, worth 0.00 of 240.00.
+    Needs attention: 1 missing piece, 5 stranded cartons (4 damaged), 1 doubtful scan.
+
+    Order
+      Piece       Price  Ordered  Complete  Short
+      Bed (oak)  240.00        1         0      1
+
+    Space in cubic metres
+      Container  Sealed  Capacity  Loaded  To load
+      C1         no         0.500   0.420    0.000
+      C2         yes       28.000   0.800    0.000
+
+    Container C1: 0 complete pieces (3 cartons loaded, 2 listed)
+      Stranded    Count  Barcodes
+      HEAD (oak)      1  H1
+      HW              2  P1 P2
+
+    Container C2: 0 complete pieces (2 cartons loaded, 0 listed)
+      Stranded    Count  Barcodes
+      HEAD (oak)      2  "H 3" H4
+
+    No open container has room for these
+      Pieces          Worth
+      1 x Bed (oak)  240.00
+
+    Differences from the packing list
+      Carton      Listed in  Now in      Barcodes
+      HEAD (oak)  C1         not loaded  H2
+
+    Written off as damaged
+      Carton      Count  Barcodes
+      HW              2  P9 P2
+      HEAD (oak)      3  H4 H1 "H 3"
+
+    Damaged cartons still aboard
+      Container  Carton      Barcodes
+      C2         HEAD (oak)  H4 "H 3"
+      C1         HW          P2
+      C1         HEAD (oak)  H1
+
+    Doubtful scans
+      Barcode  Scan         Problem
+      H4       scans.csv:7  loaded into C2, but never scanned off C1
+
+    """
+  with_plain_bed(list, scans, () => {
+    write_file("containers.csv", "container,capacity,sealed\nC1,0.5,no\nC2,28,yes")
+    expect run_command("{command} --containers containers.csv")
+      == CommandResult { exit_code: 1, stdout }
+  })
+}
