@@ -53,6 +53,16 @@ fn check_damaged(shown: Printout, yard: Yard) {
       .map((kind, same) => [kind, "{same.size}"] + same.map(carton => carton.barcode))
 }
 
+fn check_damaged_aboard(shown: Printout, yard: Yard) {
+  aboard = yard.cartons.filter(carton => carton.is_damaged and carton.now_in != "")
+  title = "Damaged cartons still aboard"
+  expect shown.table_under(title).map(cells => cells[..2] + barcodes_in(cells[2]))
+    == aboard
+      .group_by(carton => (carton.now_in, name(carton.code, carton.finish)))
+      .map((row, same) => [row.0, row.1] + same.map(carton => carton.barcode))
+  expect shown.titles(title).is_empty() == aboard.is_empty()
+}
+
 fn check_containers(shown: Printout, yard: Yard) {
   names = Set.of(yard.cartons.flat_map(carton => [carton.listed_in, carton.now_in]))
     .keys()
@@ -146,10 +156,12 @@ fn totals(shown: Printout) -> List<Int> {
 fn check_attention(shown: Printout, yard: Yard) {
   pieces = pieces_on(shown.rows, yard)
   ordered = pieces.count(piece => piece.status == "ordered")
+  damaged = shown.rows.count(row => row.status == "damaged")
   problems = [
     (yard.order.sum(line => line.quantity) - ordered).with_noun("missing piece"),
     pieces.count(piece => piece.status == "extra").with_noun("extra piece"),
-    shown.rows.count(row => row.piece is none).with_noun("stranded carton"),
+    shown.rows.count(row => row.piece is none).with_noun("stranded carton")
+      + if damaged == 0 { "" } else { " ({damaged} damaged)" },
   ].filter(problem => not problem.starts_with("0 "))
 
   expect shown.exits_with_0 == problems.is_empty()
@@ -164,6 +176,7 @@ test "the report agrees with the corrected list, and that with the cartons" {
     shown = yard.run()
     check_rows(shown, yard)
     check_damaged(shown, yard)
+    check_damaged_aboard(shown, yard)
     check_containers(shown, yard)
     check_differences(shown, yard)
     check_order(shown, yard)
