@@ -28,6 +28,8 @@ None.
 17. A carton that's damaged on the corrected list is still written off when that list is reused.
 18. A damaged carton that's aboard keeps its row on the corrected list, takes up room, counts as
     stranded and gives exit 1.
+19. Every damaged carton that's aboard is under "Damaged cartons still aboard" exactly once, under the
+    container that holds it, and no other carton is.
 
 ## Other rules that a user would notice
 - Names, which are models, carton codes, finishes, containers and barcodes, match whatever their case,
@@ -103,8 +105,10 @@ None.
   container keeps its section even if that count is then 0.
 - "Written off as damaged" comes between the differences and the doubtful scans, with a row for each code
   and finish. Rows and barcodes follow the order of the damaged cartons on the packing list.
-- Writing off needs no attention in itself, so it isn't in the summary and doesn't change the exit code.
-  A damaged carton's scans are doubted like any other's.
+- "Damaged cartons still aboard" comes straight after it, with a row for each container, code and finish.
+  Its order is that of just those cartons on the packing list.
+- A damaged carton that isn't aboard needs no attention, so it isn't in the summary and doesn't change
+  the exit code. A damaged carton's scans are doubted like any other's.
 
 ### With `--containers`
 - A sealed container's pieces aren't counted first. If a sealed container and an open one each hold a

@@ -85,6 +85,13 @@ say that it's aboard, it takes up room and is reported as stranded, so the exit 
 a row on the corrected list, with the status `damaged`. On any packing list, that status writes a carton
 off, whatever its `damaged` cell says.
 
+So that none is sealed in, the summary counts those that are aboard, as in "2 stranded cartons
+(1 damaged)", and another table says where they are. It includes containers that are already sealed.
+
+    Damaged cartons still aboard
+      Container  Carton       Barcodes
+      C1         RAILS (oak)  R1
+
 A packing list with no `damaged` column is refused if a heading's letters contain "damage", as those of
 `Damaged?` do. Beside a real `damaged` column, such a heading is ignored. Other words, such as `broken`,
 and misspellings, such as `damged`, go unnoticed, and their cartons count as sound.

@@ -329,7 +329,7 @@ test "a damaged carton stays on the corrected list, and stranded, until it's sca
 
   stdout = """
     Complete: 1 of 1 ordered piece, worth 200.00 of 200.00.
-    Needs attention: 1 stranded carton.
+    Needs attention: 1 stranded carton (1 damaged).
 
     Order
       Piece       Price  Ordered  Complete  Short
@@ -344,6 +344,10 @@ test "a damaged carton stays on the corrected list, and stranded, until it's sca
     Written off as damaged
       Carton      Count  Barcodes
       HEAD (oak)      1  H1
+
+    Damaged cartons still aboard
+      Container  Carton      Barcodes
+      C1         HEAD (oak)  H1
 
     """
   with_files(rows, () => {

@@ -3,15 +3,16 @@ import printf
 import unicode { Align }
 import ./assembly { Assembly }
 import ./furniture { Kind, Listing, Money, OrderLine, PackingList, Product }
-import ./loading { DoubtfulScan }
+import ./loading { DoubtfulScan, Positions }
 import ./shipment { Shipment }
 import ./space { CubicMetres, Space }
 import ./top_up { Completion, Missing }
 
 pub fn text(shipment: Shipment, packing_list: PackingList, space: Space?) -> Text {
   assembly = shipment.assembly
+  damaged = damaged_aboard(packing_list, shipment.positions)
   sections = [
-    summary(shipment),
+    summary(shipment, damaged.values().sum(barcodes => barcodes.size)),
     order_section(assembly),
     space.map(given => space_section(shipment, given)) else "",
   ]
@@ -28,8 +29,9 @@ pub fn text(shipment: Shipment, packing_list: PackingList, space: Space?) -> Tex
         assembly,
       ),
       no_room_section(shipment),
-      differences_section(assembly, packing_list),
+      differences_section(shipment, packing_list),
       written_off_section(packing_list),
+      damaged_aboard_section(damaged),
       doubts_section(shipment.doubts),
     ]
 
@@ -68,7 +70,8 @@ fn barcode_list(barcodes: [Text]) -> Text {
     .join(" ")
 }
 
-fn summary(shipment: Shipment) -> Text {
+// `damaged` is how many of the stranded cartons are damaged.
+fn summary(shipment: Shipment, damaged: Int) -> Text {
   assembly = shipment.assembly
   var worth: Money = 0, full_worth: Money = 0
   for at, line in assembly.order {
@@ -79,17 +82,17 @@ fn summary(shipment: Shipment) -> Text {
   complete = assembly.shipped.sum()
   ordered = assembly.order.sum(line => Int(line.quantity))
   var lines = "Complete: {complete.with_commas()} of {ordered.with_noun("ordered piece")}, worth {money(worth)} of {money(full_worth)}.\n"
+  damage: Text = if damaged == 0 { "" } else { " ({damaged.with_commas()} damaged)" }
   problems = [
-    (ordered - complete, "missing piece"),
-    (assembly.pieces.size - complete, "extra piece"),
-    (assembly.stranded().size, "stranded carton"),
-    (shipment.doubts.size, "doubtful scan"),
-  ].filter(((count, _)) => count > 0)
+    (ordered - complete, "missing piece", ""),
+    (assembly.pieces.size - complete, "extra piece", ""),
+    (assembly.stranded().size, "stranded carton", damage[..]),
+    (shipment.doubts.size, "doubtful scan", ""),
+  ].filter(((count, _, _)) => count > 0)
 
   if not problems.is_empty() {
-    lines.add(
-      "Needs attention: {problems.map(((count, noun)) => count.with_noun(noun)).join(", ")}.\n"
-    )
+    phrases = problems.map(((count, noun, remark)) => count.with_noun(noun) + remark)
+    lines.add("Needs attention: {phrases.join(", ")}.\n")
   }
 
   if not shipment.is_best {
@@ -238,11 +241,10 @@ fn no_room_section(shipment: Shipment) -> Text {
   section("No open container has room for these", ["Pieces", "Worth"], rows, [:left, :right])
 }
 
-fn differences_section(assembly: Assembly, packing_list: PackingList) -> Text {
+fn differences_section(shipment: Shipment, packing_list: PackingList) -> Text {
   // The keys are the rows, apart from their barcodes.
-  var groups = Map<List<Text>, List<Text>>(), positions = Map<Text, Text>()
-  for carton in assembly.cartons {
-    positions[carton.barcode] = carton.container
+  var groups = Map<List<Text>, List<Text>>()
+  for carton in shipment.assembly.cartons {
     if carton.listing is none {
       groups.get_or_insert(["unknown", "not listed", carton.container], []).push(carton.barcode)
     }
@@ -250,7 +252,7 @@ fn differences_section(assembly: Assembly, packing_list: PackingList) -> Text {
 
   for barcode, listing in packing_list {
     if listing.is_damaged { continue }
-    position = positions.get(barcode)
+    position = shipment.positions.get(barcode)
     if position is some(container)
         and (listing.container.is_empty() or listing.container == container) {
       continue
@@ -313,6 +315,29 @@ fn written_off_section(packing_list: PackingList) -> Text {
   }
 
   section("Written off as damaged", ["Carton", "Count", "Barcodes"], rows, [:left, :right])
+}
+
+// The barcodes of the damaged cartons that are aboard, by their container and kind.
+type DamagedAboard = Map<(Text, Kind), List<Text>>
+
+fn damaged_aboard(packing_list: PackingList, positions: Positions) -> DamagedAboard {
+  var found = DamagedAboard()
+  for barcode, listing in packing_list {
+    if listing.is_damaged and positions.get(barcode) is some(container) {
+      found.get_or_insert((container, listing.kind), []).push(barcode)
+    }
+  }
+
+  found
+}
+
+fn damaged_aboard_section(damaged: DamagedAboard) -> Text {
+  var rows = List<List<Text>>()
+  for (container, kind), barcodes in damaged {
+    rows.push([container, kind_name(kind), barcode_list(barcodes)])
+  }
+
+  section("Damaged cartons still aboard", ["Container", "Carton", "Barcodes"], rows)
 }
 
 fn explanation(found: DoubtfulScan) -> Text {

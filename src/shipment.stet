@@ -13,7 +13,13 @@ import ./search { Budget }
 import ./top_up { TopUp }
 
 // `is_best` is false if the budget ran out, and the cartons might be shared out better.
-pub data Shipment { assembly: Assembly, top_up: TopUp, doubts: List<DoubtfulScan>, is_best: Bool }
+pub data Shipment {
+  positions: Positions,
+  assembly: Assembly,
+  top_up: TopUp,
+  doubts: List<DoubtfulScan>,
+  is_best: Bool,
+}
 
 // The containers hold the whole order and nothing else, and no scan is in doubt.
 pub spec fn Shipment.needs_no_attention(self) -> Bool {
@@ -110,10 +116,11 @@ pub fn work_out(given: Inputs, budget: Budget) -> Shipment {
       and overloads_nothing(completions, result.assembly.cartons, space)
   }
 
-  cartons = loaded_cartons(given.packing_list, loading.replay(given.scans))
+  positions = loading.replay(given.scans)
+  cartons = loaded_cartons(given.packing_list, positions)
   var assembly = Assembly.new(given.order, cartons)
   is_best = pieces.assemble(edit assembly, given.catalog, budget)
   planned = top_up.plan(assembly, given.packing_list, budget, given.space)
   doubts = loading.doubtful_scans(given.scans)
-  Shipment { assembly, doubts, is_best: is_best and planned.is_best, top_up: planned }
+  Shipment { positions, assembly, doubts, is_best: is_best and planned.is_best, top_up: planned }
 }

@@ -134,9 +134,14 @@ write(
 )
 ran = run()
 assert ran.returncode == 1 and ran.stderr == "", ran.stderr
-advice, written_off = ran.stdout[ran.stdout.index("Load these") :].split("Written off as damaged")
+advice, written_off, still_aboard = re.split(
+    "Written off as damaged|Damaged cartons still aboard", ran.stdout[ran.stdout.index("Load these") :]
+)
 assert damaged.isdisjoint(re.findall(r"V\d+", advice))
 assert sorted(re.findall(r"V\d+", written_off)) == sorted(damaged)
+named = [(key, line.split()[0]) for line in still_aboard.splitlines() for key in re.findall(r"V\d+", line)]
+assert sorted(named) == sorted((key, aboard[key]) for key in damaged & aboard.keys())
+assert f" stranded cartons ({len(named):,} damaged)" in ran.stdout.splitlines()[1]
 
 with open("out.csv", newline="", encoding="utf-8-sig") as file:
     rows = list(csv.DictReader(file))
