@@ -321,8 +321,36 @@ fn written_off_section(packing_list: PackingList) -> Text {
 type DamagedAboard = Map<(Text, Kind), List<Text>>
 
 fn damaged_aboard(packing_list: PackingList, positions: Positions) -> DamagedAboard {
+  // Each is there once, under its own container and kind, and no other carton is.
+  claim every barcode, listing in packing_list {
+    if listing.is_damaged and positions.get(barcode) is some(container) {
+      result.has((container, listing.kind))
+    }
+  }
+
+  claim every (container, kind), barcodes in result {
+    every barcode: Text {
+      belongs =
+        is_damaged_of(kind, packing_list.get(barcode)) and positions.get(barcode) == container
+      barcodes.count_of(barcode) == if belongs { 1 } else { 0 }
+    }
+  }
+
   var found = DamagedAboard()
   for barcode, listing in packing_list {
+    invariant every other, it in packing_list {
+      if it.is_damaged and not _rest.has(other) and positions.get(other) is some(container) {
+        found.has((container, it.kind))
+      }
+    }
+
+    invariant every (container, kind), barcodes in found {
+      every other: Text {
+        belongs = is_damaged_of(kind, packing_list.get(other)) and positions.get(other) == container
+        barcodes.count_of(other) == if belongs and not _rest.has(other) { 1 } else { 0 }
+      }
+    }
+
     if listing.is_damaged and positions.get(barcode) is some(container) {
       found.get_or_insert((container, listing.kind), []).push(barcode)
     }

@@ -62,6 +62,9 @@ pub fn work_out(given: Inputs, budget: Budget) -> Shipment {
   proved require is_in_time_order(given.scans)
   claim result.assembly.order == given.order
   claim lists_open_doubts(result.doubts, given.scans)
+  claim every barcode: Text {
+    result.positions.get(barcode) == position_after(given.scans, barcode)
+  }
 
   // Each carton is what the packing list says, and where the scans say.
   claim every carton in result.assembly.cartons {
