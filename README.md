@@ -140,7 +140,12 @@ writing the CSV are only tested. The proofs and checks below go by what was read
   advice says. No carton is relied on twice, or taken from an ordered piece. It isn't proved that "to
   be found" and "no room" are said only when they have to be.
 - **Damaged cartons.** The advice never fetches one, or counts on one that's aboard. Each is written
-  off exactly once, under its own code and finish, and no sound carton is written off.
+  off exactly once, under its own code and finish, and no sound carton is written off. Each that's
+  aboard is among the "Damaged cartons still aboard" exactly once, under the container that holds it,
+  and no other carton is. Those rows' order, and the count in the summary, are only tested.
+- **The file at `--out`.** The list is only written after the run has found that file to be missing,
+  empty, not a regular file, a standard stream or a corrected list. Recognizing the last two is only
+  tested. A file that another program puts there during the run isn't noticed.
 - **Doubtful scans.** A scan that repeats a carton's previous one is a second beep, however much later
   it comes. src/doubt_rules.stet has the exact rule, from which these follow:
   - A carton is in doubt if it counts as aboard although its last scan was an unload.
@@ -175,8 +180,9 @@ writing the CSV are only tested. The proofs and checks below go by what was read
   follow the printed advice on 1,000.
 - That `--containers` changes no count, no exit code and nothing in the corrected list.
 - The report's text. On 1,000 drawn shipments, each with its own catalog, its totals, containers,
-  stranded barcodes and differences are compared with the corrected list. The advice is then followed
-  as it's printed, and a second run has to find at least the promised worth, and then the whole order.
+  stranded barcodes and differences are compared with the corrected list, and its tables of damaged
+  cartons with the shipment. The advice is then followed as it's printed, and a second run has to find
+  at least the promised worth, and then the whole order.
 - That writing off cartons that aren't loaded gives the same counts, advice, corrected list and exit
   code as deleting their rows, on 1,000 drawn shipments. The tests of the report's text and against the
   slow model of `--containers` also run with damaged cartons, loaded or not.
@@ -189,3 +195,4 @@ writing the CSV are only tested. The proofs and checks below go by what was read
   drawn headings about damage either writes its carton off or is refused.
 - Reading the catalog, the order, the packing list and the containers, saving the list, and reading it
   back as a packing list. On 500 drawn shipments, that keeps each loaded carton's write-off.
+- That a write that fails, is killed or loses power leaves the old corrected list or the new one, whole.
