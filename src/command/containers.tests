@@ -1,62 +1,45 @@
-// These tests run the real main with --containers, and compare all that it prints.
+// The command with --containers: seals, room, and where each piece is sent.
 import server/scenarios { CommandResult, read_file, run_command, write_file }
-import ./main
-import ./printout
+import ../printout
+import ./setup {
+  Files, beds_and_wardrobes, command_with_containers, containers_of, list_of, loads_of, order_of,
+  with_files,
+}
 
-const catalog = """
-  model,carton,quantity,has_finish,volume
-  Bed,HEAD,1,yes,0.3
-  Bed,RAILS,1,yes,0.1
-  Bed,HW,1,no,0.005
-  Wardrobe,BODY,2,yes,0.4
-  Wardrobe,DOORS,1,yes,0.25
-  Wardrobe,HW,1,no,0.005
-  """
-
-const command =
-  "--catalog catalog --order order --packing-list list --out out --containers containers scans"
-
-// The rows of each file, with spaces between them.
-data Rows { order: Text, listed: Text, containers: Text, loaded: Text }
-
-fn with_files(rows: Rows, scene: fn()) {
-  scans = rows.loaded.words().map(row => "2027-01-07T08:00,{row},load").join(" ")
-  files: List<(Str, Text)> = [
-    ("catalog", catalog),
-    ("order", "model,finish,quantity,price {rows.order}"),
-    ("list", "barcode,carton,finish,container {rows.listed}"),
-    ("containers", "container,capacity,sealed {rows.containers}"),
-    ("scans", "time,barcode,container,action {scans}"),
-  ]
-
-  scenarios.run(main.main, autostart: false, () => {
-    for (name, text) in files { write_file(name, text.replace(" ", "\n")) }
-    scene()
+test "the containers' file is never overwritten" with scenarios {
+  with_files(rivals(200, ["C2,1.1,no", "C3,1.1,no"]), () => {
+    stderr = "whole-furniture: containers.csv: --out would overwrite this input\n"
+    expect run_command(command_with_containers.replace("--out out.csv", "--out ./containers.csv"))
+      == CommandResult { exit_code: 2, stderr }
   })
 }
 
-test "the containers' file is never overwritten, and calls for volumes" with scenarios {
-  with_files(Rows { order: "", listed: "", containers: "C1,28,no", loaded: "" }, () => {
-    stderr = "whole-furniture: containers: --out would overwrite this input\n"
-    expect run_command(command.replace("--out out", "--out ./containers"))
-      == CommandResult { exit_code: 2, stderr }
+test "the containers' file calls for volumes, even in an empty catalog" with scenarios {
+  files = Files {
+    catalog: "model,carton,quantity,has_finish",
+    order: order_of([]),
+    list: list_of([]),
+    scans: loads_of([]),
+    containers: containers_of(["C1,28,no"]),
+  }
 
-    write_file("catalog", "model,carton,quantity,has_finish")
-    ran = run_command(command)
+  with_files(files, () => {
+    ran = run_command(command_with_containers)
     expect ran.exit_code == 2
-      and ran.stderr.contains(`catalog: the first row has no column "volume"`)
+      and ran.stderr.contains(`catalog.csv: the first row has no column "volume"`)
   })
 }
 
 test "nothing goes into a sealed container, or comes out of one" with scenarios {
-  rows = Rows {
-    order: "Bed,oak,1,200 Wardrobe,oak,1,600",
-    listed: """
-      H1,HEAD,oak,C1 R1,RAILS,oak,C1 P1,HW,,C1 B1,BODY,oak,C2 B2,BODY,oak,C2 D1,DOORS,oak,C2
-      H2,HEAD,oak, R2,RAILS,oak, P2,HW,,
-      """,
-    containers: "c1,28,YES C3,28,no C2,28,no",
-    loaded: "H1,C1 R1,C1 D1,C1 B1,C2 B2,C2",
+  files = Files {
+    catalog: beds_and_wardrobes,
+    order: order_of(["Bed,oak,1,200", "Wardrobe,oak,1,600"]),
+    list: list_of([
+      "H1,HEAD,oak,C1", "R1,RAILS,oak,C1", "P1,HW,,C1", "B1,BODY,oak,C2", "B2,BODY,oak,C2",
+      "D1,DOORS,oak,C2", "H2,HEAD,oak,", "R2,RAILS,oak,", "P2,HW,,",
+    ]),
+    scans: loads_of(["H1,C1", "R1,C1", "D1,C1", "B1,C2", "B2,C2"]),
+    containers: containers_of(["c1,28,YES", "C3,28,no", "C2,28,no"]),
   }
 
   stdout = """
@@ -104,21 +87,22 @@ test "nothing goes into a sealed container, or comes out of one" with scenarios 
       HW           any        not loaded  P2
 
     """
-  with_files(rows, () => {
-    expect run_command(command) == CommandResult { exit_code: 1, stdout }
+  with_files(files, () => {
+    expect run_command(command_with_containers) == CommandResult { exit_code: 1, stdout }
   })
 }
 
 test "pieces go where the packing list meant their cartons to go" with scenarios {
-  rows = Rows {
-    order: "Bed,oak,3,200 Wardrobe,oak,1,600",
-    listed: """
-      H1,HEAD,oak,C1 R1,RAILS,oak,C1 P1,HW,,C1 H2,HEAD,oak,C2 H3,HEAD,oak,C2 R2,RAILS,oak,C2
-      R3,RAILS,oak,C2 P2,HW,,C2 P3,HW,,C2 B1,BODY,oak,C3 B2,BODY,oak,C3 D1,DOORS,oak,C3
-      P4,HW,,C3
-      """,
-    containers: "C1,28,no C2,28,no C3,67.5,no",
-    loaded: "H1,C1",
+  files = Files {
+    catalog: beds_and_wardrobes,
+    order: order_of(["Bed,oak,3,200", "Wardrobe,oak,1,600"]),
+    list: list_of([
+      "H1,HEAD,oak,C1", "R1,RAILS,oak,C1", "P1,HW,,C1", "H2,HEAD,oak,C2", "H3,HEAD,oak,C2",
+      "R2,RAILS,oak,C2", "R3,RAILS,oak,C2", "P2,HW,,C2", "P3,HW,,C2", "B1,BODY,oak,C3",
+      "B2,BODY,oak,C3", "D1,DOORS,oak,C3", "P4,HW,,C3",
+    ]),
+    scans: loads_of(["H1,C1"]),
+    containers: containers_of(["C1,28,no", "C2,28,no", "C3,67.5,no"]),
   }
 
   stdout = """
@@ -167,20 +151,21 @@ test "pieces go where the packing list meant their cartons to go" with scenarios
       HW           C3         not loaded  P4
 
     """
-  with_files(rows, () => {
-    expect run_command(command) == CommandResult { exit_code: 1, stdout }
+  with_files(files, () => {
+    expect run_command(command_with_containers) == CommandResult { exit_code: 1, stdout }
   })
 }
 
 test "an exact fit is allowed, and a piece that's a litre over goes elsewhere" with scenarios {
-  rows = Rows {
-    order: "Bed,oak,1,200 Wardrobe,oak,1,600",
-    listed: """
-      B1,BODY,oak,C1 B2,BODY,oak,C1 D1,DOORS,oak,C1 P1,HW,,C1 H1,HEAD,oak,C2 R1,RAILS,oak,C2
-      P2,HW,,C2
-      """,
-    containers: "C1,1.055,no C2,0.404,no C3,1,no",
-    loaded: "B1,C1 B2,C1 P1,C1 H1,C2 R1,C2",
+  files = Files {
+    catalog: beds_and_wardrobes,
+    order: order_of(["Bed,oak,1,200", "Wardrobe,oak,1,600"]),
+    list: list_of([
+      "B1,BODY,oak,C1", "B2,BODY,oak,C1", "D1,DOORS,oak,C1", "P1,HW,,C1", "H1,HEAD,oak,C2",
+      "R1,RAILS,oak,C2", "P2,HW,,C2",
+    ]),
+    scans: loads_of(["B1,C1", "B2,C1", "P1,C1", "H1,C2", "R1,C2"]),
+    containers: containers_of(["C1,1.055,no", "C2,0.404,no", "C3,1,no"]),
   }
 
   stdout = """
@@ -221,17 +206,18 @@ test "an exact fit is allowed, and a piece that's a litre over goes elsewhere" w
       HW           C2         not loaded  P2
 
     """
-  with_files(rows, () => {
-    expect run_command(command) == CommandResult { exit_code: 1, stdout }
+  with_files(files, () => {
+    expect run_command(command_with_containers) == CommandResult { exit_code: 1, stdout }
   })
 }
 
 test "a sealed, overfull container changes no exit code" with scenarios {
-  rows = Rows {
-    order: "Bed,oak,1,200",
-    listed: "H1,HEAD,oak,C1 R1,RAILS,oak,C1 P1,HW,,C1",
-    containers: "C1,0.4,yes",
-    loaded: "H1,C1 R1,C1 P1,C1",
+  files = Files {
+    catalog: beds_and_wardrobes,
+    order: order_of(["Bed,oak,1,200"]),
+    list: list_of(["H1,HEAD,oak,C1", "R1,RAILS,oak,C1", "P1,HW,,C1"]),
+    scans: loads_of(["H1,C1", "R1,C1", "P1,C1"]),
+    containers: containers_of(["C1,0.4,yes"]),
   }
 
   stdout = """
@@ -250,35 +236,37 @@ test "a sealed, overfull container changes no exit code" with scenarios {
       Bed (oak)         1      0
 
     """
-  with_files(rows, () => {
-    expect run_command(command) == CommandResult { exit_code: 0, stdout }
+  with_files(files, () => {
+    expect run_command(command_with_containers) == CommandResult { exit_code: 0, stdout }
   })
 }
 
 test "a container that holds a carton has to be in the file" with scenarios {
-  rows = Rows {
-    order: "Bed,oak,1,200",
-    listed: "H1,HEAD,oak,C1 R1,RAILS,oak,C1 P1,HW,,C1",
-    containers: "C1,28,no",
-    loaded: "H1,C1 R1,C1 P1,C7",
+  files = Files {
+    catalog: beds_and_wardrobes,
+    order: order_of(["Bed,oak,1,200"]),
+    list: list_of(["H1,HEAD,oak,C1", "R1,RAILS,oak,C1", "P1,HW,,C1"]),
+    scans: loads_of(["H1,C1", "R1,C1", "P1,C7"]),
+    containers: containers_of(["C1,28,no"]),
   }
 
-  stderr = "whole-furniture: containers: container C7 holds a carton, but has no row\n"
-  with_files(rows, () => {
-    expect run_command(command) == CommandResult { exit_code: 2, stderr }
+  stderr = "whole-furniture: containers.csv: container C7 holds a carton, but has no row\n"
+  with_files(files, () => {
+    expect run_command(command_with_containers) == CommandResult { exit_code: 2, stderr }
   })
 }
 
 test "four cheap pieces that fit are loaded in place of a dear one" with scenarios {
-  rows = Rows {
-    order: "Bed,oak,4,200 Wardrobe,oak,1,600",
-    listed: """
-      H1,HEAD,oak,C1 H2,HEAD,oak,C1 H3,HEAD,oak,C1 H4,HEAD,oak,C1 R1,RAILS,oak,C1
-      R2,RAILS,oak,C1 R3,RAILS,oak,C1 R4,RAILS,oak,C1 P1,HW,,C1 P2,HW,,C1 P3,HW,,C1 P4,HW,,C1
-      B1,BODY,oak,C1 B2,BODY,oak,C1 D1,DOORS,oak,C1 P5,HW,,C1
-      """,
-    containers: "C1,2.275,no",
-    loaded: "H1,C1 H2,C1 H3,C1 H4,C1 P1,C1 P2,C1 P3,C1 P4,C1",
+  files = Files {
+    catalog: beds_and_wardrobes,
+    order: order_of(["Bed,oak,4,200", "Wardrobe,oak,1,600"]),
+    list: list_of([
+      "H1,HEAD,oak,C1", "H2,HEAD,oak,C1", "H3,HEAD,oak,C1", "H4,HEAD,oak,C1", "R1,RAILS,oak,C1",
+      "R2,RAILS,oak,C1", "R3,RAILS,oak,C1", "R4,RAILS,oak,C1", "P1,HW,,C1", "P2,HW,,C1",
+      "P3,HW,,C1", "P4,HW,,C1", "B1,BODY,oak,C1", "B2,BODY,oak,C1", "D1,DOORS,oak,C1", "P5,HW,,C1",
+    ]),
+    scans: loads_of(["H1,C1", "H2,C1", "H3,C1", "H4,C1", "P1,C1", "P2,C1", "P3,C1", "P4,C1"]),
+    containers: containers_of(["C1,2.275,no"]),
   }
 
   stdout = """
@@ -315,21 +303,22 @@ test "four cheap pieces that fit are loaded in place of a dear one" with scenari
       HW           C1         not loaded  P5
 
     """
-  with_files(rows, () => {
-    expect run_command(command) == CommandResult { exit_code: 1, stdout }
+  with_files(files, () => {
+    expect run_command(command_with_containers) == CommandResult { exit_code: 1, stdout }
   })
 }
 
 test "a dear piece goes elsewhere if that lets more be loaded" with scenarios {
-  rows = Rows {
-    order: "Bed,oak,3,200 Wardrobe,oak,1,600",
-    listed: """
-      H1,HEAD,oak,C1 H2,HEAD,oak,C1 H3,HEAD,oak,C1 R1,RAILS,oak,C1 R2,RAILS,oak,C1
-      R3,RAILS,oak,C1 P1,HW,,C1 P2,HW,,C1 P3,HW,,C1 B1,BODY,oak,C1 B2,BODY,oak,C1
-      D1,DOORS,oak,C1 P4,HW,,C1
-      """,
-    containers: "C1,1.97,no C2,1.055,no",
-    loaded: "H1,C1 H2,C1 H3,C1 P1,C1 P2,C1 P3,C1",
+  files = Files {
+    catalog: beds_and_wardrobes,
+    order: order_of(["Bed,oak,3,200", "Wardrobe,oak,1,600"]),
+    list: list_of([
+      "H1,HEAD,oak,C1", "H2,HEAD,oak,C1", "H3,HEAD,oak,C1", "R1,RAILS,oak,C1", "R2,RAILS,oak,C1",
+      "R3,RAILS,oak,C1", "P1,HW,,C1", "P2,HW,,C1", "P3,HW,,C1", "B1,BODY,oak,C1", "B2,BODY,oak,C1",
+      "D1,DOORS,oak,C1", "P4,HW,,C1",
+    ]),
+    scans: loads_of(["H1,C1", "H2,C1", "H3,C1", "P1,C1", "P2,C1", "P3,C1"]),
+    containers: containers_of(["C1,1.97,no", "C2,1.055,no"]),
   }
 
   stdout = """
@@ -366,20 +355,21 @@ test "a dear piece goes elsewhere if that lets more be loaded" with scenarios {
       HW           C1         not loaded  P4
 
     """
-  with_files(rows, () => {
-    expect run_command(command) == CommandResult { exit_code: 1, stdout }
+  with_files(files, () => {
+    expect run_command(command_with_containers) == CommandResult { exit_code: 1, stdout }
   })
 }
 
 test "an unknown carton takes room, and one that's to be moved frees none" with scenarios {
-  rows = Rows {
-    order: "Bed,oak,1,200 Wardrobe,oak,1,600",
-    listed: """
-      H1,HEAD,oak,C1 R1,RAILS,oak,C1 P1,HW,,C1 B1,BODY,oak,C2 B2,BODY,oak,C2 D1,DOORS,oak,C2
-      P2,HW,,C2
-      """,
-    containers: "C1,1,no C2,1.1,no",
-    loaded: "H1,C1 P1,C1 D1,C1 X9,C1 B1,C2 B2,C2 P2,C2",
+  files = Files {
+    catalog: beds_and_wardrobes,
+    order: order_of(["Bed,oak,1,200", "Wardrobe,oak,1,600"]),
+    list: list_of([
+      "H1,HEAD,oak,C1", "R1,RAILS,oak,C1", "P1,HW,,C1", "B1,BODY,oak,C2", "B2,BODY,oak,C2",
+      "D1,DOORS,oak,C2", "P2,HW,,C2",
+    ]),
+    scans: loads_of(["H1,C1", "P1,C1", "D1,C1", "X9,C1", "B1,C2", "B2,C2", "P2,C2"]),
+    containers: containers_of(["C1,1,no", "C2,1.1,no"]),
   }
 
   stdout = """
@@ -423,53 +413,61 @@ test "an unknown carton takes room, and one that's to be moved frees none" with 
       DOORS (oak)  C2          C1          D1
 
     """
-  with_files(rows, () => {
-    expect run_command(command) == CommandResult { exit_code: 1, stdout }
+  with_files(files, () => {
+    expect run_command(command_with_containers) == CommandResult { exit_code: 1, stdout }
   })
 }
 
 // Such as "3 x Bed (oak) in C1", for each group of pieces under "Load these".
 fn placings() -> List<Text> {
-  stdout = run_command(command).stdout
-  shown = printout.read(stdout, read_file("out") else panic("the list was written"), false)
+  stdout = run_command(command_with_containers).stdout
+  shown = printout.read(stdout, read_file("out.csv") else panic("the list was written"), false)
   shown.table_under("Load these")
     .filter(cells => cells.size == 5)
     .map(cells => "{cells[0]} in {cells[2]}")
 }
 
 // C1 has room for the wardrobe or for the bed's rails, but not for both.
-fn rivals(bed_price: Int, other_containers: Str) -> Rows {
-  Rows {
-    order: "Bed,oak,1,{bed_price} Wardrobe,oak,1,600",
-    listed: "H1,HEAD,oak,C1 R1,RAILS,oak,C1 P1,HW,,C1 B1,BODY,oak,C1 B2,BODY,oak,C1 D1,DOORS,oak,C1 P2,HW,,C1"
-      + " B3,BODY,oak,C2 B4,BODY,oak,C2 B5,BODY,oak,C3 B6,BODY,oak,C3 P3,HW,,C3",
-    containers: "C1,1.36,no {other_containers}",
-    loaded: "H1,C1 P1,C1 B3,C2 B4,C2 B5,C3 B6,C3",
+fn rivals(bed_price: Int, other_containers: [Text]) -> Files {
+  Files {
+    catalog: beds_and_wardrobes,
+    order: order_of(["Bed,oak,1,{bed_price}", "Wardrobe,oak,1,600"]),
+    list: list_of([
+      "H1,HEAD,oak,C1", "R1,RAILS,oak,C1", "P1,HW,,C1", "B1,BODY,oak,C1", "B2,BODY,oak,C1",
+      "D1,DOORS,oak,C1", "P2,HW,,C1", "B3,BODY,oak,C2", "B4,BODY,oak,C2", "B5,BODY,oak,C3",
+      "B6,BODY,oak,C3", "P3,HW,,C3",
+    ]),
+    scans: loads_of(["H1,C1", "P1,C1", "B3,C2", "B4,C2", "B5,C3", "B6,C3"]),
+    containers: containers_of(["C1,1.36,no"] + other_containers),
   }
 }
 
 test "a piece that has to give way goes to the next best container" with scenarios {
-  with_files(rivals(200, each("C2,1.1,no C3,1.1,no", "C3,1.1,no C2,1.1,no")), () => {
+  with_files(rivals(200, each(["C2,1.1,no", "C3,1.1,no"], ["C3,1.1,no", "C2,1.1,no"])), () => {
     expect placings() == ["1 x Wardrobe (oak) in C3", "1 x Bed (oak) in C1"]
   })
 }
 
 test "no piece gives way to a free one" with scenarios {
-  with_files(rivals(0, "C2,1.1,no C3,1.1,no"), () => {
+  with_files(rivals(0, ["C2,1.1,no", "C3,1.1,no"]), () => {
     expect placings() == ["1 x Wardrobe (oak) in C1"]
   })
 }
 
 test "the largest prices and quantities don't overflow when room is short" with scenarios {
   (order, has_no_room) = each(
-    ("Bed,oak,1,46116860184273879.03 Wardrobe,oak,1,46116860184273879.04", "1 x Bed"),
-    ("Bed,oak,3074457345618258602,0.03", "3,074,457,345,618,258,599 x Bed"),
-    ("Tower,,1,1 Bed,oak,1,2", "1 x Tower"),
+    (
+      order_of(["Bed,oak,1,46116860184273879.03", "Wardrobe,oak,1,46116860184273879.04"]),
+      "1 x Bed",
+    ),
+    (order_of(["Bed,oak,3074457345618258602,0.03"]), "3,074,457,345,618,258,599 x Bed"),
+    (order_of(["Tower,,1,1", "Bed,oak,1,2"]), "1 x Tower"),
   )
 
-  with_files(Rows { ..rivals(0, "C2,1,yes C3,1,yes"), order }, () => {
-    write_file("catalog", "{catalog}\nTower,HW,{Int.max_value() - 3},no,0.005")
-    (_, rest) = run_command(command).stdout.cut_text("No open container has room for these")
+  catalog = "{beds_and_wardrobes}\nTower,HW,{Int.max_value() - 3},no,0.005"
+  with_files(Files { ..rivals(0, ["C2,1,yes", "C3,1,yes"]), catalog, order }, () => {
+    (_, rest) =
+      run_command(command_with_containers).stdout.cut_text("No open container has room for these")
     expect rest is some(text) and text.contains(has_no_room)
   })
 }
@@ -478,13 +476,13 @@ test "damaged volumes and containers are reported or read, and never crash the p
   position: u16,
   new_byte: u8?,
 ) with scenarios {
-  with_files(rivals(200, "C2,1.1,no C3,1.1,yes"), () => {
-    name = each("catalog", "list", "containers", "scans")
+  with_files(rivals(200, ["C2,1.1,no", "C3,1.1,yes"]), () => {
+    name = each("catalog.csv", "list.csv", "containers.csv", "scans.csv")
     var contents = scenarios.read_file_bytes(name) else panic("it's one of the inputs")
     at = Int(position) % contents.size
     if new_byte is some(byte) { contents[at] = byte } else { contents.truncate(at) }
     write_file(name, contents)
-    ran = run_command(command)
+    ran = run_command(command_with_containers)
     expect ran.exit_code <= 2 and ran.stdout.is_empty() == (ran.exit_code == 2)
   })
 }

@@ -1,0 +1,56 @@
+// Sets up a run of the real main on a simulated machine, for all the tests in this folder.
+import csv
+import server/scenarios { read_file, write_file }
+import ../main
+
+// The whole text of each input. The functions below put the usual header over some rows.
+pub data Files { catalog: Text, order: Text, list: Text, scans: Text, containers: Text? = none }
+
+pub const command =
+  "--catalog catalog.csv --order order.csv --packing-list list.csv --out out.csv scans.csv"
+
+pub const command_with_containers = "{command} --containers containers.csv"
+
+// Saves the files under the names that those commands use, and then plays the scene.
+pub fn with_files(files: Files, scene: fn()) {
+  scenarios.run(main.main, autostart: false, () => {
+    write_file("catalog.csv", files.catalog)
+    write_file("order.csv", files.order)
+    write_file("list.csv", files.list)
+    write_file("scans.csv", files.scans)
+    if files.containers is some(text) { write_file("containers.csv", text) }
+    scene()
+  })
+}
+
+pub fn csv_file(header: Str, rows: [Text]) -> Text { "{header}\n{rows.join("\n")}" }
+
+pub fn order_of(rows: [Text]) -> Text { csv_file("model,finish,quantity,price", rows) }
+
+pub fn list_of(rows: [Text]) -> Text { csv_file("barcode,carton,finish,container", rows) }
+
+pub fn containers_of(rows: [Text]) -> Text { csv_file("container,capacity,sealed", rows) }
+
+// Takes rows such as "08:00,H1,C1,load", which are all on one day.
+pub fn scans_of(rows: [Text]) -> Text {
+  "time,barcode,container,action\n" + rows.map(row => "2027-01-07 {row}\n").join("")
+}
+
+// Takes rows such as "H1,C1", which are all loaded at one time.
+pub fn loads_of(rows: [Text]) -> Text { scans_of(rows.map(row => "08:00,{row},load")) }
+
+pub const beds_and_wardrobes = """
+  model,carton,quantity,has_finish,volume
+  Bed,HEAD,1,yes,0.3
+  Bed,RAILS,1,yes,0.1
+  Bed,HW,1,no,0.005
+  Wardrobe,BODY,2,yes,0.4
+  Wardrobe,DOORS,1,yes,0.25
+  Wardrobe,HW,1,no,0.005
+  """
+
+// The cells of the corrected list, beginning with its header.
+pub fn corrected_rows() -> List<List<Text>> {
+  text = read_file("out.csv") else panic("the list was written")
+  csv.rows(text, ',')
+}
