@@ -54,3 +54,8 @@ pub fn corrected_rows() -> List<List<Text>> {
   text = read_file("out.csv") else panic("the list was written")
   csv.rows(text, ',')
 }
+
+pub fn corrected_lines() -> List<Text> {
+  text = read_file("out.csv") else panic("the list was written")
+  text.trim_prefix("\u{feff}").lines().map(line => "{line}")
+}

@@ -1,58 +1,32 @@
-// These tests run the real main on packing lists that have damaged cartons.
+// The command on packing lists that have damaged cartons.
 import server/scenarios { CommandResult, read_file, run_command, write_file }
-import ./main
-
-const catalog = """
-  model,carton,quantity,has_finish,volume
-  Bed,HEAD,1,yes,0.3
-  Bed,RAILS,1,yes,0.1
-  Bed,HW,1,no,0.005
-  Wardrobe,BODY,2,yes,0.4
-  Wardrobe,DOORS,1,yes,0.25
-  Wardrobe,HW,1,no,0.005
-  """
-
-const command =
-  "--catalog catalog.csv --order order.csv --packing-list list.csv --out out.csv scans.csv"
-
-// Each file without its header.
-data Rows { order: Text, listed: Text, scans: Text }
-
-fn with_files(rows: Rows, scene: fn()) {
-  scenarios.run(main.main, autostart: false, () => {
-    write_file("catalog.csv", catalog)
-    write_file("order.csv", "model,finish,quantity,price\n{rows.order}")
-    write_file("list.csv", "barcode,carton,finish,container,damaged\n{rows.listed}")
-    write_file("scans.csv", "time,barcode,container,action\n{rows.scans}")
-    scene()
-  })
+import ./setup {
+  Files, beds_and_wardrobes, command, command_with_containers, containers_of, corrected_lines,
+  csv_file, loads_of, order_of, scans_of, with_files,
 }
 
-fn corrected_lines() -> List<Text> {
-  text = read_file("out.csv") else panic("the list was written")
-  text.trim_prefix("\u{feff}").lines().map(line => "{line}")
+fn list_with_damage(rows: [Text]) -> Text {
+  csv_file("barcode,carton,finish,container,damaged", rows)
 }
 
 test "damaged cartons are written off in the list's order, and need no attention" with scenarios {
-  rows = Rows {
-    order: "Bed,oak,1,200",
-    listed: """
-      H2,HEAD,oak,C1,No
-      R2,RAILS,oak,C1,YES
-      H 1,HEAD,oak,C1,yes
-      R1,rails,Oak,C1,Yes
-      R9,RAILS,walnut,,yes
-      S1,SAMPLES,,C1,yes
-      R3,RAILS,oak,C1,
-      P1,HW,,C1,no
-      """,
-    scans: """
-      2027-01-07 08:00:00,R2,C1,load
-      2027-01-07 08:01:00,R2,C1,unload
-      2027-01-07 08:02:00,H2,C1,load
-      2027-01-07 08:03:00,R3,C1,load
-      2027-01-07 08:04:00,P1,C1,load
-      """,
+  files = Files {
+    catalog: beds_and_wardrobes,
+    order: order_of(["Bed,oak,1,200"]),
+    list: list_with_damage([
+      "H2,HEAD,oak,C1,No",
+      "R2,RAILS,oak,C1,YES",
+      "H 1,HEAD,oak,C1,yes",
+      "R1,rails,Oak,C1,Yes",
+      "R9,RAILS,walnut,,yes",
+      "S1,SAMPLES,,C1,yes",
+      "R3,RAILS,oak,C1,",
+      "P1,HW,,C1,no",
+    ]),
+    scans: scans_of([
+      "08:00:00,R2,C1,load", "08:01:00,R2,C1,unload", "08:02:00,H2,C1,load", "08:03:00,R3,C1,load",
+      "08:04:00,P1,C1,load",
+    ]),
   }
 
   stdout = """
@@ -74,7 +48,7 @@ test "damaged cartons are written off in the list's order, and need no attention
       SAMPLES             1  S1
 
     """
-  with_files(rows, () => {
+  with_files(files, () => {
     expect run_command(command) == CommandResult { exit_code: 0, stdout }
     expect corrected_lines() == [
       "container,barcode,carton,finish,status,piece,model,listed_container",
@@ -92,13 +66,14 @@ test "a wrong cell under damaged is refused, as is a damaged barcode that's used
     ("H1,HEAD,oak,C1,yes\nH1,HEAD,oak,C1,no", "list.csv:3: barcode H1 is listed twice"),
   )
 
-  rows = Rows {
-    order: "Bed,oak,1,200",
-    listed: "{headboards}\nR1,RAILS,oak,C1,\nP1,HW,,C1,",
-    scans: "2027-01-07 08:00:00,R1,C1,load",
+  files = Files {
+    catalog: beds_and_wardrobes,
+    order: order_of(["Bed,oak,1,200"]),
+    list: list_with_damage(["{headboards}", "R1,RAILS,oak,C1,", "P1,HW,,C1,"]),
+    scans: scans_of(["08:00:00,R1,C1,load"]),
   }
 
-  with_files(rows, () => {
+  with_files(files, () => {
     stderr = "whole-furniture: {message}\n"
     expect run_command(command) == CommandResult { exit_code: 2, stderr }
     expect read_file("out.csv") is none
@@ -106,15 +81,15 @@ test "a wrong cell under damaged is refused, as is a damaged barcode that's used
 }
 
 test "a crushed carton that was taken off isn't loaded again" with scenarios {
-  rows = Rows {
-    order: "Bed,oak,1,200",
-    listed: "H1,HEAD,oak,C1,yes\nR1,RAILS,oak,C1,no\nP1,HW,,C1,no\nH2,HEAD,oak,,no",
-    scans: """
-      2027-01-07 08:00:00,H1,C1,load
-      2027-01-07 08:01:00,R1,C1,load
-      2027-01-07 08:02:00,P1,C1,load
-      2027-01-07 08:03:00,H1,C1,unload
-      """,
+  files = Files {
+    catalog: beds_and_wardrobes,
+    order: order_of(["Bed,oak,1,200"]),
+    list: list_with_damage([
+      "H1,HEAD,oak,C1,yes", "R1,RAILS,oak,C1,no", "P1,HW,,C1,no", "H2,HEAD,oak,,no",
+    ]),
+    scans: scans_of([
+      "08:00:00,H1,C1,load", "08:01:00,R1,C1,load", "08:02:00,P1,C1,load", "08:03:00,H1,C1,unload",
+    ]),
   }
 
   stdout = """
@@ -143,30 +118,23 @@ test "a crushed carton that was taken off isn't loaded again" with scenarios {
       HEAD (oak)      1  H1
 
     """
-  with_files(rows, () => {
+  with_files(files, () => {
     expect run_command(command) == CommandResult { exit_code: 1, stdout }
   })
 }
 
 test "the sound cartons go to the dearest piece, whichever one's was damaged" with scenarios {
-  rows = Rows {
-    order: "Bed,oak,1,200\nWardrobe,oak,1,600",
-    listed: """
-      H1,HEAD,oak,C1,
-      R1,RAILS,oak,C1,
-      P1,HW,,C1,
-      B1,BODY,oak,C2,
-      B2,BODY,oak,C2,
-      D1,DOORS,oak,C2,
-      P2,HW,,C2,yes
-      """,
-    scans: """
-      2027-01-07 08:00:00,H1,C1,load
-      2027-01-07 08:01:00,R1,C1,load
-      2027-01-07 08:02:00,B1,C2,load
-      2027-01-07 08:03:00,B2,C2,load
-      2027-01-07 08:04:00,D1,C2,load
-      """,
+  files = Files {
+    catalog: beds_and_wardrobes,
+    order: order_of(["Bed,oak,1,200", "Wardrobe,oak,1,600"]),
+    list: list_with_damage([
+      "H1,HEAD,oak,C1,", "R1,RAILS,oak,C1,", "P1,HW,,C1,", "B1,BODY,oak,C2,", "B2,BODY,oak,C2,",
+      "D1,DOORS,oak,C2,", "P2,HW,,C2,yes",
+    ]),
+    scans: scans_of([
+      "08:00:00,H1,C1,load", "08:01:00,R1,C1,load", "08:02:00,B1,C2,load", "08:03:00,B2,C2,load",
+      "08:04:00,D1,C2,load",
+    ]),
   }
 
   stdout = """
@@ -205,23 +173,21 @@ test "the sound cartons go to the dearest piece, whichever one's was damaged" wi
       HW          1  P2
 
     """
-  with_files(rows, () => {
+  with_files(files, () => {
     expect run_command(command) == CommandResult { exit_code: 1, stdout }
   })
 }
 
 test "a damaged carton isn't at hand for its container, which still has a section and a row"
     with scenarios {
-  rows = Rows {
-    order: "Bed,oak,1,200",
-    listed: """
-      H1,HEAD,oak,C1,yes
-      R1,RAILS,oak,C1,yes
-      H2,HEAD,oak,C2,
-      R2,RAILS,oak,,
-      P1,HW,,,
-      """,
-    scans: "",
+  files = Files {
+    catalog: beds_and_wardrobes,
+    order: order_of(["Bed,oak,1,200"]),
+    list: list_with_damage([
+      "H1,HEAD,oak,C1,yes", "R1,RAILS,oak,C1,yes", "H2,HEAD,oak,C2,", "R2,RAILS,oak,,", "P1,HW,,,",
+    ]),
+    scans: scans_of([]),
+    containers: containers_of(["C1,28,no", "C2,28,no"]),
   }
 
   stdout = """
@@ -259,24 +225,22 @@ test "a damaged carton isn't at hand for its container, which still has a sectio
       RAILS (oak)      1  R1
 
     """
-  with_files(rows, () => {
-    write_file("containers.csv", "container,capacity,sealed\nC1,28,no\nC2,28,no")
-    expect run_command("{command} --containers containers.csv")
-      == CommandResult { exit_code: 1, stdout }
+  with_files(files, () => {
+    expect run_command(command_with_containers) == CommandResult { exit_code: 1, stdout }
 
-    write_file("containers.csv", "container,capacity,sealed\nC2,28,no")
+    write_file("containers.csv", containers_of(["C2,28,no"]))
     stderr =
       "whole-furniture: containers.csv: container C1 is on the packing list, but has no row\n"
-    expect run_command("{command} --containers containers.csv")
-      == CommandResult { exit_code: 2, stderr }
+    expect run_command(command_with_containers) == CommandResult { exit_code: 2, stderr }
   })
 }
 
 test "a damaged carton's scans are still doubted, and another has to be found" with scenarios {
-  rows = Rows {
-    order: "Bed,oak,1,200",
-    listed: "H1,HEAD,oak,C1,yes\nR1,RAILS,oak,C1,\nP1,HW,,C1,",
-    scans: "2027-01-07 08:00:00,R1,C1,load\n2027-01-07 08:01:00,H1,C1,unload",
+  files = Files {
+    catalog: beds_and_wardrobes,
+    order: order_of(["Bed,oak,1,200"]),
+    list: list_with_damage(["H1,HEAD,oak,C1,yes", "R1,RAILS,oak,C1,", "P1,HW,,C1,"]),
+    scans: scans_of(["08:00:00,R1,C1,load", "08:01:00,H1,C1,unload"]),
   }
 
   stdout = """
@@ -309,22 +273,20 @@ test "a damaged carton's scans are still doubted, and another has to be found" w
       H1       scans.csv:3  scanned off C1, but it wasn't loaded
 
     """
-  with_files(rows, () => {
+  with_files(files, () => {
     expect run_command(command) == CommandResult { exit_code: 1, stdout }
   })
 }
 
-// Takes loads such as "H1,C1 R1,C2".
-fn loads(words: Str) -> Text {
-  words.words().map(word => "2027-01-07 08:00,{word},load\n").join("")
-}
-
 test "a damaged carton stays on the corrected list, and stranded, until it's scanned off"
     with scenarios {
-  rows = Rows {
-    order: "Bed,oak,1,200",
-    listed: "H1,HEAD,oak,C1,yes\nH2,HEAD,oak,,\nR1,RAILS,oak,C1,\nP1,HW,,C1,",
-    scans: loads("H1,C1 H2,C1 R1,C1 P1,C1"),
+  files = Files {
+    catalog: beds_and_wardrobes,
+    order: order_of(["Bed,oak,1,200"]),
+    list: list_with_damage([
+      "H1,HEAD,oak,C1,yes", "H2,HEAD,oak,,", "R1,RAILS,oak,C1,", "P1,HW,,C1,",
+    ]),
+    scans: loads_of(["H1,C1", "H2,C1", "R1,C1", "P1,C1"]),
   }
 
   stdout = """
@@ -350,41 +312,48 @@ test "a damaged carton stays on the corrected list, and stranded, until it's sca
       C1         HEAD (oak)  H1
 
     """
-  with_files(rows, () => {
+  with_files(files, () => {
     expect run_command(command) == CommandResult { exit_code: 1, stdout }
     before = corrected_lines()
     expect before[1..3] == ["C1,H1,HEAD,oak,damaged,,,C1", "C1,H2,HEAD,oak,ordered,1,Bed,"]
 
-    write_file("later.csv", "time,barcode,container,action\n2027-01-07 09:00,H1,C1,unload")
+    write_file("later.csv", scans_of(["09:00,H1,C1,unload"]))
     expect run_command("{command} later.csv").exit_code == 0
     expect corrected_lines()[1..] == before[2..]
   })
 }
 
 test "a damaged carton that's still aboard takes up the room for its replacement" with scenarios {
-  rows = Rows {
-    order: "Bed,oak,1,200",
-    listed: "H1,HEAD,oak,C1,yes\nH2,HEAD,oak,,\nR1,RAILS,oak,C1,\nP1,HW,,C1,",
-    scans: loads("H1,C1 R1,C1 P1,C1"),
+  (capacity, fits) = each(("0.704", false), ("0.705", true))
+  files = Files {
+    catalog: beds_and_wardrobes,
+    order: order_of(["Bed,oak,1,200"]),
+    list: list_with_damage([
+      "H1,HEAD,oak,C1,yes", "H2,HEAD,oak,,", "R1,RAILS,oak,C1,", "P1,HW,,C1,",
+    ]),
+    scans: loads_of(["H1,C1", "R1,C1", "P1,C1"]),
+    containers: containers_of(["C1,{capacity},no"]),
   }
 
-  (capacity, fits) = each(("0.704", false), ("0.705", true))
-  with_files(rows, () => {
-    write_file("containers.csv", "container,capacity,sealed\nC1,{capacity},no")
-    shown = run_command("{command} --containers containers.csv").stdout
+  with_files(files, () => {
+    shown = run_command(command_with_containers).stdout
     expect shown.contains("1 x HEAD (oak)  H2 not loaded") == fits
     expect shown.contains("No open container has room") != fits
   })
 }
 
-// One bed is ordered, and takes just a headboard and a hardware pack. `list` has its own header.
-fn with_plain_bed(list: Str, scans: Str, scene: fn()) {
-  with_files(Rows { order: "Bed,oak,1,240", listed: "", scans }, () => {
-    parts = "Bed,HEAD,1,yes,0.4\nBed,HW,1,no,0.01"
-    write_file("catalog.csv", "model,carton,quantity,has_finish,volume\n{parts}")
-    write_file("list.csv", list)
-    scene()
-  })
+// One bed is ordered, and takes just a headboard and a hardware pack.
+fn plain_bed(list: Str, scans: Str) -> Files {
+  Files {
+    catalog: """
+      model,carton,quantity,has_finish,volume
+      Bed,HEAD,1,yes,0.4
+      Bed,HW,1,no,0.01
+      """,
+    order: order_of(["Bed,oak,1,240"]),
+    list,
+    scans,
+  }
 }
 
 test "invisible characters don't hide the damaged column, or any other" with scenarios {
@@ -419,17 +388,21 @@ test "invisible characters don't hide the damaged column, or any other" with sce
       HEAD (oak)      1  H1
 
     """
-  with_plain_bed(list, "", () => {
-    scans = "{loads("H1,C1 P1,C1")}2027-01-07 08:02,H1,C1,unload"
-    write_file("scans.csv", "time,bar\u{2060}code,container,action\n{scans}")
+  scans = """
+    time,bar\u{2060}code,container,action
+    2027-01-07 08:00,H1,C1,load
+    2027-01-07 08:00,P1,C1,load
+    2027-01-07 08:02,H1,C1,unload
+    """
+  with_files(plain_bed(list, scans), () => {
     expect run_command(command) == CommandResult { exit_code: 1, stdout }
   })
 }
 
 test "a crushed headboard makes no bed, though its heading is slightly off" with scenarios {
   (heading, exit_code) = each(("damaged\u{200b}", 1), ("Damaged?", 2))
-  list = "barcode,carton,finish,container,{heading}\nH1,HEAD,oak,C1,yes\nP1,HW,,C1,"
-  with_plain_bed(list, loads("H1,C1 P1,C1"), () => {
+  list = csv_file("barcode,carton,finish,container,{heading}", ["H1,HEAD,oak,C1,yes", "P1,HW,,C1,"])
+  with_files(plain_bed(list, loads_of(["H1,C1", "P1,C1"])), () => {
     ran = run_command(command)
     expect ran.exit_code == exit_code
     if exit_code == 1 {
@@ -443,8 +416,8 @@ test "a crushed headboard makes no bed, though its heading is slightly off" with
 }
 
 test "reusing the corrected list keeps a write-off" with scenarios {
-  list = "barcode,carton,finish,container,damaged\nH1,HEAD,oak,C1,yes\nP1,HW,,C1,"
-  with_plain_bed(list, loads("H1,C1 P1,C1"), () => {
+  list = list_with_damage(["H1,HEAD,oak,C1,yes", "P1,HW,,C1,"])
+  with_files(plain_bed(list, loads_of(["H1,C1", "P1,C1"])), () => {
     first = run_command(command)
     expect first.exit_code == 1 and first.stdout.starts_with("Complete: 0 of 1 ")
 
@@ -477,7 +450,7 @@ test "either a status or a damaged cell writes a carton off" with scenarios {
       HEAD (oak)      2  H1 H2
 
     """
-  with_plain_bed(list, loads("H3,C1 P1,C1"), () => {
+  with_files(plain_bed(list, loads_of(["H3,C1", "P1,C1"])), () => {
     expect run_command(command) == CommandResult { exit_code: 0, stdout }
   })
 }
@@ -514,7 +487,7 @@ test "the report says that a damaged carton is still aboard" with scenarios {
       C1         HEAD (oak)  H1
 
     """
-  with_plain_bed(list, loads("H1,C1 P1,C1"), () => {
+  with_files(plain_bed(list, loads_of(["H1,C1", "P1,C1"])), () => {
     expect run_command(command) == CommandResult { exit_code: 1, stdout }
   })
 }
@@ -531,16 +504,10 @@ test "damaged cartons are shown where they are now, sealed or not, in the list's
     H2,HEAD,oak,C1,
     P1,HW,,C1,
     """
-  scans = """
-    2027-01-07 08:00,H1,C1,load
-    2027-01-07 08:01,P1,C1,load
-    2027-01-07 08:02,P2,C1,load
-    2027-01-07 08:03,H 3,C2,load
-    2027-01-07 08:04,H4,C1,load
-    2027-01-07 08:05,H4,C2,load
-    2027-01-07 08:06,P9,C1,load
-    2027-01-07 08:07,P9,C1,unload
-    """
+  scans = scans_of([
+    "08:00,H1,C1,load", "08:01,P1,C1,load", "08:02,P2,C1,load", "08:03,H 3,C2,load",
+    "08:04,H4,C1,load", "08:05,H4,C2,load", "08:06,P9,C1,load", "08:07,P9,C1,unload",
+  ])
   stdout = """
     Complete: 0 of 1 ordered piece, worth 0.00 of 240.00.
     Needs attention: 1 missing piece, 5 stranded cartons (4 damaged), 1 doubtful scan.
@@ -587,9 +554,8 @@ test "damaged cartons are shown where they are now, sealed or not, in the list's
       H4       scans.csv:7  loaded into C2, but never scanned off C1
 
     """
-  with_plain_bed(list, scans, () => {
-    write_file("containers.csv", "container,capacity,sealed\nC1,0.5,no\nC2,28,yes")
-    expect run_command("{command} --containers containers.csv")
-      == CommandResult { exit_code: 1, stdout }
+  containers = containers_of(["C1,0.5,no", "C2,28,yes"])
+  with_files(Files { ..plain_bed(list, scans), containers }, () => {
+    expect run_command(command_with_containers) == CommandResult { exit_code: 1, stdout }
   })
 }
