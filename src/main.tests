@@ -1,7 +1,6 @@
 // These tests run the real main on a simulated machine.
 import csv
-import random
-import server/scenarios { CommandResult, check_all_or_nothing, read_file, run_command, write_file }
+import server/scenarios { CommandResult, read_file, run_command, write_file }
 
 const catalog = """
   model,carton,quantity,has_finish
@@ -30,11 +29,6 @@ fn scan_file(scans: Str) -> Text {
   var text = "time,barcode,container,action\n"
   for at, scan in scans.words().list() { text.add("{Moment.from_seconds(at)},{scan}\n") }
   text
-}
-
-// Takes scans such as "08:00,A,C1,load 08:00,B,C1,load".
-fn timed_file(scans: Str) -> Text {
-  "time,barcode,container,action\n" + scans.words().map(scan => "2027-01-07 {scan}\n").join("")
 }
 
 fn with_scans(scans: Str, scene: fn()) {
@@ -94,24 +88,6 @@ test "the list matches a plain account of the scans, even if a file is given twi
   })
 }
 
-test "an earlier export of a scanner doesn't put back a carton that was taken off" with scenarios {
-  with_scans("A,C1,load", () => {
-    write_file("early", timed_file("08:00,B,C1,load"))
-    write_file("late", timed_file("08:00:00,b,c1,load 08:00:00,b,c1,unload"))
-    _ = run_command("{command} {each("early late", "late early")}")
-    expect corrected_rows()[1..].map(row => row[1]) == ["A"]
-  })
-}
-
-test "a file that's given twice raises no doubt about a carton that was moved quickly"
-    with scenarios {
-  with_scans("A,C1,load B,C2,load", () => {
-    write_file("move", timed_file("08:00,B,C2,unload 08:00,B,C1,load"))
-    once = run_command("{command} move")
-    expect once.exit_code == 0 and run_command("{command} move move") == once
-  })
-}
-
 test "a mistake in the input is located, and leaves the last list alone" with scenarios {
   with_scans("A,C1,load B,C1,lod", () => {
     write_file("out", "earlier")
@@ -120,120 +96,6 @@ test "a mistake in the input is located, and leaves the last list alone" with sc
     expect run_command("{command} absent").exit_code == 2
     expect run_command(command.trim_suffix(" scans")).exit_code == 2
     expect read_file("out") == "earlier"
-  })
-}
-
-test "an input is never overwritten" with scenarios {
-  with_scans("A,C1,load", () => {
-    name = each("catalog", "order", "list", "scans")
-    message = "whole-furniture: {name}: --out would overwrite this input\n"
-    expect run_command(command.replace("--out out", "--out ./{name}"))
-      == CommandResult { exit_code: 2, stderr: message }
-  })
-}
-
-fn not_replaced(name: Str) -> CommandResult {
-  stderr =
-    "whole-furniture: {name}: --out would overwrite this file, which isn't a corrected list\n"
-  CommandResult { exit_code: 2, stderr }
-}
-
-test "forgetting the name after --out doesn't lose a scan file" with scenarios {
-  with_scans("B,C1,load", () => {
-    door = scan_file("A,C1,load")
-    write_file("door.csv", door)
-    ran = run_command(command.replace("--out out", "--out door.csv"))
-    expect read_file("door.csv") == door
-    expect ran == not_replaced("door.csv")
-  })
-}
-
-const list_header = "container,barcode,carton,finish,status,piece,model,listed_container"
-
-// A file with most or all of the list's columns, as a spreadsheet might save it, and whether its
-// header has them all.
-fn drawn_file(edit rng: random.Rng) -> (Text, Bool) {
-  var headings = list_header.split(',').map(column => "{column}")
-  headings.retain(_ => rng.chance(0.92))
-  has_all = headings.size == 8
-  headings += rng.sample(["time", "action", "damaged", "Damage notes", "pieces", ""], rng.below(3))
-  rng.shuffle(edit headings)
-  for edit heading in headings {
-    heading = [heading, heading.upper_ascii(), " {heading} ", "\"{heading}\""][rng.below(4)]
-  }
-
-  // Under a title, those headings are just a row of some other file.
-  has_title = rng.chance(0.1)
-  separator = [",", ";", "\t", "|"][rng.below(4)]
-  var lines: List<Text> = [headings.join(separator)]
-  if has_title { lines.insert(0, "Notes") }
-  lines.grow_by(rng.below(3), headings.map(_ => "Sồi").join(separator))
-  mark = if rng.chance(0.5) { "\u{feff}" } else { "" }
-  (mark + lines.join(["\n", "\r\n"][rng.below(2)]), has_all and not has_title)
-}
-
-fn check_replacing(contents: [u8], may_go: Bool) {
-  write_file("out", contents)
-  ran = run_command(command)
-  if may_go {
-    expect ran.exit_code == 0 and corrected_rows()[1..].map(row => row[1]) == ["A", "B"]
-  } else {
-    expect scenarios.read_file_bytes("out") == contents
-    expect ran == not_replaced("out")
-  }
-}
-
-test "a file is replaced if its header has the corrected list's columns, and otherwise kept"
-    with scenarios {
-  with_scans("A,C1,load B,C1,load", () => {
-    for seed in 0..300 {
-      var rng = random.new(seed)
-      (text, is_list) = drawn_file(edit rng)
-      check_replacing(text, may_go: is_list)
-    }
-  })
-}
-
-test "a file of any other bytes is replaced only if it's empty" (contents: List<u8>)
-    with scenarios {
-  with_scans("A,C1,load B,C1,load", () => check_replacing(contents, may_go: contents.is_empty()))
-}
-
-test "a file that only looks empty is kept, as is a list that can't be read" with scenarios {
-  with_scans("A,C1,load B,C1,load", () => {
-    for text in ["\n", "\u{feff}", "{list_header},\"note", "{list_header},Status"] {
-      check_replacing(text, may_go: false)
-    }
-
-    check_replacing(concat(["{list_header}\n", [0xff]]), may_go: false)
-    check_replacing("{list_header}\na \"broken row", may_go: true)
-    check_replacing("", may_go: true)
-  })
-}
-
-test "a list that a spreadsheet has saved again is replaced" with scenarios {
-  with_scans("", () => {
-    header = list_header.replace(",", ";")
-    write_file("out", "\u{feff}{header};note\r\nC1;V1;HEAD;oak;stranded;;;C1;seen\r\n")
-    scan = "2027-01-07 08:01,V2,C1,load,\"wet, wiped,\ndried, fine\""
-    write_file("dock.csv", "time,barcode,container,action,note\n{scan}\n")
-    expect run_oak_bed([], "{command} dock.csv")
-      == CommandResult { exit_code: 0, stdout: oak_bed_report }
-    expect corrected_rows()[1..].map(row => row[4]) == ["ordered", "ordered"]
-  })
-}
-
-test "a list that can't be written is an error" with scenarios {
-  with_scans("A,C1,load", () => {
-    expect run_command(command.replace("--out out", "--out absent/out")).exit_code == 3
-  })
-}
-
-test "whatever fails, the list is the old one or the new one" with scenarios {
-  with_scans("A,C1,load B,C1,load", () => {
-    write_file("out", "{list_header}\nC1,A,HEAD,Sồi,stranded,,,C1\n")
-    check_all_or_nothing(command)
-    expect corrected_rows()[1..].map(row => row[1]) == ["A", "B"]
   })
 }
 
@@ -250,26 +112,6 @@ test "the exit code is 0 only for exactly the order, with nothing in doubt" with
     ran = run_command(command)
     expect ran.exit_code == exit_code and ran.stderr == ""
     expect ran.stdout.lines()[1] == second_line
-  })
-}
-
-test "each kind of doubt is explained, and alone makes the exit code 1" with scenarios {
-  (rows, explained) = each(
-    ("08:00,B,C2,load 08:01,B,C1,load", "more:3  loaded into C1, but never scanned off C2"),
-    ("08:00,B,C2,unload", "more:2  scanned off C2, but it was loaded into C1"),
-    ("08:00,D,C2,unload", "more:2  scanned off C2, but it wasn't loaded"),
-    (
-      "08:00,B,C1,unload 08:00,B,C1,load",
-      "more:3  contradicts a scan with the same time, and was taken to be the later",
-    ),
-  )
-
-  with_scans("A,C1,load B,C1,load", () => {
-    write_file("more", timed_file(rows))
-    ran = run_command("{command} more")
-    barcode = rows.split(',').list()[1]
-    expect ran.exit_code == 1 and ran.stdout.lines()[1] == "Needs attention: 1 doubtful scan."
-    expect ran.stdout.ends_with("  Barcode  Scan    Problem\n  {barcode}        {explained}\n")
   })
 }
 
@@ -369,81 +211,6 @@ fn run_rows(
   write_file("list", "barcode,carton,finish,container\n{listed.join("\n")}\n")
   write_file("scans", "time,barcode,container,action\n{scanned.join("\n")}\n")
   run_command(arguments)
-}
-
-// One bed is ordered, and its headboard is in C1. These are the scans of its hardware pack, V2.
-fn run_oak_bed(scanned: [Text], arguments: Str = command) -> CommandResult {
-  headboard: List<Text> = ["2027-01-07 08:00:00,V1,C1,load"]
-  run_rows("Bed,oak,1,200", ["V1,HEAD,oak,C1", "V2,HW,,C1"], headboard + scanned, arguments)
-}
-
-const oak_bed_report = """
-  Complete: 1 of 1 ordered piece, worth 200.00 of 200.00.
-
-  Order
-    Piece       Price  Ordered  Complete  Short
-    Bed (oak)  200.00        1         1      0
-
-  Container C1: 1 complete piece (2 cartons loaded, 2 listed)
-    Complete   On order  Extra
-    Bed (oak)         1      0
-
-  """
-
-fn oak_bed_with_clock_warning(source: Str) -> CommandResult {
-  stdout = oak_bed_report.replace("\nOrder", "Needs attention: 1 doubtful scan.\n\nOrder")
-    + "\nDoubtful scans\n  Barcode  {"Scan".pad_end(source.size)}  Problem\n"
-    + "  V2       {source}  scanned off C1 before it was loaded there, so a clock may be wrong\n"
-  CommandResult { exit_code: 1, stdout }
-}
-
-test "an unload that a slow clock puts before its load is doubted" with scenarios {
-  with_scans("", () => {
-    write_file("dock.csv", timed_file("08:07:00,V2,C1,unload"))
-    expect run_oak_bed(["2027-01-07 08:10:00,V2,C1,load"], "{command} dock.csv")
-      == oak_bed_with_clock_warning("dock.csv:2")
-  })
-}
-
-test "a load that's dated 2072 doesn't hide its unload, even with a second beep" with scenarios {
-  with_scans("", () => {
-    ran = run_oak_bed([
-      "2072-01-07 08:10:00,V2,C1,load",
-      "2072-01-07 08:10:02,V2,C1,load",
-      "2027-01-07 08:12:00,V2,C1,unload",
-    ])
-
-    expect ran == oak_bed_with_clock_warning("scans:5")
-  })
-}
-
-test "an early unload is settled by scanning off and on again, or by a load elsewhere"
-    with scenarios {
-  scans = each(
-    "08:07:00,V2,C1,unload 08:10:00,V2,C1,load 09:00:00,V2,C1,unload 09:00:10,V2,C1,load",
-    "08:07:00,V2,C2,unload 08:10:00,V2,C1,load",
-  )
-
-  with_scans("", () => {
-    write_file("more", timed_file(scans))
-    expect run_oak_bed([], "{command} more")
-      == CommandResult { exit_code: 0, stdout: oak_bed_report }
-  })
-}
-
-test "ditto marks in a notes column don't swallow an unload" with scenarios {
-  scans = """
-    time,barcode,container,action,note
-    2027-01-07 08:00,A,C1,load,wet
-    2027-01-07 08:01,B,C1,load,"
-    2027-01-07 09:00,A,C1,unload,"
-    """
-  with_scans("", () => {
-    write_file("scans", scans)
-    stderr = "whole-furniture: scans:3: a cell may have swallowed another row, so look for a stray \" or a ditto mark\n"
-    expect run_command(command) == CommandResult { exit_code: 2, stderr }
-    expect read_file("out") is none
-  })
 }
 
 fn two_complete(piece: Str, container: Str) -> CommandResult {

@@ -39,6 +39,19 @@ pub fn scans_of(rows: [Text]) -> Text {
 // Takes rows such as "H1,C1", which are all loaded at one time.
 pub fn loads_of(rows: [Text]) -> Text { scans_of(rows.map(row => "08:00,{row},load")) }
 
+// Takes rows such as "H1,C1,load", and puts them a second apart, long before that day.
+pub fn scans_in_turn(rows: [Text]) -> Text {
+  var text = "time,barcode,container,action\n"
+  for at, row in rows { text.add("{Moment.from_seconds(at)},{row}\n") }
+  text
+}
+
+pub const plain_beds = """
+  model,carton,quantity,has_finish
+  Bed,HEAD,1,yes
+  Bed,HW,1,no
+  """
+
 pub const beds_and_wardrobes = """
   model,carton,quantity,has_finish,volume
   Bed,HEAD,1,yes,0.3
@@ -47,6 +60,40 @@ pub const beds_and_wardrobes = """
   Wardrobe,BODY,2,yes,0.4
   Wardrobe,DOORS,1,yes,0.25
   Wardrobe,HW,1,no,0.005
+  """
+
+// One bed is ordered, which A and B make. C and D make one in teak, and E is a second headboard.
+pub fn five_cartons(scanned: [Text]) -> Files {
+  Files {
+    catalog: plain_beds,
+    order: order_of(["Bed,Sồi,1,200"]),
+    list: list_of(["A,HEAD,Sồi,C1", "B,HW,,C1", "C,HEAD,Teak,C2", "D,HW,,C2", "E,HEAD,Sồi,C2"]),
+    scans: scans_in_turn(scanned),
+  }
+}
+
+// One bed is ordered, and its headboard has been loaded into C1. Its hardware pack, V2, has not.
+pub fn oak_bed() -> Files {
+  Files {
+    catalog: plain_beds,
+    order: order_of(["Bed,oak,1,200"]),
+    list: list_of(["V1,HEAD,oak,C1", "V2,HW,,C1"]),
+    scans: scans_of(["08:00:00,V1,C1,load"]),
+  }
+}
+
+// The report once V2 is aboard too.
+pub const oak_bed_report = """
+  Complete: 1 of 1 ordered piece, worth 200.00 of 200.00.
+
+  Order
+    Piece       Price  Ordered  Complete  Short
+    Bed (oak)  200.00        1         1      0
+
+  Container C1: 1 complete piece (2 cartons loaded, 2 listed)
+    Complete   On order  Extra
+    Bed (oak)         1      0
+
   """
 
 // The cells of the corrected list, beginning with its header.
