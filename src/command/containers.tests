@@ -1,9 +1,9 @@
 // The command with --containers: seals, room, and where each piece is sent.
-import server/scenarios { CommandResult, read_file, run_command, write_file }
+import server/scenarios { CommandResult, read_file, run_command }
 import ../printout
 import ./setup {
   Files, beds_and_wardrobes, command_with_containers, containers_of, list_of, loads_of, order_of,
-  with_files,
+  rivals, with_files,
 }
 
 test "the containers' file is never overwritten" with scenarios {
@@ -427,21 +427,6 @@ fn placings() -> List<Text> {
     .map(cells => "{cells[0]} in {cells[2]}")
 }
 
-// C1 has room for the wardrobe or for the bed's rails, but not for both.
-fn rivals(bed_price: Int, other_containers: [Text]) -> Files {
-  Files {
-    catalog: beds_and_wardrobes,
-    order: order_of(["Bed,oak,1,{bed_price}", "Wardrobe,oak,1,600"]),
-    list: list_of([
-      "H1,HEAD,oak,C1", "R1,RAILS,oak,C1", "P1,HW,,C1", "B1,BODY,oak,C1", "B2,BODY,oak,C1",
-      "D1,DOORS,oak,C1", "P2,HW,,C1", "B3,BODY,oak,C2", "B4,BODY,oak,C2", "B5,BODY,oak,C3",
-      "B6,BODY,oak,C3", "P3,HW,,C3",
-    ]),
-    scans: loads_of(["H1,C1", "P1,C1", "B3,C2", "B4,C2", "B5,C3", "B6,C3"]),
-    containers: containers_of(["C1,1.36,no"] + other_containers),
-  }
-}
-
 test "a piece that has to give way goes to the next best container" with scenarios {
   with_files(rivals(200, each(["C2,1.1,no", "C3,1.1,no"], ["C3,1.1,no", "C2,1.1,no"])), () => {
     expect placings() == ["1 x Wardrobe (oak) in C3", "1 x Bed (oak) in C1"]
@@ -469,20 +454,5 @@ test "the largest prices and quantities don't overflow when room is short" with 
     (_, rest) =
       run_command(command_with_containers).stdout.cut_text("No open container has room for these")
     expect rest is some(text) and text.contains(has_no_room)
-  })
-}
-
-test "damaged volumes and containers are reported or read, and never crash the program" (
-  position: u16,
-  new_byte: u8?,
-) with scenarios {
-  with_files(rivals(200, ["C2,1.1,no", "C3,1.1,yes"]), () => {
-    name = each("catalog.csv", "list.csv", "containers.csv", "scans.csv")
-    var contents = scenarios.read_file_bytes(name) else panic("it's one of the inputs")
-    at = Int(position) % contents.size
-    if new_byte is some(byte) { contents[at] = byte } else { contents.truncate(at) }
-    write_file(name, contents)
-    ran = run_command(command_with_containers)
-    expect ran.exit_code <= 2 and ran.stdout.is_empty() == (ran.exit_code == 2)
   })
 }

@@ -96,6 +96,21 @@ pub const oak_bed_report = """
 
   """
 
+// C1 has room for the wardrobe or for the bed's rails, but not for both.
+pub fn rivals(bed_price: Int, other_containers: [Text]) -> Files {
+  Files {
+    catalog: beds_and_wardrobes,
+    order: order_of(["Bed,oak,1,{bed_price}", "Wardrobe,oak,1,600"]),
+    list: list_of([
+      "H1,HEAD,oak,C1", "R1,RAILS,oak,C1", "P1,HW,,C1", "B1,BODY,oak,C1", "B2,BODY,oak,C1",
+      "D1,DOORS,oak,C1", "P2,HW,,C1", "B3,BODY,oak,C2", "B4,BODY,oak,C2", "B5,BODY,oak,C3",
+      "B6,BODY,oak,C3", "P3,HW,,C3",
+    ]),
+    scans: loads_of(["H1,C1", "P1,C1", "B3,C2", "B4,C2", "B5,C3", "B6,C3"]),
+    containers: containers_of(["C1,1.36,no"] + other_containers),
+  }
+}
+
 // The cells of the corrected list, beginning with its header.
 pub fn corrected_rows() -> List<List<Text>> {
   text = read_file("out.csv") else panic("the list was written")
