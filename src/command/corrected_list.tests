@@ -1,8 +1,8 @@
 // What the corrected list says, and reusing it as a packing list.
-import server/scenarios { run_command }
+import server/scenarios { CommandResult, run_command, write_file }
 import ./setup {
   Files, command, corrected_rows, five_cartons, list_of, order_of, plain_beds, scans_in_turn,
-  with_files,
+  scans_of, shared_hardware, with_files,
 }
 
 test "the corrected list has every loaded carton, whatever became of it" with scenarios {
@@ -67,5 +67,64 @@ test "the corrected list can be given as the next run's packing list" with scena
   with_files(files, () => {
     expect run_command(command).exit_code == 0
     expect run_command(reusing_the_list).exit_code == 0
+  })
+}
+
+test "a reused list knows nothing of a carton that was taken off" with scenarios {
+  files = Files {
+    catalog: shared_hardware,
+    order: order_of(["Bed,oak,1,200"]),
+    list: list_of(["007,HEAD,oak,C1", "008,RAILS,oak,C1", "009,HW,,C1"]),
+    scans: scans_of(["08:00,007,C1,load", "08:01,008,C1,load", "08:02,009,C1,load"]),
+  }
+
+  stdout = """
+    Complete: 0 of 1 ordered piece, worth 0.00 of 200.00.
+    Needs attention: 1 missing piece, 2 stranded cartons.
+
+    Order
+      Piece       Price  Ordered  Complete  Short
+      Bed (oak)  200.00        1         0      1
+
+    Container C1: 0 complete pieces (2 cartons loaded, 3 listed)
+      Stranded     Count  Barcodes
+      HEAD (oak)       1  007
+      RAILS (oak)      1  008
+
+    Load these to complete the most valuable pieces
+      Pieces          Worth  Container  Missing  Where they are
+      1 x Bed (oak)  200.00  C1         1 x HW   009 not loaded
+
+    Differences from the packing list
+      Carton  Listed in  Now in      Barcodes
+      HW      C1         not loaded  009
+
+    """
+  on_reuse = """
+    Complete: 0 of 1 ordered piece, worth 0.00 of 200.00.
+    Needs attention: 1 missing piece, 2 stranded cartons.
+
+    Order
+      Piece       Price  Ordered  Complete  Short
+      Bed (oak)  200.00        1         0      1
+
+    Container C1: 0 complete pieces (2 cartons loaded, 2 listed)
+      Stranded     Count  Barcodes
+      HEAD (oak)       1  007
+      RAILS (oak)      1  008
+
+    These pieces need cartons that the packing list can't supply
+      Pieces          Worth  Container  Missing  Where they are
+      1 x Bed (oak)  200.00  C1         1 x HW   1 to be found
+
+    """
+  with_files(files, () => {
+    write_file(
+      "dock.csv",
+      "Action;Barcode;Container;Time\r\nUNLOAD;009;c1;2027-01-07T01:30:00Z\r\n",
+    )
+    expect run_command("{command} dock.csv") == CommandResult { exit_code: 1, stdout }
+    expect run_command("{reusing_the_list} dock.csv")
+      == CommandResult { exit_code: 1, stdout: on_reuse }
   })
 }

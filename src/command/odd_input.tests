@@ -1,7 +1,8 @@
 // Input that has mistakes, has been corrupted, or has the largest numbers.
 import server/scenarios { CommandResult, read_file, run_command, write_file }
 import ./setup {
-  Files, command, command_with_containers, five_cartons, order_of, plain_beds, rivals, with_files,
+  Files, command, command_with_containers, five_cartons, list_of, order_of, plain_beds, rivals,
+  scans_of, shared_hardware, with_files,
 }
 
 test "a mistake in the input is located, and leaves the last list alone" with scenarios {
@@ -59,4 +60,28 @@ test "the largest prices and quantities don't overflow" with scenarios {
   }
 
   with_files(files, () => { expect run_command(command).stdout.starts_with(first_words) })
+}
+
+test "a wrong price is reported after an input at --out, and before any other file there"
+    with scenarios {
+  files = Files {
+    catalog: shared_hardware,
+    order: order_of(["Bed,oak,1,12.500"]),
+    list: list_of(["H1,HEAD,oak,C1", "R1,RAILS,oak,C1", "P1,HW,,C1"]),
+    scans: scans_of(["08:00,H1,C1,load"]),
+  }
+
+  (out, message) = each(
+    ("list.csv", "list.csv: --out would overwrite this input"),
+    (
+      "notes.csv",
+      `order.csv:2: price is "12.500", but should be like 1250 or 1250.50, with no thousands separators`,
+    ),
+  )
+
+  with_files(files, () => {
+    write_file("notes.csv", "note\nkeep this\n")
+    expect run_command(command.replace("out.csv", out))
+      == CommandResult { exit_code: 2, stderr: "whole-furniture: {message}\n" }
+  })
 }

@@ -1,7 +1,8 @@
 // Scan files that overlap, contradict themselves, or have a wrong clock or a ditto mark.
 import server/scenarios { CommandResult, read_file, run_command, write_file }
 import ./setup {
-  Files, command, corrected_rows, five_cartons, oak_bed, oak_bed_report, scans_of, with_files,
+  Files, command, corrected_rows, five_cartons, list_of, oak_bed, oak_bed_report, order_of,
+  scans_of, shared_hardware, with_files,
 }
 
 test "an earlier export of a scanner doesn't put back a carton that was taken off" with scenarios {
@@ -98,5 +99,48 @@ test "ditto marks in a notes column don't swallow an unload" with scenarios {
     stderr = "whole-furniture: scans.csv:3: a cell may have swallowed another row, so look for a stray \" or a ditto mark\n"
     expect run_command(command) == CommandResult { exit_code: 2, stderr }
     expect read_file("out.csv") is none
+  })
+}
+
+test "doubts are listed oldest first, whichever file is given first" with scenarios {
+  files = Files {
+    catalog: shared_hardware,
+    order: order_of(["Bed,oak,1,200"]),
+    list: list_of(["H1,HEAD,oak,C1", "R1,RAILS,oak,C1", "P1,HW,,C1"]),
+    scans: scans_of([
+      "08:01,R1,C1,load", "08:02,P1,C1,load", "08:02,P1,C1,unload", "08:05,H1,C2,unload",
+    ]),
+  }
+
+  stdout = """
+    Complete: 0 of 1 ordered piece, worth 0.00 of 200.00.
+    Needs attention: 1 missing piece, 2 stranded cartons, 2 doubtful scans.
+
+    Order
+      Piece       Price  Ordered  Complete  Short
+      Bed (oak)  200.00        1         0      1
+
+    Container C1: 0 complete pieces (2 cartons loaded, 3 listed)
+      Stranded     Count  Barcodes
+      HEAD (oak)       1  H1
+      RAILS (oak)      1  R1
+
+    Load these to complete the most valuable pieces
+      Pieces          Worth  Container  Missing  Where they are
+      1 x Bed (oak)  200.00  C1         1 x HW   P1 not loaded
+
+    Differences from the packing list
+      Carton  Listed in  Now in      Barcodes
+      HW      C1         not loaded  P1
+
+    Doubtful scans
+      Barcode  Scan         Problem
+      P1       scans.csv:4  contradicts a scan with the same time, and was taken to be the later
+      H1       scans.csv:5  scanned off C2, but it was loaded into C1
+
+    """
+  with_files(files, () => {
+    write_file("early.csv", scans_of(["08:00,H1,C1,load", "08:01,R1,C1,load", "08:02,P1,C1,load"]))
+    expect run_command("{command} early.csv") == CommandResult { exit_code: 1, stdout }
   })
 }

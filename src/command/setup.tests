@@ -62,6 +62,16 @@ pub const beds_and_wardrobes = """
   Wardrobe,HW,1,no,0.005
   """
 
+// A wardrobe takes as much hardware as two beds.
+pub const shared_hardware = """
+  model,carton,quantity,has_finish
+  Bed,HEAD,1,yes
+  Bed,RAILS,1,yes
+  Bed,HW,1,no
+  Wardrobe,DOORS,1,yes
+  Wardrobe,HW,2,no
+  """
+
 // One bed is ordered, which A and B make. C and D make one in teak, and E is a second headboard.
 pub fn five_cartons(scanned: [Text]) -> Files {
   Files {
