@@ -1,4 +1,5 @@
 import ./knapsack { Item, Use }
+import ./knapsack_checks as checks
 
 // Up to three products can be made in each of several containers. The first three resources are
 // the order's quantities, and each container has two more.
@@ -23,16 +24,6 @@ fn random_problem(edit rng: random.Rng) -> (Problem, List<Block>) {
   (problem, blocks)
 }
 
-fn fits(problem: Problem, counts: [Int]) -> Bool {
-  var left = copy problem.capacities
-  for at, item in problem.items {
-    if not 0 <= counts[at] <= item.limit { return false }
-    for demand in item.demands { left[demand.resource] -= demand.amount * counts[at] }
-  }
-
-  left.all(amount => amount >= 0)
-}
-
 test "wherever it stops, the choice fits, has lost no value, and has room for nothing more" {
   steps = each(0, 1000, 20_000, 200_000)
   for seed in 0..500 {
@@ -40,11 +31,7 @@ test "wherever it stops, the choice fits, has lost no value, and has room for no
     (problem, blocks) = random_problem(edit rng)
     first = search.solve(problem, Budget { steps: 0 }).counts
     counts = improved(problem, blocks, first, problem.capacities[..3].sum(), Budget { steps })
-    expect fits(problem, counts) and value_of(problem, counts) >= value_of(problem, first)
-    for at in 0..counts.size {
-      var more = copy counts
-      more[at] += 1
-      expect not fits(problem, more)
-    }
+    expect checks.fits(problem, counts) and not checks.has_room_for_more(problem, counts)
+    expect checks.value_of(problem, counts) >= checks.value_of(problem, first)
   }
 }

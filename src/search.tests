@@ -1,27 +1,7 @@
 import random
 import ./knapsack { Item, Use }
-
-const plenty = Budget { steps: 1_000_000_000 }
-
-fn fits(problem: Problem, counts: [Int]) -> Bool {
-  var used = List.filled(problem.capacities.size, 0)
-  for at, item in problem.items {
-    if not 0 <= counts[at] <= item.limit { return false }
-    for demand in item.demands { used[demand.resource] += demand.amount * counts[at] }
-  }
-
-  for at, capacity in problem.capacities {
-    if used[at] > capacity { return false }
-  }
-
-  true
-}
-
-fn value_of(problem: Problem, counts: [Int]) -> Int {
-  var value = 0
-  for at, item in problem.items { value += item.value * counts[at] }
-  value
-}
+import ./knapsack_checks { fits, has_room_for_more, value_of }
+import ./samples { plenty }
 
 // Tries every choice for the items from `next` on.
 fn best_by_trying_all(problem: Problem, counts: [Int], next: Int) -> Int {
@@ -33,16 +13,6 @@ fn best_by_trying_all(problem: Problem, counts: [Int], next: Int) -> Int {
   }
 
   best
-}
-
-fn has_room_for_more(problem: Problem, counts: [Int]) -> Bool {
-  for at in 0..counts.size {
-    var more = copy counts
-    more[at] += 1
-    if fits(problem, more) { return true }
-  }
-
-  false
 }
 
 // Values are small, so that ties are common, or so large that a float can't tell them apart.
