@@ -1,60 +1,32 @@
 #!/usr/bin/env python3
 """Runs 11,000 cartons, half loaded into 20 containers, with room to spare and without, and audits the advice."""
 import collections
-import csv
 import os
 import random
 import re
 import resource
-import subprocess
+
+import harness
 
 CONTAINERS = [f"C{n}" for n in range(int(os.environ.get("CONTAINERS", 20)))]
 rng = random.Random(1)
 
-
-def write(name, header, rows):
-    with open(name, "w", newline="", encoding="utf-8") as file:
-        csv.writer(file).writerows([header.split()] + rows)
-
-
-catalog = {
-    f"M{n}": {f"BODY{n}": 1, f"RAIL{n % 5}": rng.randint(1, 2), f"HW{n % 3}": rng.randint(1, 3)}
-    for n in range(40)
-}
+catalog = harness.draw_catalog(rng)
 litres = {code: 5 if "HW" in code else rng.randint(60, 400) for parts in catalog.values() for code in parts}
-products = [(model, finish) for model in catalog for finish in ["oak", "ash", "teak"]]
-ordered, planned, listed = collections.Counter(), collections.Counter(), {}
-for container in CONTAINERS:
-    for model, finish in rng.choices(rng.sample(products, 12), k=125):
-        ordered[model, finish] += 1
-        for code, count in catalog[model].items():
-            planned[container] += count * litres[code]
-            for _ in range(count):
-                listed[f"V{len(listed)}"] = (code, "" if "HW" in code else finish, container)
+ordered, listed = harness.draw_plan(rng, catalog, ["oak", "ash", "teak"], CONTAINERS, 125)
 assert len(listed) >= 550 * len(CONTAINERS)
 
-aboard, loaded = {}, collections.Counter()
+aboard, planned, loaded = {}, collections.Counter(), collections.Counter()
 for barcode, (code, _, container) in listed.items():
+    planned[container] += litres[code]
     if rng.random() < 0.5:
         aboard[barcode] = rng.choice(CONTAINERS) if rng.random() < 0.02 else container
         loaded[aboard[barcode]] += litres[code]
 
-write("list.csv", "barcode carton finish container", [(key, *row) for key, row in listed.items()])
-write("scans.csv", "time barcode container action", [("2027-01-07 08:00", *row, "load") for row in aboard.items()])
-write(
-    "order.csv",
-    "model finish quantity price",
-    [(*product, count, rng.randint(2000, 20000) * 1000) for product, count in ordered.items()],
-)
-write(
-    "catalog.csv",
-    "model carton quantity has_finish volume",
-    [
-        (model, code, count, "no" if "HW" in code else "yes", litres[code] / 1000)
-        for model, parts in catalog.items()
-        for code, count in parts.items()
-    ],
-)
+harness.write_catalog(catalog, litres)
+harness.write_order(rng, ordered)
+harness.write_list(listed)
+harness.write_scans("scans.csv", [("2027-01-07 08:00", *row, "load") for row in aboard.items()])
 
 
 def processor_seconds():
@@ -65,10 +37,8 @@ def audit(percent, sealed, *more_arguments):
     """Gives each container this percentage of the volume that's listed for it."""
     capacity = {name: planned[name] * percent // 100 for name in CONTAINERS}
     rows = [(name, capacity[name] / 1000, "yes" if name in sealed else "no") for name in CONTAINERS]
-    write("containers.csv", "container capacity sealed", rows)
-    arguments = "--catalog catalog.csv --order order.csv --packing-list list.csv --out out.csv scans.csv"
-    command = [os.environ["PROGRAM"], *arguments.split(), "--containers", "containers.csv", *more_arguments]
-    ran = subprocess.run(command, capture_output=True, encoding="utf-8")
+    harness.write("containers.csv", "container capacity sealed", rows)
+    ran = harness.run("--containers", "containers.csv", *more_arguments)
     assert ran.returncode == 1 and ran.stderr == "", ran.stderr
 
     brought, moves = collections.Counter(), []

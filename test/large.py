@@ -6,38 +6,17 @@ import datetime
 import os
 import random
 import re
-import subprocess
+
+import harness
 
 CONTAINERS = int(os.environ.get("CONTAINERS", 200))
 PIECES_PER_CONTAINER = 120
 FINISHES = ["sồi", "óc chó", "teak"]
 rng = random.Random(1)
 
-
-def write(name, header, rows):
-    with open(name, "w", newline="", encoding="utf-8") as file:
-        csv.writer(file).writerows([header.split()] + rows)
-
-
-def kinds(model, finish):
-    return [
-        (code, "" if code.startswith("HW") else finish)
-        for code, count in catalog[model].items()
-        for _ in range(count)
-    ]
-
-
-catalog = {
-    f"M{n}": {f"BODY{n}": 1, f"RAIL{n % 5}": rng.randint(1, 2), f"HW{n % 3}": rng.randint(1, 3)}
-    for n in range(40)
-}
-products = [(model, finish) for model in catalog for finish in FINISHES]
-ordered, listed = collections.Counter(), {}
-for container in range(CONTAINERS):
-    for product in rng.choices(rng.sample(products, 12), k=PIECES_PER_CONTAINER):
-        ordered[product] += 1
-        for kind in kinds(*product):
-            listed[f"V{len(listed)}"] = (*kind, f"C{container}")
+catalog = harness.draw_catalog(rng)
+containers = [f"C{n}" for n in range(CONTAINERS)]
+ordered, listed = harness.draw_plan(rng, catalog, FINISHES, containers, PIECES_PER_CONTAINER)
 
 # Some cartons are forgotten, misloaded, scanned twice or taken back off.
 scans, aboard = [], {}
@@ -56,31 +35,12 @@ for barcode, (_, _, container) in listed.items():
 start = datetime.datetime(2027, 1, 7)
 timed = [(start + datetime.timedelta(seconds=at), *scan) for at, scan in enumerate(scans)]
 rng.shuffle(timed)
-write("scans.csv", "time barcode container action", timed)
-write("list.csv", "barcode carton finish container", [(key, *row) for key, row in listed.items()])
-write(
-    "order.csv",
-    "model finish quantity price",
-    [(*product, count, rng.randint(2000, 20000) * 1000) for product, count in ordered.items()],
-)
-write(
-    "catalog.csv",
-    "model carton quantity has_finish",
-    [
-        (model, code, count, "no" if code.startswith("HW") else "yes")
-        for model, parts in catalog.items()
-        for code, count in parts.items()
-    ],
-)
+harness.write_catalog(catalog)
+harness.write_order(rng, ordered)
+harness.write_list(listed)
+harness.write_scans("scans.csv", timed)
 
-
-def run(*more_scans):
-    arguments = "--catalog catalog.csv --order order.csv --packing-list list.csv --out out.csv scans.csv"
-    command = [os.environ["PROGRAM"], *arguments.split(), *more_scans]
-    return subprocess.run(command, capture_output=True, encoding="utf-8")
-
-
-ran = run()
+ran = harness.run()
 assert ran.returncode == 1 and ran.stderr == "", ran.stderr
 assert "stopped early" not in ran.stdout
 
@@ -96,7 +56,7 @@ for row in rows:
 for cartons in pieces.values():
     held = sorted(listed[row["barcode"]][:2] for row in cartons)
     product = (cartons[0]["model"], max(finish for _, finish in held))
-    assert held == sorted(kinds(*product))
+    assert held == sorted(harness.kinds(catalog, *product))
     assert len({row["container"] for row in cartons}) == 1
     shipped[product] += cartons[0]["status"] == "ordered"
 assert all(count <= ordered[product] for product, count in shipped.items())
@@ -108,8 +68,8 @@ whole = collections.Counter(cartons[0]["container"] for cartons in pieces.values
 assert headings == [(name, str(whole[name]), str(held[name])) for name in sorted(held)]
 
 # A second file that repeats half of the scans changes nothing.
-write("half.csv", "time barcode container action", timed[::2])
-assert run("half.csv").stdout == ran.stdout
+harness.write_scans("half.csv", timed[::2])
+assert harness.run("half.csv").stdout == ran.stdout
 
 # Once all the advice has been followed, the whole order is aboard.
 advice = ran.stdout[ran.stdout.index("Load these") : ran.stdout.index("Differences from")]
@@ -121,18 +81,18 @@ for line in advice.splitlines():
     if len(cells) == 5:
         container = cells[2].replace("any one", "C0")
     moves += [("2028-01-01 08:00", barcode, container, "load") for barcode in re.findall(r"V\d+", cells[-1])]
-write("moves.csv", "time barcode container action", moves)
+harness.write_scans("moves.csv", moves)
 total = sum(ordered.values())
-assert run("moves.csv").stdout.startswith(f"Complete: {total:,} of {total:,} ")
+assert harness.run("moves.csv").stdout.startswith(f"Complete: {total:,} of {total:,} ")
 
 # A twentieth of the cartons are then written off, wherever they are.
 damaged = {barcode for barcode in listed if rng.random() < 0.05}
-write(
+harness.write(
     "list.csv",
     "barcode carton finish container damaged",
     [(key, *row, "yes" if key in damaged else "") for key, row in listed.items()],
 )
-ran = run()
+ran = harness.run()
 assert ran.returncode == 1 and ran.stderr == "", ran.stderr
 advice, written_off, still_aboard = re.split(
     "Written off as damaged|Damaged cartons still aboard", ran.stdout[ran.stdout.index("Load these") :]
