@@ -37,6 +37,11 @@ pub fn Product.needs(self) -> List<Need> {
 // `price` is for one piece.
 pub data OrderLine { product: Product, quantity: Count, price: Price }
 
+// The positions of the order's lines, from the highest price down. Ties stay in the order's order.
+pub fn dearest_first(order: [OrderLine]) -> List<Size> {
+  List.filled_by(order.size, at => Size(at)).sorted_by(at => -order[at].price.units)
+}
+
 // What the packing list says about a carton. `container` is blank if none was chosen for it.
 pub data Listing { kind: Kind, container: Text, is_damaged: Bool = false }
 

@@ -2,7 +2,7 @@
 import printf
 import unicode { Align }
 import ./assembly { Assembly }
-import ./furniture { Kind, Listing, Money, OrderLine, PackingList, Product }
+import ./furniture { Kind, Listing, Money, OrderLine, PackingList, Product, dearest_first }
 import ./loading { DoubtfulScan, Positions }
 import ./shipment { Shipment }
 import ./space { CubicMetres, Space }
@@ -233,7 +233,7 @@ fn completions_section(title: Str, completions: [Completion], assembly: Assembly
 fn no_room_section(shipment: Shipment) -> Text {
   order = shipment.assembly.order
   var rows = List<List<Text>>()
-  for at in List.filled_by(order.size, at => at).sorted_by(at => -order[at].price.units) {
+  for at in dearest_first(order) {
     count = shipment.top_up.no_room[at]
     if count > 0 { rows.push(pieces_and_worth(order[at], count)) }
   }

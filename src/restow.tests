@@ -1,20 +1,23 @@
-import ./allocation { Pile, Want }
+import ./allocation { Pile }
 import ./furniture { Kind }
 import ./samples
 import ./space { Litres }
 import ./stowage { Hold }
 
 // Each of 20 holds has room for one wardrobe, or for the rails of four beds that lack nothing else.
+// A wardrobe is worth 600 cents, and a bed 200.
 fn crowded() -> Stowage {
-  wants = [
-    Want { product: samples.product("bed", "oak"), value: 200, limit: 80 },
-    Want { product: samples.product("wardrobe", "oak"), value: 600, limit: 20 },
-  ]
-
+  order = [samples.line("bed", "oak", 80, 2), samples.line("wardrobe", "oak", 20, 6)]
   aboard =
     Pile.of_pairs([(Kind { code: "HEAD", finish: "oak" }, 4), (Kind { code: "HW", finish: "" }, 4)])
   volumes = Map<Text, Litres>.of_pairs([("HEAD", 300), ("RAILS", 100), ("DOORS", 450), ("HW", 5)])
-  Stowage.new(wants, List.filled(20, Hold { room: 450, aboard, listed: Pile() }), none, volumes)
+  Stowage.new(
+    order,
+    samples.wants(order),
+    List.filled(20, Hold { room: 450, aboard, listed: Pile() }),
+    none,
+    volumes,
+  )
 }
 
 test "many holds are put right, all at once or a few at a time" {

@@ -1,5 +1,6 @@
 // Furniture for the tests.
 import random
+import ./allocation { Want }
 import ./assembly { Assembly }
 import ./furniture { Carton, Catalog, Count, Kind, Listing, OrderLine, Part, Price, Product }
 import ./pieces
@@ -23,6 +24,11 @@ pub fn product(model: Str, finish: Str) -> Product {
 
 pub fn line(model: Str, finish: Str, quantity: Count, price: Price) -> OrderLine {
   OrderLine { product: product(model, finish), quantity, price }
+}
+
+// The whole order is wanted, and each piece is worth its price in cents.
+pub fn wants(order: [OrderLine]) -> List<Want> {
+  order.map(it => Want { product: it.product, value: it.price.units, limit: it.quantity })
 }
 
 // Reads cartons such as "C1/HEAD/oak C1/HW", and gives them the barcodes 0, 1 and so on.

@@ -84,14 +84,13 @@ fn Spares.holds(self, rooms: Map<Text, Amount>) -> List<Hold> {
 // Plans `counts[line]` pieces for each line. Every piece takes what's in its own container before
 // any fetches from another, so that no carton is moved out of a place where it's needed.
 fn Spares.complete(edit self, assembly: Assembly, counts: [Amount]) -> List<Completion> {
-  proved require @aboard.cartons == assembly.cartons
+  proved require @aboard.cartons == assembly.cartons and counts.size == assembly.order.size
   claim are_sound(result, assembly, @dock.packing_list)
   claim @gave_out(result, old self)
   claim every line, count in counts { pieces_for(result, line) == count }
 
   var completions = List<Completion>()
-  lines =
-    List.filled_by(counts.size, at => Size(at)).sorted_by(at => -assembly.order[at].price.units)
+  lines = dearest_first(assembly.order)
   for done, line in lines {
     invariant every at, count in counts {
       pieces_for(completions, at) == if lines[..done].has(at) { count } else { 0 }

@@ -1,7 +1,7 @@
 // How many of each missing piece go to each open container, and the rule for where the next one
 // goes. This only counts cartons, and top_up picks their barcodes.
 import ./allocation { Pile, Want }
-import ./furniture { Count, Kind }
+import ./furniture { Count, Kind, OrderLine, dearest_first }
 import ./knapsack { Amount }
 import ./space { Litres }
 
@@ -31,13 +31,15 @@ pub type Stowage {
 
 // There's a want for each line of the order. With no `spare`, any number of cartons can be found.
 pub fn Stowage.new(
+  order: [OrderLine],
   wants: [Want],
   holds: [Hold],
   spare: Pile?,
   volumes: Map<Text, Litres>,
 ) -> Stowage {
   var numbers = Map<Kind, Size>(), pieces = List<Piece>()
-  for line, want in wants {
+  for line in dearest_first(order) {
+    want = wants[line]
     if want.limit == 0 { continue }
     needs = want.product.needs().map(need => {
       next = numbers.size
@@ -52,7 +54,6 @@ pub fn Stowage.new(
     pieces.push(Piece { line, value: want.value, needs })
   }
 
-  pieces.sort_by(piece => -piece.value)
   kinds = numbers.keys()
   Stowage {
     pieces: Frozen.of(pieces),

@@ -1,3 +1,4 @@
+import ./furniture { Price }
 import ./samples
 
 fn pile(words: Str) -> Pile {
@@ -13,43 +14,43 @@ fn hold(aboard: Str, listed: Str = "", room: Amount = 28_000) -> Hold {
   Hold { room, aboard: pile(aboard), listed: pile(listed) }
 }
 
-fn want(model: Str, limit: Amount, value: Amount = 1) -> Want {
-  Want { product: samples.product(model, "oak"), value, limit }
+fn line(model: Str, quantity: Count, price: Price = 0.01) -> OrderLine {
+  samples.line(model, "oak", quantity, price)
 }
 
-fn filled(wants: [Want], holds: [Hold]) -> List<Text> {
+fn filled(order: [OrderLine], holds: [Hold]) -> List<Text> {
   volumes = Map<Text, Litres>.of_pairs([("HEAD", 300), ("RAILS", 100), ("DOORS", 250), ("HW", 5)])
-  var plan = Stowage.new(wants, holds, none, volumes)
+  var plan = Stowage.new(order, samples.wants(order), holds, none, volumes)
   plan.fill()
-  plan.groups().map(group => "{group.count} {wants[group.line].product.model} in {group.hold}")
+  plan.groups().map(group => "{group.count} {order[group.line].product.model} in {group.hold}")
 }
 
 test "a piece goes by cartons with a finish at hand, then all at hand, then aboard, then the file" {
-  bed = [want("bed", 1)]
-  expect filled([want("wardrobe", 1)], [hold("HW HW"), hold("", "DOORS")]) == ["1 wardrobe in 1"]
+  bed = [line("bed", 1)]
+  expect filled([line("wardrobe", 1)], [hold("HW HW"), hold("", "DOORS")]) == ["1 wardrobe in 1"]
   expect filled(bed, [hold("HEAD HEAD HEAD"), hold("", "RAILS HW")]) == ["1 bed in 1"]
   expect filled(bed, [hold("", "HEAD HW"), hold("HW", "HEAD")]) == ["1 bed in 1"]
   expect filled(bed, [hold("RAILS"), hold("HEAD")]) == ["1 bed in 0"]
 }
 
 test "a piece needs room only for what it adds, and may fit exactly" {
-  expect filled([want("bed", 1)], [hold("HEAD", room: 105), hold("")]) == ["1 bed in 0"]
-  expect filled([want("bed", 1)], [hold("HEAD", room: 104), hold("")]) == ["1 bed in 1"]
+  expect filled([line("bed", 1)], [hold("HEAD", room: 105), hold("")]) == ["1 bed in 0"]
+  expect filled([line("bed", 1)], [hold("HEAD", room: 104), hold("")]) == ["1 bed in 1"]
 }
 
 test "the dearest piece has the first pick" {
   expect filled(
-    [want("bed", 2, 200), want("wardrobe", 1, 500)],
+    [line("bed", 2, 200), line("wardrobe", 1, 500)],
     [hold("", room: 405), hold("", room: 405)],
   ) == ["1 wardrobe in 0", "1 bed in 1"]
 }
 
 test "pieces that lack the same cartons in one container are grouped, even with others between" {
-  expect filled([want("bed", 4)], [hold("", "HEAD RAILS"), hold("HEAD", "HEAD")])
+  expect filled([line("bed", 4)], [hold("", "HEAD RAILS"), hold("HEAD", "HEAD")])
     == ["2 bed in 0", "1 bed in 1", "1 bed in 1"]
 }
 
 test "the largest quantities don't overflow" {
-  expect filled([want("bed", Int.max_value() / 3)], [hold("", room: 1_000_000)])
+  expect filled([line("bed", Int.max_value() / 3)], [hold("", room: 1_000_000)])
     == ["2469 bed in 0"]
 }

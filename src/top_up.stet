@@ -10,7 +10,7 @@ import ./allocation { Batch, Pile }
 import ./assembly { Assembly }
 import ./dock { Dock }
 import ./fitting
-import ./furniture { Carton, Count, Kind, Need, PackingList }
+import ./furniture { Carton, Count, Kind, Need, PackingList, dearest_first }
 import ./knapsack { Amount }
 import ./pieces
 import ./search { Budget }
@@ -144,14 +144,14 @@ fn plan_within(space: Space, assembly: Assembly, edit spares: Spares, budget: Bu
   var rooms = space.rooms(assembly.cartons), wants = pieces.unfilled_wants(assembly)
   spares.containers.retain(name => rooms.has(name))
   pile = spares.pile()
-  empty = Stowage.new(wants, spares.holds(rooms), pile, space.volumes)
+  empty = Stowage.new(assembly.order, wants, spares.holds(rooms), pile, space.volumes)
   ideal = allocation.most_valuable(wants, [pile], budget)
   chosen = fitting.most_valuable(empty, ideal, assembly.order, budget)
   ready = spares.complete_groups(assembly, chosen.plan.groups(), rooms.keys())
 
   for completion in ready { wants[completion.line].limit -= completion.count }
   for name in rooms.keys() { rooms[name] -= litres_added(ready, name, space) }
-  var rest = Stowage.new(wants, spares.holds(rooms), none, space.volumes)
+  var rest = Stowage.new(assembly.order, wants, spares.holds(rooms), none, space.volumes)
   rest.fill()
   blocked = spares.complete_groups(assembly, rest.groups(), rooms.keys())
 
