@@ -15,6 +15,15 @@ pub data Batch { pile: Size, want: Size, count: Int }
 
 pub data Allocation { batches: List<Batch>, is_best: Bool }
 
+// How many pieces are made for each of this many wants, from all the piles together.
+pub fn Allocation.totals(self, wants: Size) -> List<Amount> {
+  claim result.size == wants
+
+  var totals = List.filled(wants, Amount(0))
+  for batch in @batches { totals[batch.want] += batch.count }
+  totals
+}
+
 // If the search uses up its budget, the same again is spent on improving what it found.
 pub fn most_valuable(wants: [Want], piles: [Pile], budget: Budget) -> Allocation {
   // The first resources are the wants' limits, and the rest are each pile's kinds.

@@ -17,8 +17,8 @@ pub fn most_valuable(
   order: [OrderLine],
   budget: Budget,
 ) -> Choice {
-  by_line = Map.of(ideal.batches, batch => (batch.want, batch.count))
-  counts = empty.pieces.map(piece => by_line.get(piece.line) else 0)
+  by_line = ideal.totals(order.size)
+  counts = empty.pieces.map(piece => Int(by_line[piece.line]))
   roomy = empty.with_counts(counts)
   if roomy.counts() == counts { return Choice { plan: roomy, is_best: ideal.is_best } }
 

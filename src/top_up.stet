@@ -6,7 +6,7 @@ import ./advice {
   missing_of, needed, overloads_nothing, pieces_for, present_of, times_advised, times_fetched,
   times_shipped, times_used,
 }
-import ./allocation { Batch, Pile }
+import ./allocation { Pile }
 import ./assembly { Assembly }
 import ./dock { Dock }
 import ./fitting
@@ -121,10 +121,8 @@ pub fn plan(
   // Spare cartons can be moved, so they're all one pile.
   wants = pieces.unfilled_wants(assembly)
   chosen = allocation.most_valuable(wants, [spares.pile()], budget)
-  (ready_counts, blocked_counts) = split_shortfall(assembly, chosen.batches)
-
-  ready = spares.complete(assembly, ready_counts)
-  blocked = spares.complete(assembly, blocked_counts)
+  ready = spares.complete(assembly, chosen.totals(wants.size))
+  blocked = spares.complete(assembly, left_out(assembly, ready))
   no_room = List.filled(assembly.order.size, Amount(0))
   TopUp { ready, blocked, no_room, is_best: chosen.is_best }
 }
@@ -149,7 +147,7 @@ fn plan_within(space: Space, assembly: Assembly, edit spares: Spares, budget: Bu
   chosen = fitting.most_valuable(empty, ideal, assembly.order, budget)
   ready = spares.complete_groups(assembly, chosen.plan.groups(), rooms.keys())
 
-  for completion in ready { wants[completion.line].limit -= completion.count }
+  for line, count in left_out(assembly, ready) { wants[line].limit = count }
   for name in rooms.keys() { rooms[name] -= litres_added(ready, name, space) }
   var rest = Stowage.new(assembly.order, wants, spares.holds(rooms), none, space.volumes)
   rest.fill()
@@ -170,16 +168,4 @@ fn left_out(assembly: Assembly, completions: [Completion]) -> List<Amount> {
   var counts = List.filled_by(assembly.order.size, line => Amount(assembly.shortfall(line)))
   for completion in completions { counts[completion.line] -= completion.count }
   counts
-}
-
-// For each line, how many of its missing pieces are in the batches, and how many aren't.
-fn split_shortfall(assembly: Assembly, batches: [Batch]) -> (List<Amount>, List<Amount>) {
-  claim result.0.size == assembly.order.size and result.1.size == assembly.order.size
-  claim every at, line in assembly.order {
-    assembly.shipped[at] + result.0[at] + result.1[at] == line.quantity
-  }
-
-  var ready = List.filled(assembly.order.size, Amount(0))
-  for batch in batches { ready[batch.want] = batch.count }
-  (ready, List.filled_by(ready.size, line => Amount(assembly.shortfall(line) - ready[line])))
 }
