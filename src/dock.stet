@@ -35,8 +35,8 @@ spec fn is_taken_or_waiting(
 
 pub spec fn Dock.stock(self, barcode: Text) -> Int { @barcodes.count(other => other == barcode) }
 
-// Unless it `is_by_container`, which takes longer, no carton counts as listed for a container.
-pub fn Dock.new(cartons: [Carton], packing_list: PackingList, is_by_container: Bool) -> Dock {
+// Only these `containers` can be asked for by name. Each costs time, as its cartons queue twice.
+pub fn Dock.new(cartons: [Carton], packing_list: PackingList, containers: Set<Text>) -> Dock {
   claim result.cartons == cartons and identical(result.packing_list, packing_list)
   claim every barcode: Text {
     result.stock(barcode) <= if cartons.any(carton => carton.barcode == barcode) { 0 } else { 1 }
@@ -58,7 +58,7 @@ pub fn Dock.new(cartons: [Carton], packing_list: PackingList, is_by_container: B
 
     if listing.is_damaged or loaded.has(barcode) { continue }
     queues.get_or_insert((none, listing.kind), Deque()).push_back(barcodes.size)
-    if is_by_container {
+    if containers.has(listing.container) {
       queues.get_or_insert((listing.container, listing.kind), Deque()).push_back(barcodes.size)
     }
 

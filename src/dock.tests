@@ -5,7 +5,7 @@ test "a carton is given once, whether or not it's asked for by its container" {
   packing_list =
     Map.of(listed, carton => (carton.barcode, carton.listing else panic("it's listed")))
   hardware = Kind { code: "HW", finish: "" }
-  var dock = Dock.new(listed[..1], packing_list, is_by_container: true)
+  var dock = Dock.new(listed[..1], packing_list, Set<Text>.of(["C1", "C2"]))
   expect dock.take_up_to(none, hardware, 1) == ["1"]
   expect dock.take_up_to("C2", hardware, 1) == ["3"]
   expect dock.pile("C2")[hardware] == 1 and dock.pile(none)[hardware] == 3

@@ -31,20 +31,31 @@ spec fn are_sound(
   }
 }
 
-fn Spares.new(assembly: Assembly, packing_list: PackingList, is_by_container: Bool) -> Spares {
-  claim result.is_from(assembly.cartons, packing_list)
-  claim every barcode: Text {
+// These are the shipment's spares, with no carton twice, and none that's in an ordered piece.
+spec fn Spares.is_fresh(self, assembly: Assembly, packing_list: PackingList) -> Bool {
+  @is_from(assembly.cartons, packing_list) and every barcode: Text {
     if assembly.cartons.count(carton => carton.barcode == barcode) <= 1 {
-      result.stock(barcode) + times_shipped(assembly, barcode) <= 1
+      @stock(barcode) + times_shipped(assembly, barcode) <= 1
     }
   }
+}
+
+// Any container may give up a carton, and those on the dock are alike wherever they're listed.
+fn Spares.anywhere(assembly: Assembly, packing_list: PackingList) -> Spares {
+  claim result.is_fresh(assembly, packing_list)
 
   aboard = Shelves.new(assembly.cartons, not_shipped(assembly))
-  Spares {
-    aboard,
-    containers: aboard.containers(),
-    dock: Dock.new(assembly.cartons, packing_list, is_by_container),
-  }
+  dock = Dock.new(assembly.cartons, packing_list, Set())
+  Spares { aboard, containers: aboard.containers(), dock }
+}
+
+// Only an `open` container may give up a carton, and each can ask for those that are listed for it.
+fn Spares.within(open: Set<Text>, assembly: Assembly, packing_list: PackingList) -> Spares {
+  claim result.is_fresh(assembly, packing_list)
+
+  aboard = Shelves.new(assembly.cartons, not_shipped(assembly))
+  dock = Dock.new(assembly.cartons, packing_list, open)
+  Spares { aboard, containers: aboard.containers().filter(name => open.has(name)), dock }
 }
 
 // The loaded cartons that no ordered piece has.

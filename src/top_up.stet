@@ -25,7 +25,8 @@ pub data Spare { barcode: Text, container: Text? }
 pub data Missing { kind: Kind, count: Count, spares: List<Spare> = [] }
 
 // Loading `missing` into `container` would complete `count` pieces for a line of the order, along
-// with the cartons that are `present` there. If none are, there's no container, and any will do.
+// with the cartons that are `present` there. With --containers, there's always a container.
+// Without it, there's none if nothing is present, and then any will do.
 pub data Completion {
   line: Size,
   count: Int,
@@ -78,34 +79,30 @@ pub data TopUp {
   is_best: Bool,
 }
 
+// Loading what's missing completes the pieces that it's listed for. The advice relies on no carton
+// twice, and on none that's in an ordered piece. It's for exactly the pieces that the order lacks.
+spec fn TopUp.is_right(self, assembly: Assembly, packing_list: PackingList) -> Bool {
+  are_sound(@ready + @blocked, assembly, packing_list)
+    and (every barcode: Text {
+      if assembly.cartons.count(carton => carton.barcode == barcode) <= 1 {
+        times_advised(@ready + @blocked, assembly.cartons, barcode)
+            + times_shipped(assembly, barcode)
+          <= 1
+      }
+    })
+    and @no_room.size == assembly.order.size
+    and every at, line in assembly.order {
+      assembly.shipped[at] + pieces_for(@ready + @blocked, at) + @no_room[at] == line.quantity
+    }
+}
+
 pub fn plan(
   assembly: Assembly,
   packing_list: PackingList,
   budget: Budget,
   space: Space? = none,
 ) -> TopUp {
-  // Loading what's missing completes the pieces that it's listed for.
-  claim every completion in result.ready + result.blocked {
-    makes_whole_pieces(completion, assembly)
-      and has_real_spares(completion, assembly.cartons, packing_list)
-  }
-
-  // The advice relies on no carton twice, and on none that's in an ordered piece.
-  claim every barcode: Text {
-    if assembly.cartons.count(carton => carton.barcode == barcode) <= 1 {
-      times_advised(result.ready + result.blocked, assembly.cartons, barcode)
-          + times_shipped(assembly, barcode)
-        <= 1
-    }
-  }
-
-  // It's for exactly the pieces that the order lacks.
-  claim result.no_room.size == assembly.order.size
-  claim every at, line in assembly.order {
-    assembly.shipped[at] + pieces_for(result.ready + result.blocked, at) + result.no_room[at]
-      == line.quantity
-  }
-
+  claim result.is_right(assembly, packing_list)
   claim if space is none {
     every count in result.no_room { count == 0 }
   }
@@ -115,8 +112,17 @@ pub fn plan(
       and overloads_nothing(result.ready + result.blocked, assembly.cartons, given)
   }
 
-  var spares = Spares.new(assembly, packing_list, is_by_container: space is not none)
-  if space is some(given) { return plan_within(given, assembly, edit spares, budget) }
+  match space {
+    none => plan_without_containers(assembly, packing_list, budget)
+    some(given) => plan_with_containers(assembly, packing_list, budget, given)
+  }
+}
+
+fn plan_without_containers(assembly: Assembly, packing_list: PackingList, budget: Budget) -> TopUp {
+  claim result.is_right(assembly, packing_list)
+  claim every count in result.no_room { count == 0 }
+
+  var spares = Spares.anywhere(assembly, packing_list)
 
   // Spare cartons can be moved, so they're all one pile.
   wants = pieces.unfilled_wants(assembly)
@@ -127,20 +133,18 @@ pub fn plan(
   TopUp { ready, blocked, no_room, is_best: chosen.is_best }
 }
 
-fn plan_within(space: Space, assembly: Assembly, edit spares: Spares, budget: Budget) -> TopUp {
-  proved require spares.aboard.cartons == assembly.cartons
-  claim are_sound(result.ready + result.blocked, assembly, spares.dock.packing_list)
+fn plan_with_containers(
+  assembly: Assembly,
+  packing_list: PackingList,
+  budget: Budget,
+  space: Space,
+) -> TopUp {
+  claim result.is_right(assembly, packing_list)
   claim breaks_no_seal(result.ready + result.blocked, space)
   claim overloads_nothing(result.ready + result.blocked, assembly.cartons, space)
-  claim spares.gave_out(result.ready + result.blocked, old spares)
-  claim result.no_room.size == assembly.order.size
-  claim every at, line in assembly.order {
-    assembly.shipped[at] + pieces_for(result.ready + result.blocked, at) + result.no_room[at]
-      == line.quantity
-  }
 
   var rooms = space.rooms(assembly.cartons), wants = pieces.unfilled_wants(assembly)
-  spares.containers.retain(name => rooms.has(name))
+  var spares = Spares.within(Set.of(rooms.keys()), assembly, packing_list)
   pile = spares.pile()
   empty = Stowage.new(assembly.order, wants, spares.holds(rooms), pile, space.volumes)
   ideal = allocation.most_valuable(wants, [pile], budget)
