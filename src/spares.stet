@@ -1,4 +1,5 @@
-// Hands out spare cartons. Whatever is handed out leaves the stock, so none is given twice.
+// Hands out spare cartons for both planners. Whatever is handed out leaves the stock, so none is
+// given twice.
 part of top_up
 
 // The cartons that no ordered piece has, and that no completion has been given yet. Loaded ones
@@ -17,17 +18,6 @@ spec fn Spares.is_from(self, cartons: [Carton], packing_list: PackingList) -> Bo
 spec fn Spares.gave_out(self, completions: [Completion], before: Spares) -> Bool {
   @is_from(before.aboard.cartons, before.dock.packing_list) and every barcode: Text {
     @stock(barcode) + times_advised(completions, @aboard.cartons, barcode) <= before.stock(barcode)
-  }
-}
-
-spec fn are_sound(
-  completions: [Completion],
-  assembly: Assembly,
-  packing_list: PackingList,
-) -> Bool {
-  every completion in completions {
-    makes_whole_pieces(completion, assembly)
-      and has_real_spares(completion, assembly.cartons, packing_list)
   }
 }
 
@@ -88,83 +78,6 @@ fn Spares.pile(self) -> Pile {
   pile
 }
 
-fn Spares.holds(self, rooms: Map<Text, Amount>) -> List<Hold> {
-  rooms.map((name, room) => Hold { room, aboard: @aboard.pile(name), listed: @dock.pile(name) })
-}
-
-// Plans `counts[line]` pieces for each line. Every piece takes what's in its own container before
-// any fetches from another, so that no carton is moved out of a place where it's needed.
-fn Spares.complete(edit self, assembly: Assembly, counts: [Amount]) -> List<Completion> {
-  proved require @aboard.cartons == assembly.cartons and counts.size == assembly.order.size
-  claim are_sound(result, assembly, @dock.packing_list)
-  claim @gave_out(result, old self)
-  claim every line, count in counts { pieces_for(result, line) == count }
-
-  var completions = List<Completion>()
-  lines = dearest_first(assembly.order)
-  for done, line in lines {
-    invariant every at, count in counts {
-      pieces_for(completions, at) == if lines[..done].has(at) { count } else { 0 }
-    }
-
-    completions.append(@start_line(assembly, line, counts[line]))
-  }
-
-  @supply_all(assembly, edit completions, :anywhere)
-  completions
-}
-
-// Plans each group's pieces in its hold, which is a position in `names`. Every piece takes what's
-// at hand before any fetches from elsewhere.
-fn Spares.complete_groups(
-  edit self,
-  assembly: Assembly,
-  groups: [Group],
-  names: [Text],
-) -> List<Completion> {
-  proved require @aboard.cartons == assembly.cartons
-  claim are_sound(result, assembly, @dock.packing_list)
-  claim @gave_out(result, old self)
-
-  var completions = List<Completion>()
-  for group in groups {
-    needs = assembly.order[group.line].product.needs()
-    completions.push(@start_in(names[group.hold], group.line, needs, group.count))
-  }
-
-  @supply_all(assembly, edit completions, :at_hand)
-  @supply_all(assembly, edit completions, :anywhere)
-  completions
-}
-
-// Starts `count` pieces for one line of the order.
-fn Spares.start_line(edit self, assembly: Assembly, line: Size, count: Amount) -> List<Completion> {
-  proved require @aboard.cartons == assembly.cartons
-  claim are_sound(result, assembly, @dock.packing_list)
-  claim @gave_out(result, old self)
-  claim every at: Size {
-    pieces_for(result, at) == if at == line { count } else { 0 }
-  }
-
-  needs = assembly.order[line].product.needs()
-  prove every kind: Kind {
-    amount_of(needs, kind) == needed(assembly.order[line].product, kind)
-  }
-
-  var completions = List<Completion>(), left = count
-  while left > 0 {
-    invariant every at: Size {
-      pieces_for(completions, at) == if at == line { count - left } else { 0 }
-    }
-
-    completion = @start(line, needs, left)
-    left -= completion.count
-    completions.push(completion)
-  }
-
-  completions
-}
-
 type Reach = at_hand | anywhere
 
 fn Spares.supply_all(
@@ -216,50 +129,6 @@ spec fn amount_of(needs: [Need], kind: Kind) -> Int {
   needs.sum(need => if need.kind == kind { need.count } else { 0 })
 }
 
-// How far along one piece is in a container. Cartons with a finish come first, since it's easier to
-// carry hardware to the panels than the other way around.
-fn Spares.progress(self, container: Str, needs: [Need]) -> (Int, Int) {
-  var finished = 0, all = 0
-  for need in needs {
-    present = min(@aboard.count(container, need.kind), need.count)
-    all += present
-    if not need.kind.finish.is_empty() { finished += present }
-  }
-
-  (finished, all)
-}
-
-// Starts up to `most` pieces that all lack the same cartons, where they're furthest along.
-fn Spares.start(edit self, line: Size, needs: [Need], most: Int) -> Completion {
-  proved require most > 0
-  claim @is_from(old @aboard.cartons, old @dock.packing_list)
-  claim result.line == line and 1 <= result.count <= most
-  claim every missing in result.missing { missing.spares.size == 0 }
-  claim every kind: Kind {
-    present_of(@aboard.cartons, result.present, result.container, kind)
-        + missing_of(result.missing, kind)
-      == result.count * amount_of(needs, kind)
-  }
-
-  claim every barcode: Text {
-    @stock(barcode) + times_used(result, @aboard.cartons, barcode) == (old self).stock(barcode)
-  }
-
-  furthest = @containers.max_by(container => @progress(container, needs))
-  if furthest is not some(container) or @progress(container, needs) == (0, 0) {
-    missing = all_missing(needs, most)
-    return Completion { line, count: most, container: none, present: [], missing }
-  }
-
-  var count = most
-  for need in needs {
-    there = @aboard.count(container, need.kind)
-    if there > 0 { count = min(count, max(there / need.count, 1)) }
-  }
-
-  @start_in(container, line, needs, count)
-}
-
 // Starts `count` pieces with the cartons that are aboard the container.
 fn Spares.start_in(
   edit self,
@@ -297,22 +166,6 @@ fn Spares.start_in(
   }
 
   Completion { line, count, container, present, missing: lacking }
-}
-
-fn all_missing(needs: [Need], count: Int) -> List<Missing> {
-  claim every kind: Kind { missing_of(result, kind) == count * amount_of(needs, kind) }
-  claim every barcode: Text { times_fetched(result, barcode) == 0 }
-
-  var missing = List<Missing>()
-  for done, need in needs {
-    invariant every kind: Kind {
-      missing_of(missing, kind) == count * amount_of(needs[..done], kind)
-    }
-
-    missing.push(Missing { kind: need.kind, count: need.count * count })
-  }
-
-  missing
 }
 
 // Takes up to `count` cartons, and only unloads a container when there are no others.

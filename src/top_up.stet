@@ -1,5 +1,12 @@
 // Finds the missing cartons that would complete the pieces that the order still lacks.
-part spares
+//
+// There are two planners, each in its own part. Both choose the most valuable pieces that the spare
+// cartons could complete, give those their cartons, and then plan what's `left_out` with the rest.
+// They share the stock in spares.stet, and differ in where a piece goes:
+// - Without --containers, it goes where most of it is aboard, since seals and room are unknown.
+// - With it, it goes to an open container with room, by the rule in stowage.stet. If room is short,
+//   that takes a further search, and some pieces may have no place at all.
+part plan_with_containers, plan_without_containers, spares
 
 import ./advice {
   breaks_no_seal, can_be_fetched, has_real_spares, is_shipped, litres_brought, makes_whole_pieces,
@@ -35,40 +42,6 @@ pub data Completion {
   missing: List<Missing>,
 }
 
-// The litres that these completions add to a container.
-pub fn litres_added(completions: [Completion], container: Text, space: Space) -> Amount {
-  claim result == litres_brought(completions, container, space)
-
-  completions.sum(completion => if completion.container == container {
-    completion.missing.sum(missing => missing.count * space.volumes[missing.kind.code])
-  } else {
-    0
-  })
-}
-
-// The plan comes from a search, so it's checked against the containers before anyone sees it.
-fn is_safe(completions: [Completion], cartons: [Carton], space: Space) -> Bool {
-  claim if result {
-    breaks_no_seal(completions, space) and overloads_nothing(completions, cartons, space)
-  }
-
-  rooms = space.rooms(cartons)
-  completions.all(completion => completion.touches_only(rooms))
-    and space.containers.all(
-      (name, _) => litres_added(completions, name, space) <= (rooms.get(name) else 0)
-    )
-}
-
-fn Completion.touches_only(self, rooms: Map<Text, Amount>) -> Bool {
-  @container is some(target)
-    and rooms.has(target)
-    and @missing.all(
-      missing => missing.spares.all(
-        spare => spare.container is not some(source) or rooms.has(source)
-      )
-    )
-}
-
 // `ready` is the most valuable set of pieces that listed cartons could complete, and `blocked` is
 // the rest of the shortfall, apart from the number for each line that's in `no_room`. Each has its
 // dearest pieces first, and no carton is named twice.
@@ -77,6 +50,17 @@ pub data TopUp {
   blocked: List<Completion>,
   no_room: List<Amount>,
   is_best: Bool,
+}
+
+spec fn are_sound(
+  completions: [Completion],
+  assembly: Assembly,
+  packing_list: PackingList,
+) -> Bool {
+  every completion in completions {
+    makes_whole_pieces(completion, assembly)
+      and has_real_spares(completion, assembly.cartons, packing_list)
+  }
 }
 
 // Loading what's missing completes the pieces that it's listed for. The advice relies on no carton
@@ -116,50 +100,6 @@ pub fn plan(
     none => plan_without_containers(assembly, packing_list, budget)
     some(given) => plan_with_containers(assembly, packing_list, budget, given)
   }
-}
-
-fn plan_without_containers(assembly: Assembly, packing_list: PackingList, budget: Budget) -> TopUp {
-  claim result.is_right(assembly, packing_list)
-  claim every count in result.no_room { count == 0 }
-
-  var spares = Spares.anywhere(assembly, packing_list)
-
-  // Spare cartons can be moved, so they're all one pile.
-  wants = pieces.unfilled_wants(assembly)
-  chosen = allocation.most_valuable(wants, [spares.pile()], budget)
-  ready = spares.complete(assembly, chosen.totals(wants.size))
-  blocked = spares.complete(assembly, left_out(assembly, ready))
-  no_room = List.filled(assembly.order.size, Amount(0))
-  TopUp { ready, blocked, no_room, is_best: chosen.is_best }
-}
-
-fn plan_with_containers(
-  assembly: Assembly,
-  packing_list: PackingList,
-  budget: Budget,
-  space: Space,
-) -> TopUp {
-  claim result.is_right(assembly, packing_list)
-  claim breaks_no_seal(result.ready + result.blocked, space)
-  claim overloads_nothing(result.ready + result.blocked, assembly.cartons, space)
-
-  var rooms = space.rooms(assembly.cartons), wants = pieces.unfilled_wants(assembly)
-  var spares = Spares.within(Set.of(rooms.keys()), assembly, packing_list)
-  pile = spares.pile()
-  empty = Stowage.new(assembly.order, wants, spares.holds(rooms), pile, space.volumes)
-  ideal = allocation.most_valuable(wants, [pile], budget)
-  chosen = fitting.most_valuable(empty, ideal, assembly.order, budget)
-  ready = spares.complete_groups(assembly, chosen.plan.groups(), rooms.keys())
-
-  for line, count in left_out(assembly, ready) { wants[line].limit = count }
-  for name in rooms.keys() { rooms[name] -= litres_added(ready, name, space) }
-  var rest = Stowage.new(assembly.order, wants, spares.holds(rooms), none, space.volumes)
-  rest.fill()
-  blocked = spares.complete_groups(assembly, rest.groups(), rooms.keys())
-
-  all = ready + blocked
-  if not is_safe(all, assembly.cartons, space) { panic("the advice respects seals and room") }
-  TopUp { ready, blocked, no_room: left_out(assembly, all), is_best: chosen.is_best }
 }
 
 // For each line, how many of its missing pieces aren't in the completions.
