@@ -2,15 +2,16 @@
 import printf
 import unicode { Align }
 import ./assembly { Assembly }
-import ./furniture { Kind, Listing, Money, OrderLine, PackingList, Product, dearest_first }
-import ./loading { DoubtfulScan, Positions }
+import ./damage { DamagedAboard }
+import ./furniture { Kind, Money, OrderLine, PackingList, Product, dearest_first }
+import ./loading { DoubtfulScan }
 import ./shipment { Shipment }
 import ./space { CubicMetres, Space }
 import ./top_up { Completion, Missing }
 
 pub fn text(shipment: Shipment, packing_list: PackingList, space: Space?) -> Text {
   assembly = shipment.assembly
-  damaged = damaged_aboard(packing_list, shipment.positions)
+  damaged = damage.still_aboard(packing_list, shipment.positions)
   sections = [
     summary(shipment, damaged.values().sum(barcodes => barcodes.size)),
     order_section(assembly),
@@ -82,16 +83,16 @@ fn summary(shipment: Shipment, damaged: Int) -> Text {
   complete = assembly.shipped.sum()
   ordered = assembly.order.sum(line => Int(line.quantity))
   var lines = "Complete: {complete.with_commas()} of {ordered.with_noun("ordered piece")}, worth {money(worth)} of {money(full_worth)}.\n"
-  damage: Text = if damaged == 0 { "" } else { " ({damaged.with_commas()} damaged)" }
+  remark: Text = if damaged == 0 { "" } else { " ({damaged.with_commas()} damaged)" }
   problems = [
     (ordered - complete, "missing piece", ""),
     (assembly.pieces.size - complete, "extra piece", ""),
-    (assembly.stranded().size, "stranded carton", damage[..]),
+    (assembly.stranded().size, "stranded carton", remark[..]),
     (shipment.doubts.size, "doubtful scan", ""),
   ].filter(((count, _, _)) => count > 0)
 
   if not problems.is_empty() {
-    phrases = problems.map(((count, noun, remark)) => count.with_noun(noun) + remark)
+    phrases = problems.map(((count, noun, more)) => count.with_noun(noun) + more)
     lines.add("Needs attention: {phrases.join(", ")}.\n")
   }
 
@@ -267,96 +268,13 @@ fn differences_section(shipment: Shipment, packing_list: PackingList) -> Text {
   section("Differences from the packing list", ["Carton", "Listed in", "Now in", "Barcodes"], rows)
 }
 
-spec fn is_damaged_of(kind: Kind, listing: Listing?) -> Bool {
-  listing is some(known) and known.is_damaged and known.kind == kind
-}
-
-// The barcodes of each kind's damaged cartons.
-fn written_off(packing_list: PackingList) -> Map<Kind, List<Text>> {
-  // A damaged carton is there once, under its own kind, and no other carton is.
-  claim every _, listing in packing_list {
-    if listing.is_damaged { result.has(listing.kind) }
-  }
-
-  claim every kind, barcodes in result {
-    every barcode: Text {
-      barcodes.count_of(barcode)
-        == if is_damaged_of(kind, packing_list.get(barcode)) { 1 } else { 0 }
-    }
-  }
-
-  var by_kind = Map<Kind, List<Text>>()
-  for barcode, listing in packing_list {
-    invariant every other, it in packing_list {
-      if it.is_damaged and not _rest.has(other) { by_kind.has(it.kind) }
-    }
-
-    invariant every kind, barcodes in by_kind {
-      every other: Text {
-        barcodes.count_of(other)
-          == if is_damaged_of(kind, packing_list.get(other)) and not _rest.has(other) {
-            1
-          } else {
-            0
-          }
-      }
-    }
-
-    if listing.is_damaged { by_kind.get_or_insert(listing.kind, []).push(barcode) }
-  }
-
-  by_kind
-}
-
 fn written_off_section(packing_list: PackingList) -> Text {
   var rows = List<List<Text>>()
-  for kind, barcodes in written_off(packing_list) {
+  for kind, barcodes in damage.written_off(packing_list) {
     rows.push([kind_name(kind), barcodes.size.with_commas(), barcode_list(barcodes)])
   }
 
   section("Written off as damaged", ["Carton", "Count", "Barcodes"], rows, [:left, :right])
-}
-
-// The barcodes of the damaged cartons that are aboard, by their container and kind.
-type DamagedAboard = Map<(Text, Kind), List<Text>>
-
-fn damaged_aboard(packing_list: PackingList, positions: Positions) -> DamagedAboard {
-  // Each is there once, under its own container and kind, and no other carton is.
-  claim every barcode, listing in packing_list {
-    if listing.is_damaged and positions.get(barcode) is some(container) {
-      result.has((container, listing.kind))
-    }
-  }
-
-  claim every (container, kind), barcodes in result {
-    every barcode: Text {
-      belongs =
-        is_damaged_of(kind, packing_list.get(barcode)) and positions.get(barcode) == container
-      barcodes.count_of(barcode) == if belongs { 1 } else { 0 }
-    }
-  }
-
-  var found = DamagedAboard()
-  for barcode, listing in packing_list {
-    invariant every other, it in packing_list {
-      if it.is_damaged and not _rest.has(other) and positions.get(other) is some(container) {
-        found.has((container, it.kind))
-      }
-    }
-
-    invariant every (container, kind), barcodes in found {
-      every other: Text {
-        belongs = is_damaged_of(kind, packing_list.get(other)) and positions.get(other) == container
-        barcodes.count_of(other) == if belongs and not _rest.has(other) { 1 } else { 0 }
-      }
-    }
-
-    if listing.is_damaged and positions.get(barcode) is some(container) {
-      found.get_or_insert((container, listing.kind), []).push(barcode)
-    }
-  }
-
-  found
 }
 
 fn damaged_aboard_section(damaged: DamagedAboard) -> Text {
