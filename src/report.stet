@@ -1,4 +1,4 @@
-// The report for the loading foreman.
+// Lays out the report for the loading foreman. tally.stet and damage.stet work out its figures.
 import printf
 import unicode { Align }
 import ./assembly { Assembly }
@@ -7,17 +7,18 @@ import ./furniture { Kind, Money, OrderLine, PackingList, Product, dearest_first
 import ./loading { DoubtfulScan }
 import ./shipment { Shipment }
 import ./space { CubicMetres, Space }
+import ./tally { Contents, Difference, Totals }
 import ./top_up { Completion, Missing }
 
 pub fn text(shipment: Shipment, packing_list: PackingList, space: Space?) -> Text {
   assembly = shipment.assembly
   damaged = damage.still_aboard(packing_list, shipment.positions)
   sections = [
-    summary(shipment, damaged.values().sum(barcodes => barcodes.size)),
+    summary(tally.totals(shipment, damaged), shipment.is_best),
     order_section(assembly),
     space.map(given => space_section(shipment, given)) else "",
   ]
-    + container_sections(assembly, packing_list)
+    + container_sections(tally.contents(assembly, packing_list))
     + [
       completions_section(
         "Load these to complete the most valuable pieces",
@@ -30,8 +31,8 @@ pub fn text(shipment: Shipment, packing_list: PackingList, space: Space?) -> Tex
         assembly,
       ),
       no_room_section(shipment),
-      differences_section(shipment, packing_list),
-      written_off_section(packing_list),
+      differences_section(tally.differences(shipment, packing_list)),
+      written_off_section(damage.written_off(packing_list)),
       damaged_aboard_section(damaged),
       doubts_section(shipment.doubts),
     ]
@@ -71,32 +72,28 @@ fn barcode_list(barcodes: [Text]) -> Text {
     .join(" ")
 }
 
-// `damaged` is how many of the stranded cartons are damaged.
-fn summary(shipment: Shipment, damaged: Int) -> Text {
-  assembly = shipment.assembly
-  var worth: Money = 0, full_worth: Money = 0
-  for at, line in assembly.order {
-    worth += line.price * assembly.shipped[at]
-    full_worth += line.price * line.quantity
+// Such as "2 missing pieces", for each thing that needs attention.
+fn problems(totals: Totals) -> List<Text> {
+  var phrases = List<Text>()
+  if totals.missing > 0 { phrases.push(totals.missing.with_noun("missing piece")) }
+  if totals.extra > 0 { phrases.push(totals.extra.with_noun("extra piece")) }
+  if totals.stranded > 0 {
+    var stranded = totals.stranded.with_noun("stranded carton")
+    if totals.damaged > 0 { stranded.add(" ({totals.damaged.with_commas()} damaged)") }
+    phrases.push(stranded)
   }
 
-  complete = assembly.shipped.sum()
-  ordered = assembly.order.sum(line => Int(line.quantity))
-  var lines = "Complete: {complete.with_commas()} of {ordered.with_noun("ordered piece")}, worth {money(worth)} of {money(full_worth)}.\n"
-  remark: Text = if damaged == 0 { "" } else { " ({damaged.with_commas()} damaged)" }
-  problems = [
-    (ordered - complete, "missing piece", ""),
-    (assembly.pieces.size - complete, "extra piece", ""),
-    (assembly.stranded().size, "stranded carton", remark[..]),
-    (shipment.doubts.size, "doubtful scan", ""),
-  ].filter(((count, _, _)) => count > 0)
+  if totals.doubts > 0 { phrases.push(totals.doubts.with_noun("doubtful scan")) }
+  phrases
+}
 
-  if not problems.is_empty() {
-    phrases = problems.map(((count, noun, more)) => count.with_noun(noun) + more)
-    lines.add("Needs attention: {phrases.join(", ")}.\n")
-  }
+fn summary(totals: Totals, is_best: Bool) -> Text {
+  pieces = "{totals.complete.with_commas()} of {totals.ordered.with_noun("ordered piece")}"
+  var lines = "Complete: {pieces}, worth {money(totals.worth)} of {money(totals.full_worth)}.\n"
+  phrases = problems(totals)
+  if not phrases.is_empty() { lines.add("Needs attention: {phrases.join(", ")}.\n") }
 
-  if not shipment.is_best {
+  if not is_best {
     lines.add(
       "The search stopped early. Every piece below is complete, but there may be a better\n"
     )
@@ -140,38 +137,7 @@ fn space_section(shipment: Shipment, space: Space) -> Text {
   section("Space in cubic metres", header, rows, [:left, :left, :right, :right, :right])
 }
 
-data PieceCounts { ordered: Int = 0, extra: Int = 0 }
-
-// What one container holds. `stranded` has the barcodes of each kind, which is none if unknown.
-data Contents {
-  listed: Int = 0,
-  loaded: Int = 0,
-  pieces: Map<Product, PieceCounts> = Map(),
-  stranded: Map<Kind?, List<Text>> = Map(),
-}
-
-// A container that's on the packing list gets a section even if it's empty.
-fn container_sections(assembly: Assembly, packing_list: PackingList) -> List<Text> {
-  var containers = Map<Text, Contents>()
-  for _, listing in packing_list {
-    if listing.container.is_empty() { continue }
-    edit contents = containers.get_or_insert(listing.container, Contents {})
-    if not listing.is_damaged { contents.listed += 1 }
-  }
-
-  for at, carton in assembly.cartons {
-    edit contents = containers.get_or_insert(carton.container, Contents {})
-    contents.loaded += 1
-    if assembly.piece_of[at] is none {
-      contents.stranded.get_or_insert(carton.listing?.kind, []).push(carton.barcode)
-    }
-  }
-
-  for piece in assembly.pieces {
-    edit counts = containers[piece.container].pieces.get_or_insert(piece.product, PieceCounts {})
-    if piece.line is none { counts.extra += 1 } else { counts.ordered += 1 }
-  }
-
+fn container_sections(containers: Map<Text, Contents>) -> List<Text> {
   containers.keys().sorted().map(name => container_section(name, containers[name]))
 }
 
@@ -242,35 +208,28 @@ fn no_room_section(shipment: Shipment) -> Text {
   section("No open container has room for these", ["Pieces", "Worth"], rows, [:left, :right])
 }
 
-fn differences_section(shipment: Shipment, packing_list: PackingList) -> Text {
-  // The keys are the rows, apart from their barcodes.
+// The cells of a carton's row, apart from its barcode.
+fn difference_cells(difference: Difference) -> List<Text> {
+  now_in = difference.now_in else "not loaded"
+  listing = difference.listing else return ["unknown", "not listed", now_in]
+  listed_in: Str = if listing.container.is_empty() { "any" } else { listing.container }
+  [kind_name(listing.kind), listed_in, now_in]
+}
+
+// Cartons whose other cells read the same share a row.
+fn differences_section(differences: [Difference]) -> Text {
   var groups = Map<List<Text>, List<Text>>()
-  for carton in shipment.assembly.cartons {
-    if carton.listing is none {
-      groups.get_or_insert(["unknown", "not listed", carton.container], []).push(carton.barcode)
-    }
-  }
-
-  for barcode, listing in packing_list {
-    if listing.is_damaged { continue }
-    position = shipment.positions.get(barcode)
-    if position is some(container)
-        and (listing.container.is_empty() or listing.container == container) {
-      continue
-    }
-
-    listed: Str = if listing.container.is_empty() { "any" } else { listing.container }
-    groups.get_or_insert([kind_name(listing.kind), listed, position else "not loaded"], [])
-      .push(barcode)
+  for difference in differences {
+    groups.get_or_insert(difference_cells(difference), []).push(difference.barcode)
   }
 
   rows = groups.map((cells, barcodes) => cells + [barcode_list(barcodes)])
   section("Differences from the packing list", ["Carton", "Listed in", "Now in", "Barcodes"], rows)
 }
 
-fn written_off_section(packing_list: PackingList) -> Text {
+fn written_off_section(written_off: Map<Kind, List<Text>>) -> Text {
   var rows = List<List<Text>>()
-  for kind, barcodes in damage.written_off(packing_list) {
+  for kind, barcodes in written_off {
     rows.push([kind_name(kind), barcodes.size.with_commas(), barcode_list(barcodes)])
   }
 

@@ -12,6 +12,10 @@ import ./pieces
 import ./search { Budget }
 import ./top_up { TopUp }
 
+// `positions` and `assembly.cartons` both say where each loaded carton is, and work_out's claims
+// tie both to the scans. The first finds a carton by its barcode, as going through the packing list
+// needs. The second is sorted by container, and pieces refer to cartons by their places in it.
+//
 // `is_best` is false if the budget ran out, and the cartons might be shared out better.
 pub data Shipment {
   positions: Positions,
