@@ -10,17 +10,15 @@ pub fn by_rule_alone(take plan: Stowage, least: Int, budget: Budget) -> Stowage?
   var best: Stowage? = none, to_beat = least - 1, steps_left = budget.steps
   var placed = List<(Size, Size)>(), next = 0
   while steps_left > 0 {
-    steps_left -= 20 * plan.pieces.size
+    steps_left -= 20 * plan.lots.size
     var ceiling = plan.value
-    for piece in next..plan.pieces.size {
-      ceiling += plan.pieces[piece].value * plan.available(piece)
-    }
+    for lot in next..plan.lots.size { ceiling += plan.lots[lot].value * plan.available(lot) }
 
     if ceiling <= to_beat {
-      (piece, hold) = placed.pop() else break
-      plan.add(piece, hold, -1)
-      next = piece + 1
-    } else if next == plan.pieces.size {
+      (lot, hold) = placed.pop() else break
+      plan.add(lot, hold, -1)
+      next = lot + 1
+    } else if next == plan.lots.size {
       (best, to_beat) = (plan, plan.value)
     } else {
       steps_left -= 100 * plan.loads.size
@@ -47,45 +45,45 @@ pub fn settled(empty: Stowage, take plan: Stowage, is_solvable: Bool, budget: Bu
   if by_rule.value >= plan.value { return by_rule }
 
   var settling = Settling { fixed: empty, plan, is_solvable, steps_left: budget.steps }
-  for piece in 0..empty.pieces.size { settling.fix_all(piece) }
+  for lot in 0..empty.lots.size { settling.fix_all(lot) }
   settling.fixed
 }
 
 // `plan` shows how to go on from the pieces that are `fixed`.
 type Settling { fixed: Stowage, plan: Stowage, is_solvable: Bool, steps_left: Int }
 
-fn Settling.is_planned(self, piece: Size, hold: Size) -> Bool {
-  @fixed.loads[hold].counts[piece] < @plan.loads[hold].counts[piece]
+fn Settling.is_planned(self, lot: Size, hold: Size) -> Bool {
+  @fixed.loads[hold].counts[lot] < @plan.loads[hold].counts[lot]
 }
 
-fn Settling.fix_all(edit self, piece: Size) {
+fn Settling.fix_all(edit self, lot: Size) {
   var refused = Set<Size>()
-  while @fixed.placed(piece) < @plan.placed(piece) {
-    hold = @fixed.preferred(piece, hold => @is_planned(piece, hold) or not refused.has(hold))
+  while @fixed.placed(lot) < @plan.placed(lot) {
+    hold = @fixed.preferred(lot, hold => @is_planned(lot, hold) or not refused.has(hold))
       else panic("the plan has room for the piece")
-    if @is_planned(piece, hold) or @replan(piece, hold) {
-      @fixed.add(piece, hold, 1)
+    if @is_planned(lot, hold) or @replan(lot, hold) {
+      @fixed.add(lot, hold, 1)
     } else {
       _ = refused.add(hold)
     }
   }
 
-  @fixed.close(piece)
+  @fixed.close(lot)
 }
 
 // Looks for a plan that's worth as much and has the next piece in this hold, and says if it found
 // one.
-fn Settling.replan(edit self, piece: Size, hold: Size) -> Bool {
-  has_room = @plan.loads[hold].room_for(@plan.pieces[piece], 1) == 1
+fn Settling.replan(edit self, lot: Size, hold: Size) -> Bool {
+  has_room = @plan.loads[hold].room_for(@plan.lots[lot], 1) == 1
   if not has_room and @steps_left <= 0 { return false }
 
   source = @plan.holds()
-      .filter(other => @is_planned(piece, other))
-      .min_by(other => @fixed.loads[other].rank(@plan.pieces[piece]))
+      .filter(other => @is_planned(lot, other))
+      .min_by(other => @fixed.loads[other].rank(@plan.lots[lot]))
     else panic("the plan has the piece somewhere")
   var base = copy @fixed, moved = copy @plan
-  base.add(piece, hold, 1)
-  moved.add(piece, source, -1)
+  base.add(lot, hold, 1)
+  moved.add(lot, source, -1)
 
   // Whatever the piece pushes out may fit somewhere else.
   @steps_left -= base.steps_to_rebuild()
@@ -104,9 +102,7 @@ fn Settling.replan(edit self, piece: Size, hold: Size) -> Bool {
 fn Settling.search_from(edit self, take base: Stowage, holds: [Size]) -> Stowage? {
   for hold, load in @plan.loads {
     if holds.has(hold) { continue }
-    for piece, count in load.counts {
-      base.add(piece, hold, count - base.loads[hold].counts[piece])
-    }
+    for lot, count in load.counts { base.add(lot, hold, count - base.loads[hold].counts[lot]) }
   }
 
   share = if @is_solvable { @steps_left / 4 } else { min(@steps_left, restow.steps_per_round) }

@@ -7,7 +7,7 @@ import ./search { Budget }
 import ./stowage { Stowage }
 
 // `is_best` is false if a more valuable plan wasn't ruled out.
-pub data Choice { plan: Stowage, is_best: Bool }
+pub data FittedPlan { plan: Stowage, is_best: Bool }
 
 // `ideal` is what would be chosen if there were no limit on room. The plan leaves out no piece that
 // its unused cartons and room could complete.
@@ -16,16 +16,16 @@ pub fn most_valuable(
   ideal: Allocation,
   order: [OrderLine],
   budget: Budget,
-) -> Choice {
+) -> FittedPlan {
   by_line = ideal.totals(order.size)
-  counts = empty.pieces.map(piece => Int(by_line[piece.line]))
+  counts = empty.lots.map(lot => Int(by_line[lot.line]))
   roomy = empty.with_counts(counts)
-  if roomy.counts() == counts { return Choice { plan: roomy, is_best: ideal.is_best } }
+  if roomy.counts() == counts { return FittedPlan { plan: roomy, is_best: ideal.is_best } }
 
   // A free piece is no reason to depart from the rule, so the search leaves those out.
   var priced = copy empty, most = 0
-  for at, piece in empty.pieces {
-    if order[piece.line].price == 0 { priced.close(at) } else { most += piece.value * counts[at] }
+  for at, lot in empty.lots {
+    if order[lot.line].price == 0 { priced.close(at) } else { most += lot.value * counts[at] }
   }
 
   var first = priced.with_counts(counts)
@@ -34,17 +34,17 @@ pub fn most_valuable(
   plan = departures.by_rule_alone(empty, found.plan.value, Budget { steps: budget.steps / 50 })
     else departures.settled(priced, found.plan, found.is_best, Budget { steps: budget.steps / 2 })
   is_best = found.is_best or ideal.is_best and plan.value >= most
-  Choice { plan: empty.near(plan), is_best }
+  FittedPlan { plan: empty.near(plan), is_best }
 }
 
 // If the search uses up its budget, more is spent on improving the first plan. That does about as
 // well as improving the search's own, and stays much closer to the packing list.
-fn searched(empty: Stowage, first: Stowage, enough: Int, budget: Budget) -> Choice {
+fn searched(empty: Stowage, first: Stowage, enough: Int, budget: Budget) -> FittedPlan {
   var steps_left = budget.steps
   found = restow.best(empty, empty.holds(), Goal { above: first.value, enough }, edit steps_left)
   plan = found.plan else first
-  if found.is_best or plan.value >= enough { return Choice { plan, is_best: found.is_best } }
+  if found.is_best or plan.value >= enough { return FittedPlan { plan, is_best: found.is_best } }
 
   improved = restow.improved(first, enough, budget)
-  Choice { plan: if improved.value >= plan.value { improved } else { plan }, is_best: false }
+  FittedPlan { plan: if improved.value >= plan.value { improved } else { plan }, is_best: false }
 }

@@ -34,7 +34,7 @@ pub fn best(base: Stowage, holds: [Size], goal: Goal, edit steps_left: Int) -> O
       + base.steps_to_rebuild()
 
     var proposed = copy base
-    for at, (piece, hold) in model.slots { proposed.add(piece, hold, solution.counts[at]) }
+    for at, (lot, hold) in model.slots { proposed.add(lot, hold, solution.counts[at]) }
     fitting = base.near(proposed)
     if fitting.value > value { (value, plan) = (fitting.value, fitting) }
 
@@ -68,20 +68,20 @@ pub fn improved(take plan: Stowage, enough: Int, budget: Budget) -> Stowage {
   plan
 }
 
-// `slots` has the piece and the hold for each of the problem's items.
+// `slots` has the lot and the hold for each of the problem's items.
 type Model { problem: Problem, slots: List<(Size, Size)> = [] }
 
 // The first resources are the pieces that are lacking, and the next are the spare cartons.
 fn Model.new(base: Stowage, holds: [Size]) -> Model {
   var model = Model { problem: Problem { capacities: base.lacking + base.spare, items: [] } }
-  for at, piece in base.pieces {
+  for at, lot in base.lots {
     for hold in holds {
-      limit = base.loads[hold].room_for(piece, base.available(at))
+      limit = base.loads[hold].room_for(lot, base.available(at))
       if limit == 0 { continue }
       var demands =
-        piece.needs.map(need => Use { resource: base.lacking.size + need.kind, amount: need.count })
+        lot.needs.map(need => Use { resource: base.lacking.size + need.kind, amount: need.count })
       demands.push(Use { resource: at, amount: 1 })
-      model.problem.items.push(Item { value: piece.value, limit, demands })
+      model.problem.items.push(Item { value: lot.value, limit, demands })
       model.slots.push((at, hold))
     }
   }
@@ -93,10 +93,10 @@ fn Model.new(base: Stowage, holds: [Size]) -> Model {
 // Adds a resource for the litres of a set of kinds in one hold.
 fn Model.limit_litres(edit self, base: Stowage, hold: Size, is_in_set: fn(Size) -> Bool) {
   var litres_aboard = Map<Size, Int>()
-  for at, (piece, its_hold) in @slots {
+  for at, (lot, its_hold) in @slots {
     if its_hold != hold { continue }
     var amount = 0
-    for need in base.pieces[piece].needs {
+    for need in base.lots[lot].needs {
       if not is_in_set(need.kind) { continue }
       amount += need.count * need.litres
       litres_aboard[need.kind] = max(base.loads[hold].aboard[need.kind], 0) * need.litres

@@ -9,20 +9,21 @@ import ./space { Litres }
 // and not loaded.
 pub data Hold { room: Amount, aboard: Pile, listed: Pile }
 
-// Kinds are numbered here, since the search looks them up so often. `litres` is for one carton.
-pub data Need { kind: Size, count: Count, litres: Litres, has_finish: Bool }
+// A furniture.Need whose kind is a number, since the search looks kinds up so often. `litres` is
+// for one carton.
+pub data NumberedNeed { kind: Size, count: Count, litres: Litres, has_finish: Bool }
 
-// What one line of the order is missing some of.
-pub data Piece { line: Size, value: Amount, needs: List<Need> }
+// A lot is the missing pieces of one line of the order. `value` and `needs` are for one piece.
+pub data Lot { line: Size, value: Amount, needs: List<NumberedNeed> }
 
-// What a hold has left, after `counts` of each piece. `aboard` and `at_hand` are by kind, and go
-// below 0 by the number of cartons that have to come from elsewhere.
+// What a hold has left, after `counts` pieces of each lot. `aboard` and `at_hand` are by kind, and
+// go below 0 by the number of cartons that have to come from elsewhere.
 pub data Load { counts: List<Int>, room: Int, aboard: List<Int>, at_hand: List<Int> }
 
-// `pieces` has the dearest first, and `lacking` how many of each are still to be placed. `spare`
-// has the unused cartons of each kind, wherever they are.
+// `lots` has the dearest first, and `lacking` how many pieces of each are still to be placed.
+// `spare` has the unused cartons of each kind, wherever they are.
 pub type Stowage {
-  pub readonly pieces: Frozen<List<Piece>>,
+  pub readonly lots: Frozen<List<Lot>>,
   pub readonly lacking: List<Int>,
   pub readonly spare: List<Int>,
   pub readonly loads: List<Load>,
@@ -37,13 +38,13 @@ pub fn Stowage.new(
   spare: Pile?,
   volumes: Map<Text, Litres>,
 ) -> Stowage {
-  var numbers = Map<Kind, Size>(), pieces = List<Piece>()
+  var numbers = Map<Kind, Size>(), lots = List<Lot>()
   for line in dearest_first(order) {
     want = wants[line]
     if want.limit == 0 { continue }
     needs = want.product.needs().map(need => {
       next = numbers.size
-      Need {
+      NumberedNeed {
         kind: numbers.get_or_insert(need.kind, next),
         count: need.count,
         litres: volumes[need.kind.code],
@@ -51,20 +52,20 @@ pub fn Stowage.new(
       }
     })
 
-    pieces.push(Piece { line, value: want.value, needs })
+    lots.push(Lot { line, value: want.value, needs })
   }
 
   kinds = numbers.keys()
   Stowage {
-    pieces: Frozen.of(pieces),
-    lacking: pieces.map(piece => Int(wants[piece.line].limit)),
+    lots: Frozen.of(lots),
+    lacking: lots.map(lot => Int(wants[lot.line].limit)),
     spare: kinds.map(kind => if spare is some(pile) {
       pile.get(kind) else 0
     } else {
       Int.max_value()
     }),
     loads: holds.map(hold => Load {
-      counts: List.filled(pieces.size, 0),
+      counts: List.filled(lots.size, 0),
       room: hold.room,
       aboard: kinds.map(kind => hold.aboard.get(kind) else 0),
       at_hand: kinds.map(kind => (hold.aboard.get(kind) else 0) + (hold.listed.get(kind) else 0)),
@@ -73,40 +74,40 @@ pub fn Stowage.new(
 }
 
 // The litres that `count` pieces would add. A negative count gives back what the last ones added.
-fn Load.litres_for(self, piece: Piece, count: Int) -> i128 {
-  piece.needs.sum(need => {
+fn Load.litres_for(self, lot: Lot, count: Int) -> i128 {
+  lot.needs.sum(need => {
     aboard = @aboard[need.kind]
     i128(max(need.count * count - aboard, 0) - max(-aboard, 0)) * need.litres
   })
 }
 
 // How many of up to `most` pieces there's room for.
-pub fn Load.room_for(self, piece: Piece, most: Int) -> Int {
-  if @litres_for(piece, most) <= @room { return most }
+pub fn Load.room_for(self, lot: Lot, most: Int) -> Int {
+  if @litres_for(lot, most) <= @room { return most }
   var fitting = 0, too_many = most
   while too_many - fitting > 1 {
     middle = fitting + (too_many - fitting) / 2
-    if @litres_for(piece, middle) <= @room { fitting = middle } else { too_many = middle }
+    if @litres_for(lot, middle) <= @room { fitting = middle } else { too_many = middle }
   }
 
   fitting
 }
 
-fn Need.found_in(self, stock: [Int]) -> Int { stock[@kind].clamp(0, @count) }
+fn NumberedNeed.found_in(self, stock: [Int]) -> Int { stock[@kind].clamp(0, @count) }
 
 // The rule prefers the hold for which this is highest.
-pub fn Load.rank(self, piece: Piece) -> (Int, Int, Int) {
+pub fn Load.rank(self, lot: Lot) -> (Int, Int, Int) {
   (
-    piece.needs.sum(need => if need.has_finish { need.found_in(@at_hand) } else { 0 }),
-    piece.needs.sum(need => need.found_in(@at_hand)),
-    piece.needs.sum(need => need.found_in(@aboard)),
+    lot.needs.sum(need => if need.has_finish { need.found_in(@at_hand) } else { 0 }),
+    lot.needs.sum(need => need.found_in(@at_hand)),
+    lot.needs.sum(need => need.found_in(@aboard)),
   )
 }
 
 // How many of the next `most` pieces would find the same cartons here as the first.
-fn Load.alike(self, piece: Piece, most: Int) -> Int {
+fn Load.alike(self, lot: Lot, most: Int) -> Int {
   var count = most
-  for need in piece.needs {
+  for need in lot.needs {
     for there in [@aboard[need.kind], @at_hand[need.kind]] {
       if there > 0 { count = min(count, max(there / need.count, 1)) }
     }
@@ -117,72 +118,72 @@ fn Load.alike(self, piece: Piece, most: Int) -> Int {
 
 pub fn Stowage.holds(self) -> List<Size> { List.filled_by(@loads.size, hold => Size(hold)) }
 
-pub fn Stowage.placed(self, piece: Size) -> Int { @loads.sum(load => load.counts[piece]) }
+pub fn Stowage.placed(self, lot: Size) -> Int { @loads.sum(load => load.counts[lot]) }
 
-pub fn Stowage.counts(self) -> List<Int> { List.filled_by(@pieces.size, piece => @placed(piece)) }
+pub fn Stowage.counts(self) -> List<Int> { List.filled_by(@lots.size, lot => @placed(lot)) }
 
-// No more of this piece will be placed.
-pub fn Stowage.close(edit self, piece: Size) { @lacking[piece] = 0 }
+// No more of this lot will be placed.
+pub fn Stowage.close(edit self, lot: Size) { @lacking[lot] = 0 }
 
-// How many more of a piece are wanted and have their cartons.
-pub fn Stowage.available(self, piece: Size) -> Int {
-  var most = @lacking[piece]
-  for need in @pieces[piece].needs { most = min(most, @spare[need.kind] / need.count) }
+// How many more of a lot's pieces are wanted and have their cartons.
+pub fn Stowage.available(self, lot: Size) -> Int {
+  var most = @lacking[lot]
+  for need in @lots[lot].needs { most = min(most, @spare[need.kind] / need.count) }
   most
 }
 
 // A negative count takes pieces out. This doesn't check that there's room.
-pub fn Stowage.add(edit self, piece: Size, hold: Size, count: Int) {
+pub fn Stowage.add(edit self, lot: Size, hold: Size, count: Int) {
   edit load = @loads[hold]
-  load.room -= Int(load.litres_for(@pieces[piece], count))
-  load.counts[piece] += count
-  for need in @pieces[piece].needs {
+  load.room -= Int(load.litres_for(@lots[lot], count))
+  load.counts[lot] += count
+  for need in @lots[lot].needs {
     load.aboard[need.kind] -= need.count * count
     load.at_hand[need.kind] -= need.count * count
     @spare[need.kind] -= need.count * count
   }
 
-  @lacking[piece] -= count
-  @value += @pieces[piece].value * count
+  @lacking[lot] -= count
+  @value += @lots[lot].value * count
 }
 
-// Where the rule puts one more piece, among the holds that are allowed.
-pub fn Stowage.preferred(self, piece: Size, is_allowed: fn(Size) -> Bool) -> Size? {
+// Where the rule puts one more of a lot's pieces, among the holds that are allowed.
+pub fn Stowage.preferred(self, lot: Size, is_allowed: fn(Size) -> Bool) -> Size? {
   @holds()
-    .filter(hold => is_allowed(hold) and @loads[hold].room_for(@pieces[piece], 1) == 1)
-    .max_by(hold => @loads[hold].rank(@pieces[piece]))
+    .filter(hold => is_allowed(hold) and @loads[hold].room_for(@lots[lot], 1) == 1)
+    .max_by(hold => @loads[hold].rank(@lots[lot]))
 }
 
-// Places up to `most` of a piece by the rule.
-pub fn Stowage.place(edit self, piece: Size, most: Int) {
-  var left = min(most, @available(piece))
-  while left > 0 and @preferred(piece, _ => true) is some(hold) {
-    count = @loads[hold].room_for(@pieces[piece], @loads[hold].alike(@pieces[piece], left))
-    @add(piece, hold, count)
+// Places up to `most` of a lot's pieces by the rule.
+pub fn Stowage.place(edit self, lot: Size, most: Int) {
+  var left = min(most, @available(lot))
+  while left > 0 and @preferred(lot, _ => true) is some(hold) {
+    count = @loads[hold].room_for(@lots[lot], @loads[hold].alike(@lots[lot], left))
+    @add(lot, hold, count)
     left -= count
   }
 }
 
-// Places up to this many of each piece by the rule.
+// Places up to this many pieces of each lot by the rule.
 pub fn Stowage.with_counts(self, counts: [Int]) -> Stowage {
   var plan = self
-  for piece, count in counts { plan.place(piece, count) }
+  for lot, count in counts { plan.place(lot, count) }
   plan
 }
 
 // Places all that the cartons and the room allow, by the rule.
 pub fn Stowage.fill(edit self) {
-  for piece in 0..@pieces.size { @place(piece, @lacking[piece]) }
+  for lot in 0..@lots.size { @place(lot, @lacking[lot]) }
 }
 
 // Adds as much of `target` as fits, where that has it, and then fills the room that's left.
 pub fn Stowage.near(self, target: Stowage) -> Stowage {
   var plan = self
-  for at, piece in @pieces {
+  for at, lot in @lots {
     for hold, load in target.loads {
       wanted = load.counts[at] - plan.loads[hold].counts[at]
       if wanted > 0 {
-        plan.add(at, hold, plan.loads[hold].room_for(piece, min(wanted, plan.available(at))))
+        plan.add(at, hold, plan.loads[hold].room_for(lot, min(wanted, plan.available(at))))
       }
     }
   }
@@ -192,7 +193,7 @@ pub fn Stowage.near(self, target: Stowage) -> Stowage {
 }
 
 // About what a call of `near` should be charged to a search's budget.
-pub fn Stowage.steps_to_rebuild(self) -> Int { 1000 + 30 * @pieces.size * @loads.size }
+pub fn Stowage.steps_to_rebuild(self) -> Int { 1000 + 30 * @lots.size * @loads.size }
 
 // Pieces for one line of the order, which all lack the same cartons in their hold.
 pub data Group { line: Size, hold: Size, count: Int }
@@ -200,15 +201,15 @@ pub data Group { line: Size, hold: Size, count: Int }
 // The pieces that have been placed, in the order in which the rule comes to them.
 pub fn Stowage.groups(self) -> List<Group> {
   var replay = @without(@holds(), Int.max_value()), counts = Map<(Size, Size, Int), Int>()
-  for at, piece in @pieces {
+  for at, lot in @lots {
     while replay.preferred(at, hold => replay.loads[hold].counts[at] < @loads[hold].counts[at])
         is some(hold) {
       load = replay.loads[hold]
-      count = load.alike(piece, @loads[hold].counts[at] - load.counts[at])
+      count = load.alike(lot, @loads[hold].counts[at] - load.counts[at])
 
       // What's aboard only dwindles, so pieces that find as many cartons find the same ones.
-      (_, _, aboard) = load.rank(piece)
-      counts.get_or_insert((piece.line, hold, aboard), 0) += count
+      (_, _, aboard) = load.rank(lot)
+      counts.get_or_insert((lot.line, hold, aboard), 0) += count
       replay.add(at, hold, count)
     }
   }
@@ -216,11 +217,11 @@ pub fn Stowage.groups(self) -> List<Group> {
   counts.map(((line, hold, _), count) => Group { line, hold, count })
 }
 
-// The same, but with up to `most` of every piece taken out of each of these holds.
+// The same, but with up to `most` pieces of every lot taken out of each of these holds.
 pub fn Stowage.without(self, holds: [Size], most: Int) -> Stowage {
   var rest = self
   for hold in holds {
-    for piece, count in @loads[hold].counts { rest.add(piece, hold, -min(count, most)) }
+    for lot, count in @loads[hold].counts { rest.add(lot, hold, -min(count, most)) }
   }
 
   rest
