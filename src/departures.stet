@@ -21,9 +21,9 @@ pub fn by_rule_alone(take plan: Stowage, least: Int, budget: Budget) -> Stowage?
     } else if next == plan.lots.size {
       (best, to_beat) = (plan, plan.value)
     } else {
-      steps_left -= 100 * plan.loads.size
+      steps_left -= 100 * plan.holds.size
       while plan.available(next) > 0 and plan.preferred(next, _ => true) is some(hold) {
-        steps_left -= 100 * plan.loads.size
+        steps_left -= 100 * plan.holds.size
         plan.add(next, hold, 1)
         placed.push((next, hold))
       }
@@ -53,7 +53,7 @@ pub fn settled(empty: Stowage, take plan: Stowage, is_solvable: Bool, budget: Bu
 type Settling { fixed: Stowage, plan: Stowage, is_solvable: Bool, steps_left: Int }
 
 fn Settling.is_planned(self, lot: Size, hold: Size) -> Bool {
-  @fixed.loads[hold].counts[lot] < @plan.loads[hold].counts[lot]
+  @fixed.holds[hold].counts[lot] < @plan.holds[hold].counts[lot]
 }
 
 fn Settling.fix_all(edit self, lot: Size) {
@@ -74,12 +74,12 @@ fn Settling.fix_all(edit self, lot: Size) {
 // Looks for a plan that's worth as much and has the next piece in this hold, and says if it found
 // one.
 fn Settling.replan(edit self, lot: Size, hold: Size) -> Bool {
-  has_room = @plan.loads[hold].room_for(@plan.lots[lot], 1) == 1
+  has_room = @plan.holds[hold].room_for(@plan.lots[lot], 1) == 1
   if not has_room and @steps_left <= 0 { return false }
 
-  source = @plan.holds()
+  source = @plan.all_holds()
       .filter(other => @is_planned(lot, other))
-      .min_by(other => @fixed.loads[other].rank(@plan.lots[lot]))
+      .min_by(other => @fixed.holds[other].rank(@plan.lots[lot]))
     else panic("the plan has the piece somewhere")
   var base = copy @fixed, moved = copy @plan
   base.add(lot, hold, 1)
@@ -90,7 +90,7 @@ fn Settling.replan(edit self, lot: Size, hold: Size) -> Bool {
   var found = base.near(moved)
   if found.value < @plan.value {
     found = @search_from(base, [hold, source])
-      else (if @is_solvable { @search_from(base, base.holds()) } else { none })
+      else (if @is_solvable { @search_from(base, base.all_holds()) } else { none })
       else return false
   }
 
@@ -100,9 +100,9 @@ fn Settling.replan(edit self, lot: Size, hold: Size) -> Bool {
 
 // Looks for a way on from `base` that's worth as much as the plan, and differs only in these holds.
 fn Settling.search_from(edit self, take base: Stowage, holds: [Size]) -> Stowage? {
-  for hold, load in @plan.loads {
+  for hold, there in @plan.holds {
     if holds.has(hold) { continue }
-    for lot, count in load.counts { base.add(lot, hold, count - base.loads[hold].counts[lot]) }
+    for lot, count in there.counts { base.add(lot, hold, count - base.holds[hold].counts[lot]) }
   }
 
   share = if @is_solvable { @steps_left / 4 } else { min(@steps_left, restow.steps_per_round) }

@@ -41,7 +41,8 @@ pub fn most_valuable(
 // well as improving the search's own, and stays much closer to the packing list.
 fn searched(empty: Stowage, first: Stowage, enough: Int, budget: Budget) -> FittedPlan {
   var steps_left = budget.steps
-  found = restow.best(empty, empty.holds(), Goal { above: first.value, enough }, edit steps_left)
+  found =
+    restow.best(empty, empty.all_holds(), Goal { above: first.value, enough }, edit steps_left)
   plan = found.plan else first
   if found.is_best or plan.value >= enough { return FittedPlan { plan, is_best: found.is_best } }
 

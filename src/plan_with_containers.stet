@@ -17,7 +17,8 @@ fn plan_with_containers(
 
   // The best choice if room were no object is where the search for one that fits begins.
   pile = spares.pile()
-  empty = Stowage.new(assembly.order, wants, spares.holds(rooms), pile, space.volumes)
+  var empty = Stowage.new(assembly.order, wants, pile, space.volumes)
+  spares.add_holds(edit empty, rooms)
   ideal = allocation.most_valuable(wants, [pile], budget)
   chosen = fitting.most_valuable(empty, ideal, assembly.order, budget)
   ready = spares.complete_groups(assembly, chosen.plan.groups(), rooms.keys())
@@ -25,7 +26,8 @@ fn plan_with_containers(
   // The other pieces share the room that's left, whether or not their cartons are listed.
   for line, count in left_out(assembly, ready) { wants[line].limit = count }
   for name in rooms.keys() { rooms[name] -= litres_added(ready, name, space) }
-  var rest = Stowage.new(assembly.order, wants, spares.holds(rooms), none, space.volumes)
+  var rest = Stowage.new(assembly.order, wants, none, space.volumes)
+  spares.add_holds(edit rest, rooms)
   rest.fill()
   blocked = spares.complete_groups(assembly, rest.groups(), rooms.keys())
 
@@ -34,8 +36,9 @@ fn plan_with_containers(
   TopUp { ready, blocked, no_room: left_out(assembly, all), is_best: chosen.is_best }
 }
 
-fn Spares.holds(self, rooms: Map<Text, Amount>) -> List<Hold> {
-  rooms.map((name, room) => Hold { room, aboard: @aboard.pile(name), listed: @dock.pile(name) })
+// Gives a stowage a hold for each open container, in the order of `rooms`.
+fn Spares.add_holds(self, edit stowage: Stowage, rooms: Map<Text, Amount>) {
+  for name, room in rooms { stowage.add_hold(room, @aboard.pile(name), @dock.pile(name)) }
 }
 
 // Plans each group's pieces in its hold, which is a position in `names`. Every piece takes what's

@@ -41,9 +41,9 @@ pub fn best(base: Stowage, holds: [Size], goal: Goal, edit steps_left: Int) -> O
     is_best = solution.is_best and value >= proposed.value
     if is_best or value >= goal.enough or steps_left <= 0 { return Outcome { plan, is_best } }
 
-    overfull = holds.filter(hold => proposed.loads[hold].room < 0)
+    overfull = holds.filter(hold => proposed.holds[hold].room < 0)
     for hold in overfull {
-      model.limit_litres(base, hold, kind => proposed.loads[hold].aboard[kind] <= 0)
+      model.limit_litres(base, hold, kind => proposed.holds[hold].aboard[kind] <= 0)
     }
 
     if overfull.is_empty() {
@@ -58,7 +58,7 @@ pub fn best(base: Stowage, holds: [Size], goal: Goal, edit steps_left: Int) -> O
 pub fn improved(take plan: Stowage, enough: Int, budget: Budget) -> Stowage {
   var rng = random.new(0), steps_left = budget.steps
   while steps_left > 0 and plan.value < enough {
-    holds = rng.sample(plan.holds(), rng.between(1, 3))
+    holds = rng.sample(plan.all_holds(), rng.between(1, 3))
     base = plan.without(holds, [1, 1, 2, 8, Int.max_value()][rng.below(5)])
     var unspent = steps_per_round
     plan = best(base, holds, Goal { above: plan.value, enough }, edit unspent).plan else plan
@@ -76,7 +76,7 @@ fn Model.new(base: Stowage, holds: [Size]) -> Model {
   var model = Model { problem: Problem { capacities: base.lacking + base.spare, items: [] } }
   for at, lot in base.lots {
     for hold in holds {
-      limit = base.loads[hold].room_for(lot, base.available(at))
+      limit = base.holds[hold].room_for(lot, base.available(at))
       if limit == 0 { continue }
       var demands =
         lot.needs.map(need => Use { resource: base.lacking.size + need.kind, amount: need.count })
@@ -99,7 +99,7 @@ fn Model.limit_litres(edit self, base: Stowage, hold: Size, is_in_set: fn(Size) 
     for need in base.lots[lot].needs {
       if not is_in_set(need.kind) { continue }
       amount += need.count * need.litres
-      litres_aboard[need.kind] = max(base.loads[hold].aboard[need.kind], 0) * need.litres
+      litres_aboard[need.kind] = max(base.holds[hold].aboard[need.kind], 0) * need.litres
     }
 
     if amount > 0 {
@@ -107,5 +107,5 @@ fn Model.limit_litres(edit self, base: Stowage, hold: Size, is_in_set: fn(Size) 
     }
   }
 
-  @problem.capacities.push(base.loads[hold].room + litres_aboard.values().sum())
+  @problem.capacities.push(base.holds[hold].room + litres_aboard.values().sum())
 }

@@ -5,10 +5,6 @@ import ./furniture { Count, Kind, OrderLine, dearest_first }
 import ./knapsack { Amount }
 import ./space { Litres }
 
-// An open container. `aboard` has its spare cartons, and `listed` has those that are listed for it
-// and not loaded.
-pub data Hold { room: Amount, aboard: Pile, listed: Pile }
-
 // A furniture.Need whose kind is a number, since the search looks kinds up so often. `litres` is
 // for one carton.
 pub data NumberedNeed { kind: Size, count: Count, litres: Litres, has_finish: Bool }
@@ -16,25 +12,27 @@ pub data NumberedNeed { kind: Size, count: Count, litres: Litres, has_finish: Bo
 // A lot is the missing pieces of one line of the order. `value` and `needs` are for one piece.
 pub data Lot { line: Size, value: Amount, needs: List<NumberedNeed> }
 
-// What a hold has left, after `counts` pieces of each lot. `aboard` and `at_hand` are by kind, and
-// go below 0 by the number of cartons that have to come from elsewhere.
-pub data Load { counts: List<Int>, room: Int, aboard: List<Int>, at_hand: List<Int> }
+// A hold is an open container, with what it has left after `counts` pieces of each lot. `aboard`
+// and `at_hand` are by kind, and go below 0 by the number of cartons that have to come from
+// elsewhere.
+pub data Hold { counts: List<Int>, room: Int, aboard: List<Int>, at_hand: List<Int> }
 
 // `lots` has the dearest first, and `lacking` how many pieces of each are still to be placed.
-// `spare` has the unused cartons of each kind, wherever they are.
+// `spare` has the unused cartons of each of the `kinds`, wherever they are.
 pub type Stowage {
   pub readonly lots: Frozen<List<Lot>>,
+  kinds: Frozen<List<Kind>>,
   pub readonly lacking: List<Int>,
   pub readonly spare: List<Int>,
-  pub readonly loads: List<Load>,
+  pub readonly holds: List<Hold>,
   pub readonly value: Int = 0,
 }
 
-// There's a want for each line of the order. With no `spare`, any number of cartons can be found.
+// Makes one with no holds yet. There's a want for each line of the order. With no `spare`, any
+// number of cartons can be found.
 pub fn Stowage.new(
   order: [OrderLine],
   wants: [Want],
-  holds: [Hold],
   spare: Pile?,
   volumes: Map<Text, Litres>,
 ) -> Stowage {
@@ -64,17 +62,24 @@ pub fn Stowage.new(
     } else {
       Int.max_value()
     }),
-    loads: holds.map(hold => Load {
-      counts: List.filled(lots.size, 0),
-      room: hold.room,
-      aboard: kinds.map(kind => hold.aboard.get(kind) else 0),
-      at_hand: kinds.map(kind => (hold.aboard.get(kind) else 0) + (hold.listed.get(kind) else 0)),
-    }),
+    kinds: Frozen.of(kinds),
+    holds: [],
   }
 }
 
+// `aboard` has the container's spare cartons, and `listed` has those that are listed for it and not
+// loaded.
+pub fn Stowage.add_hold(edit self, room: Amount, aboard: Pile, listed: Pile) {
+  @holds.push(Hold {
+    counts: List.filled(@lots.size, 0),
+    room,
+    aboard: @kinds.map(kind => aboard.get(kind) else 0),
+    at_hand: @kinds.map(kind => (aboard.get(kind) else 0) + (listed.get(kind) else 0)),
+  })
+}
+
 // The litres that `count` pieces would add. A negative count gives back what the last ones added.
-fn Load.litres_for(self, lot: Lot, count: Int) -> i128 {
+fn Hold.litres_for(self, lot: Lot, count: Int) -> i128 {
   lot.needs.sum(need => {
     aboard = @aboard[need.kind]
     i128(max(need.count * count - aboard, 0) - max(-aboard, 0)) * need.litres
@@ -82,7 +87,7 @@ fn Load.litres_for(self, lot: Lot, count: Int) -> i128 {
 }
 
 // How many of up to `most` pieces there's room for.
-pub fn Load.room_for(self, lot: Lot, most: Int) -> Int {
+pub fn Hold.room_for(self, lot: Lot, most: Int) -> Int {
   if @litres_for(lot, most) <= @room { return most }
   var fitting = 0, too_many = most
   while too_many - fitting > 1 {
@@ -96,7 +101,7 @@ pub fn Load.room_for(self, lot: Lot, most: Int) -> Int {
 fn NumberedNeed.found_in(self, stock: [Int]) -> Int { stock[@kind].clamp(0, @count) }
 
 // The rule prefers the hold for which this is highest.
-pub fn Load.rank(self, lot: Lot) -> (Int, Int, Int) {
+pub fn Hold.rank(self, lot: Lot) -> (Int, Int, Int) {
   (
     lot.needs.sum(need => if need.has_finish { need.found_in(@at_hand) } else { 0 }),
     lot.needs.sum(need => need.found_in(@at_hand)),
@@ -105,7 +110,7 @@ pub fn Load.rank(self, lot: Lot) -> (Int, Int, Int) {
 }
 
 // How many of the next `most` pieces would find the same cartons here as the first.
-fn Load.alike(self, lot: Lot, most: Int) -> Int {
+fn Hold.alike(self, lot: Lot, most: Int) -> Int {
   var count = most
   for need in lot.needs {
     for there in [@aboard[need.kind], @at_hand[need.kind]] {
@@ -116,9 +121,9 @@ fn Load.alike(self, lot: Lot, most: Int) -> Int {
   count
 }
 
-pub fn Stowage.holds(self) -> List<Size> { List.filled_by(@loads.size, hold => Size(hold)) }
+pub fn Stowage.all_holds(self) -> List<Size> { List.filled_by(@holds.size, hold => Size(hold)) }
 
-pub fn Stowage.placed(self, lot: Size) -> Int { @loads.sum(load => load.counts[lot]) }
+pub fn Stowage.placed(self, lot: Size) -> Int { @holds.sum(hold => hold.counts[lot]) }
 
 pub fn Stowage.counts(self) -> List<Int> { List.filled_by(@lots.size, lot => @placed(lot)) }
 
@@ -134,12 +139,12 @@ pub fn Stowage.available(self, lot: Size) -> Int {
 
 // A negative count takes pieces out. This doesn't check that there's room.
 pub fn Stowage.add(edit self, lot: Size, hold: Size, count: Int) {
-  edit load = @loads[hold]
-  load.room -= Int(load.litres_for(@lots[lot], count))
-  load.counts[lot] += count
+  edit there = @holds[hold]
+  there.room -= Int(there.litres_for(@lots[lot], count))
+  there.counts[lot] += count
   for need in @lots[lot].needs {
-    load.aboard[need.kind] -= need.count * count
-    load.at_hand[need.kind] -= need.count * count
+    there.aboard[need.kind] -= need.count * count
+    there.at_hand[need.kind] -= need.count * count
     @spare[need.kind] -= need.count * count
   }
 
@@ -149,16 +154,16 @@ pub fn Stowage.add(edit self, lot: Size, hold: Size, count: Int) {
 
 // Where the rule puts one more of a lot's pieces, among the holds that are allowed.
 pub fn Stowage.preferred(self, lot: Size, is_allowed: fn(Size) -> Bool) -> Size? {
-  @holds()
-    .filter(hold => is_allowed(hold) and @loads[hold].room_for(@lots[lot], 1) == 1)
-    .max_by(hold => @loads[hold].rank(@lots[lot]))
+  @all_holds()
+    .filter(hold => is_allowed(hold) and @holds[hold].room_for(@lots[lot], 1) == 1)
+    .max_by(hold => @holds[hold].rank(@lots[lot]))
 }
 
 // Places up to `most` of a lot's pieces by the rule.
 pub fn Stowage.place(edit self, lot: Size, most: Int) {
   var left = min(most, @available(lot))
   while left > 0 and @preferred(lot, _ => true) is some(hold) {
-    count = @loads[hold].room_for(@lots[lot], @loads[hold].alike(@lots[lot], left))
+    count = @holds[hold].room_for(@lots[lot], @holds[hold].alike(@lots[lot], left))
     @add(lot, hold, count)
     left -= count
   }
@@ -180,10 +185,10 @@ pub fn Stowage.fill(edit self) {
 pub fn Stowage.near(self, target: Stowage) -> Stowage {
   var plan = self
   for at, lot in @lots {
-    for hold, load in target.loads {
-      wanted = load.counts[at] - plan.loads[hold].counts[at]
+    for hold, there in target.holds {
+      wanted = there.counts[at] - plan.holds[hold].counts[at]
       if wanted > 0 {
-        plan.add(at, hold, plan.loads[hold].room_for(lot, min(wanted, plan.available(at))))
+        plan.add(at, hold, plan.holds[hold].room_for(lot, min(wanted, plan.available(at))))
       }
     }
   }
@@ -193,22 +198,22 @@ pub fn Stowage.near(self, target: Stowage) -> Stowage {
 }
 
 // About what a call of `near` should be charged to a search's budget.
-pub fn Stowage.steps_to_rebuild(self) -> Int { 1000 + 30 * @lots.size * @loads.size }
+pub fn Stowage.steps_to_rebuild(self) -> Int { 1000 + 30 * @lots.size * @holds.size }
 
 // Pieces for one line of the order, which all lack the same cartons in their hold.
 pub data Group { line: Size, hold: Size, count: Int }
 
 // The pieces that have been placed, in the order in which the rule comes to them.
 pub fn Stowage.groups(self) -> List<Group> {
-  var replay = @without(@holds(), Int.max_value()), counts = Map<(Size, Size, Int), Int>()
+  var replay = @without(@all_holds(), Int.max_value()), counts = Map<(Size, Size, Int), Int>()
   for at, lot in @lots {
-    while replay.preferred(at, hold => replay.loads[hold].counts[at] < @loads[hold].counts[at])
+    while replay.preferred(at, hold => replay.holds[hold].counts[at] < @holds[hold].counts[at])
         is some(hold) {
-      load = replay.loads[hold]
-      count = load.alike(lot, @loads[hold].counts[at] - load.counts[at])
+      there = replay.holds[hold]
+      count = there.alike(lot, @holds[hold].counts[at] - there.counts[at])
 
       // What's aboard only dwindles, so pieces that find as many cartons find the same ones.
-      (_, _, aboard) = load.rank(lot)
+      (_, _, aboard) = there.rank(lot)
       counts.get_or_insert((lot.line, hold, aboard), 0) += count
       replay.add(at, hold, count)
     }
@@ -218,10 +223,10 @@ pub fn Stowage.groups(self) -> List<Group> {
 }
 
 // The same, but with up to `most` pieces of every lot taken out of each of these holds.
-pub fn Stowage.without(self, holds: [Size], most: Int) -> Stowage {
+pub fn Stowage.without(self, emptied: [Size], most: Int) -> Stowage {
   var rest = self
-  for hold in holds {
-    for lot, count in @loads[hold].counts { rest.add(lot, hold, -min(count, most)) }
+  for hold in emptied {
+    for lot, count in @holds[hold].counts { rest.add(lot, hold, -min(count, most)) }
   }
 
   rest

@@ -10,17 +10,19 @@ fn pile(words: Str) -> Pile {
   counts
 }
 
-fn hold(aboard: Str, listed: Str = "", room: Amount = 28_000) -> Hold {
-  Hold { room, aboard: pile(aboard), listed: pile(listed) }
+// The arguments of `add_hold`.
+fn hold(aboard: Str, listed: Str = "", room: Amount = 28_000) -> (Amount, Pile, Pile) {
+  (room, pile(aboard), pile(listed))
 }
 
 fn line(model: Str, quantity: Count, price: Price = 0.01) -> OrderLine {
   samples.line(model, "oak", quantity, price)
 }
 
-fn filled(order: [OrderLine], holds: [Hold]) -> List<Text> {
+fn filled(order: [OrderLine], holds: [(Amount, Pile, Pile)]) -> List<Text> {
   volumes = Map<Text, Litres>.of_pairs([("HEAD", 300), ("RAILS", 100), ("DOORS", 250), ("HW", 5)])
-  var plan = Stowage.new(order, samples.wants(order), holds, none, volumes)
+  var plan = Stowage.new(order, samples.wants(order), none, volumes)
+  for (room, aboard, listed) in holds { plan.add_hold(room, aboard, listed) }
   plan.fill()
   plan.groups().map(group => "{group.count} {order[group.line].product.model} in {group.hold}")
 }

@@ -23,7 +23,7 @@ import ./pieces
 import ./search { Budget }
 import ./shelves { Shelves, times_in }
 import ./space { Space }
-import ./stowage { Group, Hold, Stowage }
+import ./stowage { Group, Stowage }
 
 // A listed carton that could be fetched. It has no container if it isn't loaded.
 pub data Spare { barcode: Text, container: Text? }
