@@ -1,7 +1,7 @@
 // Decides how many of each product to make from piles of cartons, by way of a knapsack problem.
 import ./furniture { Kind, Product }
 import ./knapsack { Amount, Item, Problem, Use }
-import ./rework { Block }
+import ./allocation_rework { Block }
 import ./search { Budget }
 
 // How many cartons there are of each kind. A piece has to come from one pile.
@@ -56,7 +56,7 @@ pub fn most_valuable(wants: [Want], piles: [Pile], budget: Budget) -> Allocation
   counts = if solution.is_best {
     solution.counts
   } else {
-    rework.improved(problem, blocks, solution.counts, wanted, budget)
+    allocation_rework.improved(problem, blocks, solution.counts, wanted, budget)
   }
 
   for at, count in counts { batches[at].count = count }

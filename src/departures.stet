@@ -1,6 +1,6 @@
 // The search puts pieces anywhere that they fit. This takes back the departures from the rule that
 // load no more worth.
-import ./restow { Goal }
+import ./stowage_search { Goal }
 import ./search { Budget }
 import ./stowage { Stowage }
 
@@ -105,10 +105,15 @@ fn Settling.search_from(edit self, take base: Stowage, holds: [Size]) -> Stowage
     for lot, count in there.counts { base.add(lot, hold, count - base.holds[hold].counts[lot]) }
   }
 
-  share = if @is_solvable { @steps_left / 4 } else { min(@steps_left, restow.steps_per_round) }
+  share = if @is_solvable {
+    @steps_left / 4
+  } else {
+    min(@steps_left, stowage_search.steps_per_round)
+  }
+
   goal = Goal { above: @plan.value - 1, enough: @plan.value }
   var unspent = share
-  found = restow.best(base, holds, goal, edit unspent)
+  found = stowage_search.best(base, holds, goal, edit unspent)
   @steps_left -= share - unspent
   found.plan
 }

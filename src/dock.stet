@@ -1,6 +1,6 @@
 // The listed cartons that aren't loaded or damaged. They're asked for by the container that they're
 // listed for, or by none if any will do, and come in the packing list's order.
-import ./advice { is_on_dock }
+import ./advice_rules { is_on_dock }
 import ./allocation { Pile }
 import ./furniture { Carton, Kind, PackingList }
 

@@ -2,7 +2,7 @@
 import ./allocation { Allocation }
 import ./departures
 import ./furniture { OrderLine }
-import ./restow { Goal }
+import ./stowage_search { Goal }
 import ./search { Budget }
 import ./stowage { Stowage }
 
@@ -41,11 +41,15 @@ pub fn most_valuable(
 // well as improving the search's own, and stays much closer to the packing list.
 fn searched(empty: Stowage, first: Stowage, enough: Int, budget: Budget) -> FittedPlan {
   var steps_left = budget.steps
-  found =
-    restow.best(empty, empty.all_holds(), Goal { above: first.value, enough }, edit steps_left)
+  found = stowage_search.best(
+    empty,
+    empty.all_holds(),
+    Goal { above: first.value, enough },
+    edit steps_left,
+  )
   plan = found.plan else first
   if found.is_best or plan.value >= enough { return FittedPlan { plan, is_best: found.is_best } }
 
-  improved = restow.improved(first, enough, budget)
+  improved = stowage_search.improved(first, enough, budget)
   FittedPlan { plan: if improved.value >= plan.value { improved } else { plan }, is_best: false }
 }

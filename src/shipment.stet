@@ -1,5 +1,5 @@
 // Joins the scans to the packing list and the order.
-import ./advice {
+import ./advice_rules {
   breaks_no_seal, has_real_spares, makes_whole_pieces, overloads_nothing, pieces_for, times_advised,
   times_shipped,
 }

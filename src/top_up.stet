@@ -8,7 +8,7 @@
 //   that takes a further search, and some pieces may have no place at all.
 part plan_with_containers, plan_without_containers, spares
 
-import ./advice {
+import ./advice_rules {
   breaks_no_seal, can_be_fetched, has_real_spares, is_shipped, litres_brought, makes_whole_pieces,
   missing_of, needed, overloads_nothing, pieces_for, present_of, times_advised, times_fetched,
   times_shipped, times_used,

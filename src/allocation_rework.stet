@@ -1,5 +1,5 @@
-// Improves a choice that the search couldn't finish. A few containers are far easier to solve than
-// all of them, so this keeps sharing out a few afresh while the rest stay as they are.
+// Improves an allocation that the search couldn't finish. A few containers are far easier to solve
+// than all of them, so this keeps sharing out a few afresh while the rest stay as they are.
 import random
 import ./knapsack { Problem }
 import ./search { Budget }

@@ -1,4 +1,5 @@
-// Searches for the most valuable way to add pieces to a plan, whatever the rule for placing them.
+// Searches for the most valuable way to add pieces to a stowage, whatever the rule for placing
+// them.
 //
 // A piece needs no room for a carton that's already aboard, so room isn't a plain knapsack
 // resource. But take any set of kinds. A hold's pieces can't have more litres of those than are
