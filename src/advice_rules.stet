@@ -3,7 +3,7 @@ import ./assembly { Assembly }
 import ./furniture { Carton, Kind, PackingList, Product }
 import ./shelves { times_in }
 import ./space { Space }
-import ./top_up { Completion, Missing, Spare }
+import ./advice { Completion, Missing, Spare }
 
 // How many cartons of this kind one piece takes.
 pub spec fn needed(product: Product, kind: Kind) -> Int {

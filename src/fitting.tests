@@ -4,7 +4,7 @@ import ./drawn { Carton, Yard }
 import ./inputs
 import ./samples
 import ./shipment
-import ./top_up { Completion, TopUp }
+import ./advice as advice { Completion, Advice }
 
 // `cartons` are the spare ones that no piece has taken, and `owed` has the code and finish of each
 // that a piece didn't find at hand. `rooms` has only the open containers.
@@ -19,7 +19,7 @@ fn either_yard(seed: Int) -> Yard {
   if seed % 2 == 0 { drawn.cramped_yard(seed) } else { drawn.contested_yard(seed) }
 }
 
-fn advised(yard: Yard, budget: Budget) -> (Site, TopUp) {
+fn advised(yard: Yard, budget: Budget) -> (Site, Advice) {
   found = shipment.work_out(inputs.read(yard.files()), budget)
   shipped = found.assembly.pieces
     .filter(piece => piece.line is not none)
@@ -33,7 +33,7 @@ fn advised(yard: Yard, budget: Budget) -> (Site, TopUp) {
       and not shipped.has(it.barcode)
       and (it.now_in == "" or rooms.has(it.now_in))
   )
-  (Site { yard: Frozen.of(yard), cartons, rooms }, found.top_up)
+  (Site { yard: Frozen.of(yard), cartons, rooms }, found.advice)
 }
 
 fn Site.recipe(self, line: Int) -> List<(Text, Text)> {
@@ -114,7 +114,7 @@ fn placings(completions: [Completion]) -> List<(Int, Text)> {
 }
 
 // The line of each missing piece that isn't under "Load these".
-fn left_out(advice: TopUp) -> List<Int> {
+fn left_out(advice: Advice) -> List<Int> {
   var pieces = placings(advice.blocked).map(placing => placing.0)
   for line, count in advice.no_room { pieces.grow_by(count, line) }
   pieces

@@ -1,13 +1,13 @@
 // The planner for a run with --containers. It leaves sealed containers alone, and adds only what
 // there's room for.
-part of top_up
+part of advice
 
 fn plan_with_containers(
   assembly: Assembly,
   packing_list: PackingList,
   budget: Budget,
   space: Space,
-) -> TopUp {
+) -> Advice {
   claim result.is_right(assembly, packing_list)
   claim breaks_no_seal(result.ready + result.blocked, space)
   claim overloads_nothing(result.ready + result.blocked, assembly.cartons, space)
@@ -33,7 +33,7 @@ fn plan_with_containers(
 
   all = ready + blocked
   if not is_safe(all, assembly.cartons, space) { panic("the advice respects seals and room") }
-  TopUp { ready, blocked, no_room: left_out(assembly, all), is_best: chosen.is_best }
+  Advice { ready, blocked, no_room: left_out(assembly, all), is_best: chosen.is_best }
 }
 
 // Gives a stowage a hold for each open container, in the order of `rooms`.

@@ -1,7 +1,11 @@
 // The planner for a run without --containers. Each piece is completed where it's furthest along.
-part of top_up
+part of advice
 
-fn plan_without_containers(assembly: Assembly, packing_list: PackingList, budget: Budget) -> TopUp {
+fn plan_without_containers(
+  assembly: Assembly,
+  packing_list: PackingList,
+  budget: Budget,
+) -> Advice {
   claim result.is_right(assembly, packing_list)
   claim every count in result.no_room { count == 0 }
 
@@ -13,7 +17,7 @@ fn plan_without_containers(assembly: Assembly, packing_list: PackingList, budget
   ready = spares.complete(assembly, chosen.totals(wants.size))
   blocked = spares.complete(assembly, left_out(assembly, ready))
   no_room = List.filled(assembly.order.size, Amount(0))
-  TopUp { ready, blocked, no_room, is_best: chosen.is_best }
+  Advice { ready, blocked, no_room, is_best: chosen.is_best }
 }
 
 // Plans `counts[line]` pieces for each line. Every piece takes what's in its own container before

@@ -8,7 +8,7 @@ import ./loading { DoubtfulScan }
 import ./shipment { Shipment }
 import ./space { CubicMetres, Space }
 import ./tally { Contents, Difference, Totals }
-import ./top_up { Completion, Missing }
+import ./advice as advice { Completion, Missing }
 
 pub fn text(shipment: Shipment, packing_list: PackingList, space: Space?) -> Text {
   assembly = shipment.assembly
@@ -22,12 +22,12 @@ pub fn text(shipment: Shipment, packing_list: PackingList, space: Space?) -> Tex
     + [
       completions_section(
         "Load these to complete the most valuable pieces",
-        shipment.top_up.ready,
+        shipment.advice.ready,
         assembly,
       ),
       completions_section(
         "These pieces need cartons that the packing list can't supply",
-        shipment.top_up.blocked,
+        shipment.advice.blocked,
         assembly,
       ),
       no_room_section(shipment),
@@ -126,7 +126,7 @@ fn space_section(shipment: Shipment, space: Space) -> Text {
   var rows = List<List<Text>>()
   for name, container in space.containers {
     sealed: Text = if container.is_sealed { "yes" } else { "no" }
-    to_load = top_up.litres_added(shipment.top_up.ready, name, space)
+    to_load = advice.litres_added(shipment.advice.ready, name, space)
     volumes = [Int(container.capacity), loaded[name], to_load]
     rows.push(
       [name, sealed] + volumes.map(litres => CubicMetres.units(litres).text().with_commas())
@@ -201,7 +201,7 @@ fn no_room_section(shipment: Shipment) -> Text {
   order = shipment.assembly.order
   var rows = List<List<Text>>()
   for at in dearest_first(order) {
-    count = shipment.top_up.no_room[at]
+    count = shipment.advice.no_room[at]
     if count > 0 { rows.push(pieces_and_worth(order[at], count)) }
   }
 

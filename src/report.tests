@@ -188,7 +188,7 @@ const ready_title = "Load these"
 const blocked_title = "These pieces need"
 
 // Some pieces in the advice. `missing` has the cells "Missing" and "Where they are" for each kind.
-data Advice { count: Int, product: Text, worth: Int, container: Text, missing: List<(Text, Text)> }
+data Step { count: Int, product: Text, worth: Int, container: Text, missing: List<(Text, Text)> }
 
 // Reads a cell such as "2 x HW1".
 fn counted(cell: Str) -> (Int, Text) {
@@ -196,18 +196,12 @@ fn counted(cell: Str) -> (Int, Text) {
   (number(count), what)
 }
 
-fn advice_under(shown: Printout, title: Str) -> List<Advice> {
-  var found = List<Advice>()
+fn advice_under(shown: Printout, title: Str) -> List<Step> {
+  var found = List<Step>()
   for cells in shown.table_under(title) {
     if cells.size == 5 {
       (count, product) = counted(cells[0])
-      found.push(Advice {
-        count,
-        product,
-        worth: number(cells[1]),
-        container: cells[2],
-        missing: [],
-      })
+      found.push(Step { count, product, worth: number(cells[1]), container: cells[2], missing: [] })
     }
 
     found[found.size - 1].missing.push((cells[cells.size - 2], cells[cells.size - 1]))
@@ -218,7 +212,7 @@ fn advice_under(shown: Printout, title: Str) -> List<Advice> {
 
 // Loads the cartons that the advice names, and new ones for those that are to be found. `settled`
 // has the barcodes that mustn't be moved.
-fn follow(advice: Advice, container: Str, edit yard: Yard, edit settled: Set<Text>) {
+fn follow(advice: Step, container: Str, edit yard: Yard, edit settled: Set<Text>) {
   for (wanted, places) in advice.missing {
     (count, kind) = counted(wanted)
     before = settled.size
@@ -283,7 +277,7 @@ fn holds(yard: Yard, pieces: [Piece]) -> Bool {
 
 // Follows each piece of advice in turn, and checks that its pieces are then there, beside all those
 // that were there before.
-fn followed(steps: [Advice], shown: Printout, take yard: Yard, any_container: Str) -> Yard {
+fn followed(steps: [Step], shown: Printout, take yard: Yard, any_container: Str) -> Yard {
   var pieces = pieces_on(shown.rows, yard).filter(piece => piece.status == "ordered")
   var settled = Set.of(shown.rows.filter(row => row.status == "ordered").map(row => row.barcode))
   for advice in steps {

@@ -10,7 +10,7 @@ import ./inputs { Inputs }
 import ./loading { DoubtfulScan, Positions, is_in_time_order, position_after }
 import ./pieces
 import ./search { Budget }
-import ./top_up { TopUp }
+import ./advice { Advice }
 
 // `positions` and `assembly.cartons` both say where each loaded carton is, and work_out's claims
 // tie both to the scans. The first finds a carton by its barcode, as going through the packing list
@@ -20,7 +20,7 @@ import ./top_up { TopUp }
 pub data Shipment {
   positions: Positions,
   assembly: Assembly,
-  top_up: TopUp,
+  advice: Advice,
   doubts: List<DoubtfulScan>,
   is_best: Bool,
 }
@@ -83,19 +83,19 @@ pub fn work_out(given: Inputs, budget: Budget) -> Shipment {
   }
 
   // The advice completes all of the order that has room, with cartons that nothing else needs.
-  spec completions = result.top_up.ready + result.top_up.blocked
+  spec completions = result.advice.ready + result.advice.blocked
   claim every completion in completions {
     makes_whole_pieces(completion, result.assembly)
       and has_real_spares(completion, result.assembly.cartons, given.packing_list)
   }
 
   claim every at, line in given.order {
-    result.assembly.shipped[at] + pieces_for(completions, at) + result.top_up.no_room[at]
+    result.assembly.shipped[at] + pieces_for(completions, at) + result.advice.no_room[at]
       == line.quantity
   }
 
   claim if given.space is none {
-    every count in result.top_up.no_room { count == 0 }
+    every count in result.advice.no_room { count == 0 }
   }
 
   claim every barcode: Text {
@@ -127,7 +127,7 @@ pub fn work_out(given: Inputs, budget: Budget) -> Shipment {
   cartons = loaded_cartons(given.packing_list, positions)
   var assembly = Assembly.new(given.order, cartons)
   is_best = pieces.assemble(edit assembly, given.catalog, budget)
-  planned = top_up.plan(assembly, given.packing_list, budget, given.space)
+  planned = advice.plan(assembly, given.packing_list, budget, given.space)
   doubts = loading.doubtful_scans(given.scans)
-  Shipment { positions, assembly, doubts, is_best: is_best and planned.is_best, top_up: planned }
+  Shipment { positions, assembly, doubts, is_best: is_best and planned.is_best, advice: planned }
 }

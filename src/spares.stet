@@ -1,6 +1,6 @@
 // Hands out spare cartons for both planners. Whatever is handed out leaves the stock, so none is
 // given twice.
-part of top_up
+part of advice
 
 // The cartons that no ordered piece has, and that no completion has been given yet. Loaded ones
 // are only fetched from `containers`.

@@ -1,5 +1,5 @@
 // How many of each missing piece go to each open container, and the rule for where the next one
-// goes. This only counts cartons, and top_up picks their barcodes.
+// goes. This only counts cartons, and advice.stet picks their barcodes.
 import ./allocation { Pile, Want }
 import ./furniture { Count, Kind, OrderLine, dearest_first }
 import ./knapsack { Amount }

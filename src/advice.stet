@@ -1,4 +1,4 @@
-// Finds the missing cartons that would complete the pieces that the order still lacks.
+// Makes the advice: the missing cartons that would complete the pieces that the order still lacks.
 //
 // There are two planners, each in its own part. Both choose the most valuable pieces that the spare
 // cartons could complete, give those their cartons, and then plan what's `left_out` with the rest.
@@ -45,7 +45,7 @@ pub data Completion {
 // `ready` is the most valuable set of pieces that listed cartons could complete, and `blocked` is
 // the rest of the shortfall, apart from the number for each line that's in `no_room`. Each has its
 // dearest pieces first, and no carton is named twice.
-pub data TopUp {
+pub data Advice {
   ready: List<Completion>,
   blocked: List<Completion>,
   no_room: List<Amount>,
@@ -65,7 +65,7 @@ spec fn are_sound(
 
 // Loading what's missing completes the pieces that it's listed for. The advice relies on no carton
 // twice, and on none that's in an ordered piece. It's for exactly the pieces that the order lacks.
-spec fn TopUp.is_right(self, assembly: Assembly, packing_list: PackingList) -> Bool {
+spec fn Advice.is_right(self, assembly: Assembly, packing_list: PackingList) -> Bool {
   are_sound(@ready + @blocked, assembly, packing_list)
     and (every barcode: Text {
       if assembly.cartons.count(carton => carton.barcode == barcode) <= 1 {
@@ -85,7 +85,7 @@ pub fn plan(
   packing_list: PackingList,
   budget: Budget,
   space: Space? = none,
-) -> TopUp {
+) -> Advice {
   claim result.is_right(assembly, packing_list)
   claim if space is none {
     every count in result.no_room { count == 0 }

@@ -11,7 +11,7 @@ fn packing_list_of(listed: [Carton]) -> PackingList {
 }
 
 // Cartons whose container is "dock" are listed but not loaded.
-fn planned(order: [OrderLine], words: Str) -> TopUp {
+fn planned(order: [OrderLine], words: Str) -> Advice {
   listed = cartons(words)
   assembly = assembled(order, listed.filter(carton => carton.container != "dock"))
   plan(assembly, packing_list_of(listed), plenty)
@@ -30,21 +30,21 @@ fn described(completions: [Completion]) -> List<Text> {
 
 test "the last hardware goes to the most valuable pieces" {
   order = [line("bed", "oak", 1, 200), line("wardrobe", "oak", 1, 500)]
-  top_up = planned(order, "C1/HEAD/oak C1/RAILS/oak C2/DOORS/oak dock/HW dock/HW")
-  expect described(top_up.ready) == ["1 of line 1 in C2: 2 HW [dock dock]"]
-  expect described(top_up.blocked) == ["1 of line 0 in C1: 1 HW []"]
+  advice = planned(order, "C1/HEAD/oak C1/RAILS/oak C2/DOORS/oak dock/HW dock/HW")
+  expect described(advice.ready) == ["1 of line 1 in C2: 2 HW [dock dock]"]
+  expect described(advice.blocked) == ["1 of line 0 in C1: 1 HW []"]
 }
 
 test "a dear piece that can't be completed doesn't hold up one that can" {
   order = [line("bed", "oak", 1, 200), line("wardrobe", "oak", 1, 500)]
-  top_up = planned(order, "C1/HEAD/oak C1/HW dock/RAILS/oak")
-  expect described(top_up.ready) == ["1 of line 0 in C1: 1 RAILS [dock]"]
-  expect described(top_up.blocked) == ["1 of line 1 in any: 1 DOORS [], 2 HW []"]
+  advice = planned(order, "C1/HEAD/oak C1/HW dock/RAILS/oak")
+  expect described(advice.ready) == ["1 of line 0 in C1: 1 RAILS [dock]"]
+  expect described(advice.blocked) == ["1 of line 1 in any: 1 DOORS [], 2 HW []"]
 }
 
 test "hardware is carried to the panels, from the dock before another container" {
-  top_up = planned([line("wardrobe", "oak", 1, 500)], "C1/HW C1/HW C2/DOORS/oak dock/HW")
-  expect described(top_up.ready) == ["1 of line 0 in C2: 2 HW [dock C1]"]
+  advice = planned([line("wardrobe", "oak", 1, 500)], "C1/HW C1/HW C2/DOORS/oak dock/HW")
+  expect described(advice.ready) == ["1 of line 0 in C2: 2 HW [dock C1]"]
 }
 
 test "an extra piece gives up its cartons, and an ordered one doesn't" {
@@ -55,8 +55,8 @@ test "an extra piece gives up its cartons, and an ordered one doesn't" {
 }
 
 test "pieces that lack the same cartons are listed together, however many there are" {
-  top_up = planned([line("bed", "oak", 1_000_000_002, 1)], "C1/HEAD/oak C1/HEAD/oak")
-  expect described(top_up.blocked) == [
+  advice = planned([line("bed", "oak", 1_000_000_002, 1)], "C1/HEAD/oak C1/HEAD/oak")
+  expect described(advice.blocked) == [
     "2 of line 0 in C1: 2 RAILS [], 2 HW []",
     "1000000000 of line 0 in any: 1000000000 HEAD [], 1000000000 RAILS [], 1000000000 HW []",
   ]
@@ -104,7 +104,7 @@ test "the advice fills the order exactly, uses no carton twice, and makes the mo
     }
 
     assembly = assembled(order, listed.filter(carton => carton.container != "dock"))
-    top_up = plan(assembly, packing_list_of(listed), plenty)
+    advice = plan(assembly, packing_list_of(listed), plenty)
     var used = Set<Text>(), counts = copy assembly.shipped
     for piece in assembly.pieces.filter(piece => piece.line is not none) {
       used.extend(piece.cartons.map(at => assembly.cartons[at].barcode))
@@ -121,13 +121,13 @@ test "the advice fills the order exactly, uses no carton twice, and makes the mo
       }
     }
 
-    expect top_up.ready.sum(ready => order[ready.line].price.units * ready.count)
+    expect advice.ready.sum(ready => order[ready.line].price.units * ready.count)
       == value_of(assembled(lacking, spares))
-    expect top_up.ready.all(
+    expect advice.ready.all(
       ready => ready.missing.all(missing => missing.spares.size == missing.count)
     )
-    expect top_up.ready.map(ready => -order[ready.line].price.units).is_sorted()
-    for completion in top_up.ready + top_up.blocked {
+    expect advice.ready.map(ready => -order[ready.line].price.units).is_sorted()
+    for completion in advice.ready + advice.blocked {
       loaded = gathered(completion, assembly, listed)
       rebuilt =
         assembled([OrderLine { ..order[completion.line], quantity: completion.count }], loaded)
