@@ -1,9 +1,9 @@
 // What it means for the advice about missing cartons to be right. Only claims use these terms.
+import ./advice { Completion, Missing, Spare }
 import ./assembly { Assembly }
 import ./furniture { Carton, Kind, PackingList, Product }
 import ./shelves { times_in }
 import ./space { Space }
-import ./advice { Completion, Missing, Spare }
 
 // How many cartons of this kind one piece takes.
 pub spec fn needed(product: Product, kind: Kind) -> Int {

@@ -1,7 +1,7 @@
 // Decides how many of each product to make from piles of cartons, by way of a knapsack problem.
+import ./allocation_rework { Block }
 import ./furniture { Kind, Product }
 import ./knapsack { Amount, Item, Problem, Use }
-import ./allocation_rework { Block }
 import ./search { Budget }
 
 // How many cartons there are of each kind. A piece has to come from one pile.

@@ -1,8 +1,8 @@
 // The search puts pieces anywhere that they fit. This takes back the departures from the rule that
 // load no more worth.
-import ./stowage_search { Goal }
 import ./search { Budget }
 import ./stowage { Stowage }
+import ./stowage_search { Goal }
 
 // Another set of pieces may be worth as much and need no departure. This tries each set in turn,
 // for as long as the budget lasts, and returns the most valuable that's worth at least `least`.

@@ -2,9 +2,9 @@
 import ./allocation { Allocation }
 import ./departures
 import ./furniture { OrderLine }
-import ./stowage_search { Goal }
 import ./search { Budget }
 import ./stowage { Stowage }
+import ./stowage_search { Goal }
 
 // `is_best` is false if a more valuable plan wasn't ruled out.
 pub data FittedPlan { plan: Stowage, is_best: Bool }

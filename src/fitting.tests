@@ -1,10 +1,10 @@
 // Compares the advice with a slow model, which picks up one carton at a time and tries every
 // choice.
+import ./advice { Advice, Completion }
 import ./drawn { Carton, Yard }
 import ./inputs
 import ./samples
 import ./shipment
-import ./advice as advice { Completion, Advice }
 
 // `cartons` are the spare ones that no piece has taken, and `owed` has the code and finish of each
 // that a piece didn't find at hand. `rooms` has only the open containers.

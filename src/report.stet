@@ -1,6 +1,7 @@
 // Lays out the report for the loading foreman. tally.stet and damage.stet work out its figures.
 import printf
 import unicode { Align }
+import ./advice { Completion, Missing }
 import ./assembly { Assembly }
 import ./damage { DamagedAboard }
 import ./furniture { Kind, Money, OrderLine, PackingList, Product, dearest_first }
@@ -8,7 +9,6 @@ import ./loading { DoubtfulScan }
 import ./shipment { Shipment }
 import ./space { CubicMetres, Space }
 import ./tally { Contents, Difference, Totals }
-import ./advice as advice { Completion, Missing }
 
 pub fn text(shipment: Shipment, packing_list: PackingList, space: Space?) -> Text {
   assembly = shipment.assembly

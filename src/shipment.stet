@@ -1,4 +1,5 @@
 // Joins the scans to the packing list and the order.
+import ./advice { Advice }
 import ./advice_rules {
   breaks_no_seal, has_real_spares, makes_whole_pieces, overloads_nothing, pieces_for, times_advised,
   times_shipped,
@@ -10,7 +11,6 @@ import ./inputs { Inputs }
 import ./loading { DoubtfulScan, Positions, is_in_time_order, position_after }
 import ./pieces
 import ./search { Budget }
-import ./advice { Advice }
 
 // `positions` and `assembly.cartons` both say where each loaded carton is, and work_out's claims
 // tie both to the scans. The first finds a carton by its barcode, as going through the packing list
