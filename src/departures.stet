@@ -4,6 +4,10 @@ import ./search { Budget }
 import ./stowage { Stowage }
 import ./stowage_search { Goal }
 
+// Each search for a new plan may spend only this share of the steps that are left, so that one hard
+// piece can't use up those of all the pieces after it.
+const replanning_divisor = 4
+
 // Another set of pieces may be worth as much and need no departure. This tries each set in turn,
 // for as long as the budget lasts, and returns the most valuable that's worth at least `least`.
 pub fn by_rule_alone(take plan: Stowage, least: Int, budget: Budget) -> Stowage? {
@@ -106,7 +110,7 @@ fn Settling.search_from(edit self, take base: Stowage, holds: [Size]) -> Stowage
   }
 
   share = if @is_solvable {
-    @steps_left / 4
+    @steps_left / replanning_divisor
   } else {
     min(@steps_left, stowage_search.steps_per_round)
   }

@@ -6,6 +6,14 @@ import ./search { Budget }
 import ./stowage { Stowage }
 import ./stowage_search { Goal }
 
+// Taking back departures adds no worth, so it gets only a share of a search's budget, on top of
+// what the search took. Trying every set of pieces by the rule alone ends quickly if there are few,
+// and is hopeless if there are many, so a longer try would gain little.
+const rule_alone_divisor = 50
+
+// Settling moves the pieces one at a time, and may need a search for each, so it gets far more.
+const settling_divisor = 2
+
 // `is_best` is false if a more valuable plan wasn't ruled out.
 pub data FittedPlan { plan: Stowage, is_best: Bool }
 
@@ -31,8 +39,10 @@ pub fn most_valuable(
   var first = priced.with_counts(counts)
   first.fill()
   found = searched(priced, first, most, budget)
-  plan = departures.by_rule_alone(empty, found.plan.value, Budget { steps: budget.steps / 50 })
-    else departures.settled(priced, found.plan, found.is_best, Budget { steps: budget.steps / 2 })
+  for_rule_alone = Budget { steps: budget.steps / rule_alone_divisor }
+  for_settling = Budget { steps: budget.steps / settling_divisor }
+  plan = departures.by_rule_alone(empty, found.plan.value, for_rule_alone)
+    else departures.settled(priced, found.plan, found.is_best, for_settling)
   is_best = found.is_best or ideal.is_best and plan.value >= most
   FittedPlan { plan: empty.near(plan), is_best }
 }
@@ -41,12 +51,8 @@ pub fn most_valuable(
 // well as improving the search's own, and stays much closer to the packing list.
 fn searched(empty: Stowage, first: Stowage, enough: Int, budget: Budget) -> FittedPlan {
   var steps_left = budget.steps
-  found = stowage_search.best(
-    empty,
-    empty.all_holds(),
-    Goal { above: first.value, enough },
-    edit steps_left,
-  )
+  goal = Goal { above: first.value, enough }
+  found = stowage_search.best(empty, empty.all_holds(), goal, edit steps_left)
   plan = found.plan else first
   if found.is_best or plan.value >= enough { return FittedPlan { plan, is_best: found.is_best } }
 
