@@ -89,6 +89,30 @@ test "a scan's note is refused only if it has a line break and a whole row's sep
   }
 }
 
+fn mistake_in_scans(text: Str) -> Text? {
+  var spellings = Spellings.new()
+  _ = read_scans([File { name: "s", text }], edit spellings) catch mistake {
+    return "{mistake.source}: {mistake.message}"
+  }
+
+  none
+}
+
+test "a swallowed row is reported after a missing column, and before any other mistake" {
+  header = "time\tbarcode\tcontainer\taction"
+  long_cell = "\"\n\t\t\t\t\""
+  swallowed = `a cell may have swallowed another row, so look for a stray " or a ditto mark`
+  expect mistake_in_scans("time\tbarcode\t{long_cell}")
+      ?.starts_with("s: the first row has no column")
+    == true
+  expect mistake_in_scans("{header}\t{long_cell}\nsoon") == "s:1: {swallowed}"
+  expect mistake_in_scans("{header}\nsoon\t{long_cell}") == "s:2: {swallowed}"
+
+  // That cell looks blank, and only the blank rows above the header aren't checked.
+  expect mistake_in_scans("{header}\n{long_cell}") == "s:2: {swallowed}"
+  expect mistake_in_scans("{long_cell}\n{header}") is none
+}
+
 const bed_catalog = "Bed,HEAD,1,yes\nBed,HW,2,no\nFrame,STEEL,1,no"
 
 fn read_rows(catalog: Str = bed_catalog, order: Str = "", packing_list: Str = "") -> Inputs {
