@@ -283,8 +283,8 @@ fn read_scans(files: [File], edit spellings: Spellings) -> List<Scan> {
   for done, file in files {
     invariant has_read(done, scans) and sheet.open.calls.size == done
 
-    var rows = sheet.open(file, ["time", "barcode", "container", "action"])
-    rows.refuse_swallowed_rows()
+    var rows =
+      sheet.open(file, ["time", "barcode", "container", "action"], refuses_swallowed_rows: true)
     while rows.next() {
       invariant has_read(done, scans)
 

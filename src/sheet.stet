@@ -21,30 +21,60 @@ pub type Sheet {
   separator: csv.Separator,
   pub readonly headings: List<Text>,
   positions: Map<Text, Size>,
-  refuses_swallowed_rows: Bool = false,
+  refuses_swallowed_rows: Bool,
 }
 
 // The file may have other columns too, with any names, and they may be in any order.
-pub fn open(file: File, columns: [Str], optional: [Str] = []) -> Sheet {
-  open_with(file, columns, optional, csv.guess_separator(file.text)) catch mistake {
+//
+// Two lone quotes, such as ditto marks, make one cell of everything between them. If the sheet
+// `refuses_swallowed_rows`, a cell that could hold a whole row is a mistake, from the header on.
+pub fn open(
+  file: File,
+  columns: [Str],
+  optional: [Str] = [],
+  refuses_swallowed_rows: Bool = false,
+) -> Sheet {
+  Header { reader, separator, positions } = find_header(file, columns, optional)
+  rows = Sheet {
+    file_name: file.name,
+    headings: reader.row,
+    reader,
+    separator,
+    positions,
+    refuses_swallowed_rows,
+  }
+
+  // Only now is it known which separator to count.
+  rows.check_for_swallowed_row()
+  rows
+}
+
+// A way to read a file that finds its columns. The `reader` is at the row that has them.
+type Header { reader: csv.Reader, separator: csv.Separator, positions: Map<Text, Size> }
+
+const separators: List<csv.Separator> = [',', ';', '\t', '|']
+
+fn find_header(file: File, columns: [Str], optional: [Str]) -> Header {
+  read_header(file, columns, optional, csv.guess_separator(file.text)) catch mistake {
     // A cell of several lines can mislead the guess, so any separator that finds the columns will
     // do.
     for separator in separators {
-      return open_with(file, columns, optional, separator) catch _ { continue }
+      return read_header(file, columns, optional, separator) catch _ { continue }
     }
 
     fail mistake
   }
 }
 
-const separators: List<csv.Separator> = [',', ';', '\t', '|']
+fn read_header(file: File, columns: [Str], optional: [Str], separator: csv.Separator) -> Header {
+  var reader = csv.reader(file.text, separator), headings = List<Text>()
+  while read_row(edit reader, file.name) {
+    if is_blank(reader.row) { continue }
+    headings = reader.row.map(heading => unicode.name_key(names.visible(heading)))
+    break
+  }
 
-fn open_with(file: File, columns: [Str], optional: [Str], separator: csv.Separator) -> Sheet {
-  reader = csv.reader(file.text, separator)
-  var rows = Sheet { file_name: file.name, reader, separator, headings: [], positions: Map() }
-  if rows.skip_to_content() { rows.headings = rows.reader.row }
-
-  headings = rows.headings.map(heading => unicode.name_key(names.visible(heading)))
+  var positions = Map<Text, Size>()
   for column in columns + optional {
     at = headings.find_where(heading => heading == column) else {
       if optional.has(column) { continue }
@@ -53,23 +83,27 @@ fn open_with(file: File, columns: [Str], optional: [Str], separator: csv.Separat
     }
 
     if headings.count(heading => heading == column) > 1 {
-      fail rows.mistake("two columns are called \"{column}\"")
+      message = "two columns are called \"{column}\""
+      fail Mistake { source: "{file.name}:{reader.line}", message }
     }
 
-    rows.positions[column] = at
+    positions[column] = at
   }
 
-  rows
+  Header { reader, separator, positions }
 }
 
-// Two lone quotes, such as ditto marks, make one cell of everything between them. After this call,
-// a cell that could hold a whole row is a mistake, in the current row or any later one.
-pub fn Sheet.refuse_swallowed_rows(edit self) {
-  @refuses_swallowed_rows = true
-  @check_for_swallowed_row()
+// Returns false at the end of the file.
+fn read_row(edit reader: csv.Reader, file_name: Str) -> Bool {
+  reader.next() catch e {
+    fail Mistake { source: "{file_name}:{e.line}", message: "{e.kind.message()}" }
+  }
 }
+
+fn is_blank(row: [Text]) -> Bool { row.all(cell => names.is_blank(cell)) }
 
 fn Sheet.check_for_swallowed_row(self) {
+  if not @refuses_swallowed_rows { return }
   for cell in @reader.row {
     has_line_break = cell.has('\n') or cell.has('\r')
     if has_line_break and cell.bytes.count(byte => byte == @separator) >= @headings.size - 1 {
@@ -79,26 +113,18 @@ fn Sheet.check_for_swallowed_row(self) {
 }
 
 // Moves to the next row that has anything in it, or returns false at the end.
-fn Sheet.skip_to_content(edit self) -> Bool {
-  loop {
-    has_row = @reader.next() catch e {
-      fail Mistake { source: "{@file_name}:{e.line}", message: "{e.kind.message()}" }
+pub fn Sheet.next(edit self) -> Bool {
+  while read_row(edit @reader, @file_name) {
+    @check_for_swallowed_row()
+    if is_blank(@reader.row) { continue }
+    if @reader.row.size != @headings.size {
+      fail @mistake("a row has a different number of cells than the header")
     }
 
-    if not has_row { return false }
-    if @refuses_swallowed_rows { @check_for_swallowed_row() }
-    if @reader.row.any(cell => not names.is_blank(cell)) { return true }
-  }
-}
-
-// Moves to the next row of data, or returns false at the end.
-pub fn Sheet.next(edit self) -> Bool {
-  if not @skip_to_content() { return false }
-  if @reader.row.size != @headings.size {
-    fail @mistake("a row has a different number of cells than the header")
+    return true
   }
 
-  true
+  false
 }
 
 pub fn Sheet.source(self) -> Text { "{@file_name}:{@reader.line}" }
