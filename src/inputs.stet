@@ -66,13 +66,16 @@ fn read_quantity(rows: Sheet) -> Count {
   fail rows.wrong_cell("quantity", "a whole number, 1 or more")
 }
 
+// Returns none if the cell has more places than the type does, even if they're zeros. In Vietnam,
+// 12.500 is twelve and a half thousand, so it mustn't be read as a price of 12.50.
+fn parse_decimal<D: Decimal>(cell: Str) -> D? {
+  (_, fraction) = cell.cut('.')
+  if fraction is some(digits) and digits.size > D.places { return none }
+  D.read(cell)
+}
+
 fn read_price(rows: Sheet) -> Price {
-  // In Vietnam, 12.500 is twelve and a half thousand, so it mustn't be read as 12.50.
-  (_, fraction) = rows.cell("price").cut('.')
-  has_few_places = fraction is not some(digits) or digits.size <= 2
-  if has_few_places and Money.read(rows.cell("price")) is some(amount) and amount >= 0 {
-    return amount
-  }
+  if parse_decimal<Money>(rows.cell("price")) is some(amount) and amount >= 0 { return amount }
 
   fail rows.wrong_cell("price", "like 1250 or 1250.50, with no thousands separators")
 }
@@ -185,10 +188,7 @@ fn read_packing_list(file: File, catalog: Catalog, edit spellings: Spellings) ->
 }
 
 fn read_litres(rows: Sheet, column: Str) -> Litres {
-  (_, fraction) = rows.cell(column).cut('.')
-  has_few_places = fraction is not some(digits) or digits.size <= 3
-  if has_few_places
-      and CubicMetres.read(rows.cell(column)) is some(volume)
+  if parse_decimal<CubicMetres>(rows.cell(column)) is some(volume)
       and Litres.of(volume.units) is some(litres) {
     return litres
   }
