@@ -69,7 +69,7 @@ fn may_write_to(out: cli.File) -> Bool {
   corrected_list.is_one(existing)
 }
 
-fn read_inputs(options: Options) -> inputs.Inputs {
+fn refuse_out_among_inputs(options: Options) {
   var files = [options.catalog, options.order, options.packing_list] + options.scans
   if options.containers is some(file) { files.push(file) }
   for file in files {
@@ -77,20 +77,34 @@ fn read_inputs(options: Options) -> inputs.Inputs {
       fail sheet.Mistake { source: file.text(), message: "--out would overwrite this input" }
     }
   }
+}
 
-  given = inputs.read(inputs.Files {
+fn refuse_other_file_at(out: cli.File) {
+  if may_write_to(out) { return }
+  message = "--out would overwrite this file, which isn't a corrected list"
+  fail sheet.Mistake { source: out.text(), message }
+}
+
+fn read_inputs(options: Options) -> inputs.Inputs {
+  inputs.read(inputs.Files {
     catalog: load_file(options.catalog),
     order: load_file(options.order),
     packing_list: load_file(options.packing_list),
     scans: options.scans.map(file => load_file(file)),
     containers: options.containers.map(file => load_file(file)),
   })
+}
 
-  if not may_write_to(options.out) {
-    message = "--out would overwrite this file, which isn't a corrected list"
-    fail sheet.Mistake { source: options.out.text(), message }
-  }
+// Does all that can refuse a run. Only the first mistake is reported, so the order matters.
+fn prepare(options: Options) -> inputs.Inputs {
+  // This slip on the command line may be why a file looks wrong, so it comes before any of them.
+  // The last check can't stand in for it, since an input may be a corrected list.
+  refuse_out_among_inputs(options)
+  given = read_inputs(options)
 
+  // A mistake in an input has to be mended wherever the list goes, so that comes first. Looking
+  // last also leaves less time for the file to change before it's replaced.
+  refuse_other_file_at(options.out)
   given
 }
 
@@ -108,7 +122,7 @@ fn main() -> u8 {
     return cli.report(e)
   }
 
-  given = read_inputs(options) catch e {
+  given = prepare(options) catch e {
     return match e {
       sheet.Mistake(mistake) => complain(exit_bad_input, "{mistake.source}: {mistake.message}")
       io.Error(error) => complain(exit_bad_input, "{error}")
