@@ -246,6 +246,6 @@ pub fn run_files(files: inputs.Files, budget: Budget = samples.plenty) -> Printo
   printout.read(
     report.text(found, given.packing_list, given.space),
     corrected_list.csv_text(found.assembly),
-    found.is_as_ordered(),
+    not found.needs_attention(),
   )
 }

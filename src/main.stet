@@ -115,7 +115,7 @@ fn complain(exit_code: u8, message: Str) -> u8 {
 fn main() -> u8 {
   // Once the input has been read, the exit code is 0 only if nothing needs attention.
   claim every shipment.work_out(_, _) returned found {
-    result == 3 or result == if found.needs_no_attention() { 0 } else { 1 }
+    result == 3 or result == if found.is_exact_and_undoubted() { 0 } else { 1 }
   }
 
   options = cli.read<Options>("whole-furniture", reject_repeats: true) catch e {
@@ -141,5 +141,5 @@ fn main() -> u8 {
     return complain(exit_lost_output, "the report is incomplete: {e}")
   }
 
-  if found.is_as_ordered() { 0 } else { exit_needs_attention }
+  if found.needs_attention() { exit_needs_attention } else { 0 }
 }

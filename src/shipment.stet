@@ -26,20 +26,23 @@ pub data Shipment {
 }
 
 // The containers hold the whole order and nothing else, and no scan is in doubt.
-pub spec fn Shipment.needs_no_attention(self) -> Bool {
+pub spec fn Shipment.is_exact_and_undoubted(self) -> Bool {
   @doubts.size == 0
     and (every at, line in @assembly.order { @assembly.shipped[at] == line.quantity })
     and (every piece in @assembly.pieces { piece.line is not none })
     and (every owner in @assembly.piece_of { owner is not none })
 }
 
-pub fn Shipment.is_as_ordered(self) -> Bool {
-  claim result == @needs_no_attention()
+pub fn Shipment.needs_attention(self) -> Bool {
+  claim result == not @is_exact_and_undoubted()
 
+  not @is_as_ordered() or not @doubts.is_empty()
+}
+
+fn Shipment.is_as_ordered(self) -> Bool {
   @assembly.shipped == @assembly.order.map(line => Int(line.quantity))
     and @assembly.pieces.all(piece => piece.line is not none)
     and @assembly.stranded().is_empty()
-    and @doubts.is_empty()
 }
 
 // In order of container and then barcode.
