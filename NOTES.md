@@ -13,8 +13,8 @@
    it really completes it, and breaks up no ordered piece, even a far cheaper one.
 7. A carton that's scanned off a container while it isn't loaded, other than by a second beep, and after
    that is only loaded into that container, is never counted without a warning. The warning names the
-   unload. It says that a clock may be wrong, or reports a tie if the load has the time of the unload or
-   of its second beep.
+   unload and says that a clock may be wrong. But if the load has the time of the unload or of its second
+   beep, it's reported as a tie.
 8. A carton that's only loaded from the dock and taken off its own container, at different times, with
    or without second beeps, raises no doubt.
 9. Retyping a name in any way that still matches changes no count and no exit code. Finishes that
