@@ -338,3 +338,7 @@ writing the CSV are only tested. The proofs and checks below go by what was read
 - The catalog, the order, the packing list and the containers are read correctly, and the list is saved
   and reads back as a packing list. On 500 drawn shipments, that keeps each loaded carton's write-off.
 - A write that fails, is killed or loses power leaves the old corrected list or the new one, whole.
+
+## Changing the program
+[AGENTS.md](AGENTS.md) has a map of the modules and the tests, and [NOTES.md](NOTES.md) has the rules that
+the program has to keep.
