@@ -1,6 +1,6 @@
 // Sets up a run of the real main on a simulated machine, for all the tests in this folder.
 import csv
-import server/scenarios { read_file, write_file }
+import server/scenarios { read_file }
 import ../main
 
 // The whole text of each input. The functions below put the usual header over some rows.
@@ -13,14 +13,15 @@ pub const command_with_containers = "{command} --containers containers.csv"
 
 // Saves the files under the names that those commands use, and then plays the scene.
 pub fn with_files(files: Files, scene: fn()) {
-  scenarios.run(main.main, autostart: false, () => {
-    write_file("catalog.csv", files.catalog)
-    write_file("order.csv", files.order)
-    write_file("list.csv", files.list)
-    write_file("scans.csv", files.scans)
-    if files.containers is some(text) { write_file("containers.csv", text) }
-    scene()
-  })
+  var saved: List<(Str, [u8])> = [
+    ("catalog.csv", files.catalog.bytes),
+    ("order.csv", files.order.bytes),
+    ("list.csv", files.list.bytes),
+    ("scans.csv", files.scans.bytes),
+  ]
+
+  if files.containers is some(text) { saved.push(("containers.csv", text.bytes)) }
+  scenarios.run(main.main, autostart: false, files: saved, scene)
 }
 
 pub fn csv_file(header: Str, rows: [Text]) -> Text { "{header}\n{rows.join("\n")}" }
